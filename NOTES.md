@@ -1,0 +1,50 @@
+# Notes
+
+## Open questions about the spec
+Each says what the app does until the owner decides otherwise.
+
+- **Should an answer that just repeats the half line pass?** It does, since it has no unmatched sound for a rejection to point to. Its writer and the tutor are both told that it's a repeat.
+- **Who wins if two players sent the winning words?** Both do. The tutor can't tell them apart, so reads those words once.
+- **May people see how many answers a round has?** They may, since the tutor needs that to know when to close it. In a class where only one person could have answered, that says who did.
+- **What happens to a class whose tutor leaves?** It stays theirs, and its rounds wait. There's no handing a class over.
+
+## Rules that always hold
+
+### Who may see and do what
+- **A visitor** can use the practice desk, and create an account.
+- **A player** joins a class with its code. There they set half lines, answer other people's, and read the results.
+- **A tutor** opens classes. In their own, they list the sounds, set half lines, close rounds, pick winners and remove players. They never answer there. In another tutor's class they're a player like any other.
+- **An admin** is a tutor who also gives out roles. That shows them nothing of anyone else's class.
+- Nobody outside a class can see anything of it, or do anything in it.
+
+### Sounds
+- A letter pair that counts as one consonant is never split: ll doesn't answer l, or two l's that are apart.
+- An answer passes if it has the half line's consonants, in the same order, and no others.
+- Every rejection points to the first unmatched sound.
+- Only a class's tutor can change its sounds, and a round keeps those that it was set with.
+
+### Rounds
+- A half line, its setter and its closing time never change.
+- Each player has at most one answer in a round, and nobody answers their own half line.
+- Only an answer that passes is saved.
+- Only its author can change or withdraw an answer, and nobody can once the round has closed.
+- A round that has closed never reopens.
+- Only the class's tutor picks the winner, from that round's answers, and a pick is final.
+
+### Secrets
+- Until the winner is picked, nobody sees a rival's answer, and that includes the setter.
+- Until the winner is picked, the tutor isn't told who wrote an answer, or who has answered. They read the answers only once the round has closed, and in alphabetical order, so that the time at which one came gives nothing away.
+- If a round is called off, its answers stay hidden for good.
+
+## Other rules that a user would notice
+- Capitals and accents make no difference, so Ŵ is w. Any letter that isn't listed as a vowel is a consonant. Digits and punctuation have no sound.
+- A space, a hyphen or an apostrophe keeps two letters from being a pair, so "Ban-gor" has n and g. A character that can't be seen doesn't.
+- Pairs are read from left to right, so "lll" is ll and then l. A pair may have one vowel in it, as "si" does, but not two.
+- A half line needs a consonant. It, and an answer, can have up to 80 characters.
+- The setter chooses how long a round is open, from ten minutes to a week. The tutor can close it sooner. One that closes with no answers ends without a winner.
+- Its setter or the tutor can take back a half line that nobody has answered. After that, only the tutor can call the round off.
+- Answers are the same words if they differ only in capitals, spacing or punctuation.
+- Once the winner is picked, the whole class sees every answer, its author and the tutor's remark on it.
+- The standings count only rounds that have a winner. Players with as many wins share a place.
+- A player who is removed can't come back with the code, but the tutor can let them back in. Their answers stay, since one that vanished would tell the tutor whose it was.
+- A tutor who is made a player again keeps their classes, but can't open another.
