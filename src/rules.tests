@@ -1,0 +1,33 @@
+// These tests break each rule on purpose. The mutations never do, so nothing else would notice if a
+// rule were weakened or removed.
+
+// Tia is the tutor of a class.
+fn sample_state() -> State {
+  var sample = State {}
+  sample.classes.insert("class", class_of("tia"))
+  sample
+}
+
+fn class_of(tutor_id: Str) -> Class { Class { name: "Monday night", tutor_id } }
+
+fn is_allowed(user_id: Str, role: Role = :player, make_edit: fn(edit State)) -> Bool {
+  before = sample_state()
+  var after = copy before, tx = saved_state.fake_tx(user_id, Moment.epoch(), role.rank())
+  make_edit(edit after)
+  saved_state.run_rules(before, after, edit tx)
+  tx.broken_rule is none
+}
+
+test "only a tutor can set someone else's name" {
+  expect is_allowed("ann", db => db.names.put("ann", "Ann"))
+  expect not is_allowed("bo", db => db.names.put("ann", "Ann"))
+  expect is_allowed("bo", :tutor, db => db.names.put("ann", "Ann"))
+}
+
+test "only a tutor opens a class, and only they change it" {
+  expect is_allowed("tom", :tutor, db => db.classes.put("new", class_of("tom")))
+  expect not is_allowed("ann", db => db.classes.put("new", class_of("ann")))
+  expect not is_allowed("tom", :tutor, db => db.classes.put("new", class_of("tia")))
+  expect not is_allowed(each("tia", "tom"), :admin, db => db.classes.put("class", class_of("tom")))
+  expect not is_allowed("tia", :tutor, db => db.classes.remove("class"))
+}
