@@ -1,0 +1,48 @@
+// Turns what someone typed into the characters that a reader sees, and says which letter each is.
+import unicode
+
+// `letter` is in lower case and has no accent. It's none for a space, a digit or punctuation.
+pub data Glyph { shown: Text, letter: Text? }
+
+pub fn glyphs(typed: Str) -> List<Glyph> {
+  var found = List<Glyph>()
+  for shown in unicode.graphemes(tidy(typed)) { found.push(Glyph { shown, letter: letter(shown) }) }
+  found
+}
+
+// The letters of each word, as "dŵr-oer!" has "dwr" and "oer".
+pub fn words(typed: Str) -> List<Text> {
+  spelled = glyphs(typed).map(glyph => glyph.letter else " ").join("")
+  unicode.words(spelled).map(word => Text(word))
+}
+
+// Anything that can't be seen is dropped, or it could be slipped in to split a pair. NFKC opens the
+// ligature for ff, which often comes with text that's pasted from a book.
+pub fn tidy(typed: Str) -> Text {
+  var visible = ""
+  for char in typed.chars {
+    if not is_invisible(char) { visible.push_char(char) }
+  }
+
+  unicode.words(unicode.nfkc(visible)).join(" ")
+}
+
+fn is_invisible(char: Char) -> Bool {
+  unicode.is_default_ignorable(char) or (unicode.category(char) is :control and not char.is_space())
+}
+
+// Some keyboards write an apostrophe as a "modifier letter", which has no sound.
+fn letter(shown: Str) -> Text? {
+  for base in unicode.nfd(shown).chars {
+    is_letter = unicode.is_letter(base) and unicode.category(base) is not :modifier_letter
+    return if is_letter { "{unicode.lower_char(base)}" } else { none }
+  }
+
+  none
+}
+
+expect words("  Dŵr-oer,  a’r TÂN! 42") == ["dwr", "oer", "a", "r", "tan"]
+expect words("dw\u{302}r a\u{2bc}r") == ["dwr", "a", "r"]
+expect words("l\u{200b}l d\u{ad}d \u{fb00} c\u{1}h") == ["ll", "dd", "ff", "ch"]
+expect tidy(" Y\u{202e}  dw\u{302}r\n") == "Y dŵr"
+expect glyphs("").is_empty()
