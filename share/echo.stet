@@ -1,0 +1,58 @@
+// Whether an answer has the same consonants as its half line, and if not, where they part.
+import ./alphabet { Alphabet }
+import ./sounds
+
+// What's wrong at the first unmatched sound.
+pub type Fault =
+  | different(wanted: Text, found: Text)
+  | missing(wanted: Text)  // The answer has run out of consonants.
+  | extra(found: Text)     // The half line has.
+
+// `at` is how many consonants match before it.
+pub data Mismatch { at: Int, fault: Fault }
+
+// Returns none if the answer passes.
+pub fn check(half_line: Str, answer: Str, alphabet: Alphabet) -> Mismatch? {
+  spec wanted = sounds.consonants(half_line, alphabet)
+  spec found = sounds.consonants(answer, alphabet)
+  claim (result is none) == (wanted == found)
+  claim if result is some(mismatch) { is_first(mismatch, wanted, found) }
+
+  compare(sounds.consonants(half_line, alphabet), sounds.consonants(answer, alphabet))
+}
+
+fn compare(wanted: [Text], found: [Text]) -> Mismatch? {
+  claim (result is none) == (wanted == found)
+  claim if result is some(mismatch) { is_first(mismatch, wanted, found) }
+
+  for at, sound in wanted {
+    heard = found.get(at) else return Mismatch { at, fault: :missing(sound) }
+    if heard != sound { return Mismatch { at, fault: :different(sound, heard) } }
+  }
+
+  Mismatch { at: wanted.size, fault: :extra(try found.get(wanted.size)) }
+}
+
+// Everything before the mismatch agrees, and it names what each half really has there.
+spec fn is_first(mismatch: Mismatch, wanted: [Text], found: [Text]) -> Bool {
+  at = mismatch.at
+  0 <= at <= min(wanted.size, found.size)
+    and (every i in 0..at { wanted[i] == found[i] })
+    and match mismatch.fault {
+      :different(a, b) => wanted.get(at) == a and found.get(at) == b and a != b
+      :missing(a) => wanted.get(at) == a and found.size == at
+      :extra(b) => wanted.size == at and found.get(at) == b
+    }
+}
+
+// The page shows this while someone types, and the server sends it when it rejects an answer.
+pub fn Mismatch.explain(self) -> Text {
+  number = @at + 1
+  match @fault {
+    :different(wanted, found) => {
+      "Consonant {number} should be “{wanted}”, but the answer has “{found}”."
+    }
+    :missing(wanted) => "Consonant {number}, “{wanted}”, hasn't been answered yet."
+    :extra(found) => "Consonant {number}, “{found}”, is one more than the half line has."
+  }
+}
