@@ -10,10 +10,17 @@ pub type UserName = state.UserName
 
 pub fn name_of(db: State, user_id: Str) -> Text { db.names.get(user_id) else "" }
 
-export query my_name(user: User, db: State) -> Text { name_of(db, user.id) }
+pub data Me { name: Text, is_tutor: Bool, is_admin: Bool }
 
-export query is_staff(user: User) -> Bool { user.role >= Role.tutor.rank() }
-export query is_admin(user: User) -> Bool { user.role >= Role.admin.rank() }
+// Returns none for a visitor.
+export query me(user: User?, db: State) -> Me? by anyone {
+  known = try user
+  Me {
+    name: name_of(db, known.id),
+    is_tutor: known.role >= Role.tutor.rank(),
+    is_admin: known.role >= Role.admin.rank(),
+  }
+}
 
 // The page calls this twice: the first call mails a code, and the second brings it. Without that, a
 // stranger could take someone's address, and be given their records by staff who go by it. The

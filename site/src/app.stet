@@ -2,24 +2,27 @@
 // import that file here.
 import calls { CallError }
 import site
-import ./layout { Layout }
+import ./layout { Shell }
 import ./account_screen
 import ./home_screen
 import ./people_screen
+import ./practice_screen
 import ./reset_screens
-import ./sign_in { SignInForm }
+import ./welcome { Welcome }
 
 // The page's settings, which an ordinary app leaves as they are.
 const config = site.Config {}
 
 // This takes a screen's place if there's no such address, or if a query that the screen awaits is
 // refused.
-view ErrorPage(error: CallError) at else in Layout {
+view ErrorPage(error: CallError) at else in Shell {
   // If a session has just ended, the layout is already offering a sign-in.
   if error.kind is :signed_out and not Server.session_ended {
-    <SignInForm/>
+    <Welcome/>
   } else {
-    <h1>{error.message}</h1>
-    <a href="/">"Go to your classes"</a>
+    <div class="empty">
+      <h1>{error.message}</h1>
+      <a class="button" href="/">"Go to your classes"</a>
+    </div>
   }
 }

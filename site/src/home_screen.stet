@@ -1,20 +1,19 @@
 // The first screen has the classes that someone is in.
 import ../../src/account
 import ../../src/classes
-import ./layout { Field, Layout }
+import ./layout { Field, Shell }
 
-view HomeScreen() at "/" in Layout {
+view HomeScreen() at "/" in Shell {
   live cards = await Server.classes.mine()
-  live is_tutor = await Server.account.is_staff()
+  live me = await Server.account.me()
 
   <header>
     <h1>"Your classes"</h1>
-    <button on.click={Server.sign_out("/")}>"Sign out"</button>
   </header>
   for card in @cards {
     <div class="card class-card"><h2>{card.name}</h2><p>"with {card.tutor}"</p></div>
   }
-  if @is_tutor {
+  if @me?.is_tutor == true {
     <form on.submit={_ = await Server.classes.open(form)}>
       <Field label="Class name" name="name" required/>
       <button>"Open the class"</button>

@@ -1,0 +1,61 @@
+.line-up {
+  display: flex;
+  flex-wrap: wrap;
+  row-gap: 1.25em;
+  font-family: var(--font-verse);
+  font-size: var(--line-up-size, clamp(1.125rem, 3.5vw, 1.625rem));
+}
+
+.column, .opening {
+  display: grid;
+  grid-template: 1.7em 1.3em 1.7em / auto auto;
+  align-items: center;
+}
+
+.top { grid-row: 1 }
+.bottom { grid-row: 3 }
+
+b {
+  grid-column: 1;
+  display: grid;
+  place-items: center;
+  min-width: 1.55em;
+  height: 100%;
+  padding-inline: 0.25em;
+  border: 1px solid var(--border);
+  border-radius: 0.3em;
+  background: var(--card);
+  line-height: 1;
+  transition: background-color 150ms, color 150ms;
+}
+
+b:empty { border-style: dashed; border-color: var(--input); background: none }
+
+i {
+  grid-column: 2;
+  min-width: 0.3em;
+  padding-inline: 0.12em;
+  color: var(--muted-foreground);
+  white-space: pre;
+  word-spacing: 0.2em;
+}
+
+.opening i { text-align: end }
+
+/* A consonant's number sits between the halves, until the two are joined by a line. */
+.tie {
+  grid-area: 2 / 1;
+  justify-self: center;
+  color: var(--muted-foreground);
+  font: 600 0.7rem var(--font-sans);
+}
+
+.matched b { border-color: var(--primary); background: var(--primary); color: var(--primary-foreground) }
+.matched .tie { width: 2px; height: 100%; background: var(--primary); font-size: 0 }
+.awaited b { border: 2px solid var(--ring) }
+.awaited b:empty { border-style: dashed; background: var(--selected) }
+.unmatched b { border: 2px solid var(--destructive); background: var(--destructive-soft); color: var(--destructive) }
+.unmatched .tie { color: var(--destructive) }
+
+.outcome p { display: flex; align-items: center; gap: 0.5rem; font-weight: 500 }
+.outcome :global(svg) { flex: none }

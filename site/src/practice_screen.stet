@@ -1,0 +1,78 @@
+// A desk where anyone can try two halves against each other. Nothing here is sent to the server.
+import ../../share/alphabet { Alphabet, welsh }
+import ../../share/sounds
+import ./layout { Shell, VerseField }
+import ./line_up { LineUp, Outcome }
+
+data Exercise { key half_line: Text, meaning: Text }
+
+const exercises: List<Exercise> = [
+  Exercise { half_line: "Bore oer", meaning: "a cold morning" },
+  Exercise { half_line: "Cân y môr", meaning: "the song of the sea" },
+  Exercise { half_line: "Dydd o haf", meaning: "a summer's day" },
+  Exercise { half_line: "Llais y môr", meaning: "the voice of the sea" },
+  Exercise { half_line: "Gardd y llan", meaning: "the church garden" },
+]
+
+view PracticeScreen() at "/practice" in Shell {
+  var half_line = "Bore oer"
+
+  <title>"Practice"</title>
+  <hgroup>
+    <h1>"The practice desk"</h1>
+    <p>
+      "Answer a half line with the same consonants in the same order. The vowels are all yours."
+    </p>
+  </hgroup>
+  <div class="with-aside">
+    <Desk half_line={edit @half_line} alphabet={welsh}/>
+    <aside class="stack">
+      <h2>"Half lines to try"</h2>
+      <div class="exercises">
+        for exercise in exercises {
+          <button
+            class="plain"
+            aria-label="Try {exercise.half_line}"
+            aria-pressed={exercise.half_line == @half_line}
+            on.click={@half_line = exercise.half_line}
+          >
+            <span class="verse">{exercise.half_line}</span>
+            <small class="muted">{exercise.meaning}</small>
+          </button>
+        }
+      </div>
+      <h2>"The sounds of Welsh"</h2>
+      <SoundKey alphabet={welsh}/>
+    </aside>
+  </div>
+}
+
+pub view Desk(edit half_line: Text, alphabet: Alphabet) {
+  var answer = ""
+
+  <div class="card stack desk">
+    <VerseField label="Half line" value={edit @half_line}/>
+    <VerseField label="Answer" value={edit @answer}/>
+    if sounds.consonants(@half_line, alphabet).is_empty() {
+      <p class="muted">"Write a half line that has a consonant in it."</p>
+    } else {
+      <LineUp half_line={@half_line} answer={@answer} alphabet={alphabet}/>
+      <Outcome half_line={@half_line} answer={@answer} alphabet={alphabet}/>
+    }
+  </div>
+}
+
+pub view SoundKey(alphabet: Alphabet) {
+  <dl class="sound-key">
+    <dt>"Vowels, which are free"</dt>
+    <dd class="vowels">
+      for vowel in alphabet.vowels { <span>{vowel}</span> }
+    </dd>
+    if not alphabet.pairs.is_empty() {
+      <dt>"Pairs that are one consonant"</dt>
+      <dd class="pairs">
+        for pair in alphabet.pairs key pair.spelling() { <span>{pair.spelling()}</span> }
+      </dd>
+    }
+  </dl>
+}
