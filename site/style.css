@@ -53,6 +53,18 @@ input.verse { height: auto; padding-block: 0.5rem; font-size: 1.35rem }
 .exercises button:hover, .exercises [aria-pressed=true] { background: var(--selected) }
 .exercises .verse { font-size: 1.1rem }
 
+/* ## Classes */
+
+a.card { display: block; color: inherit; text-decoration: none; transition: border-color 120ms }
+a.card:hover { border-color: var(--primary) }
+h1, .class-card h2 { overflow-wrap: anywhere }
+.code { font: 600 1.6rem ui-monospace, "Liberation Mono", monospace; user-select: all }
+
+.sections { display: flex; gap: clamp(0.8rem, 3.5vw, 1.75rem); margin-bottom: 1.5rem; overflow-x: auto; box-shadow: inset 0 -1px var(--border) }
+.sections a { padding: 0.6rem 0; border-bottom: 2px solid transparent; color: var(--muted-foreground); font-weight: 500; text-decoration: none }
+.sections a:hover { color: var(--foreground) }
+.sections a[aria-current] { border-color: var(--primary); color: var(--foreground) }
+
 /* ## Signing in */
 
 .welcome { display: grid; gap: 3rem; align-items: center; padding-block: 2rem; --gap: 1.25rem }

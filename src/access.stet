@@ -2,6 +2,7 @@
 // test the user themselves.
 import calls
 import server/backend { User }
+import ./class_code
 import ./state { Class, State }
 
 // A user's place in a class. Only this module can make one, so no export can skip the check.
@@ -11,12 +12,49 @@ pub check Seat {
   pub readonly class: Class,
 }
 
+pub fn Seat.is_tutor(self) -> Bool { @class.tutor_id == @user_id }
+
+// A stranger gets the same answer whether or not the class exists.
 pub fn seat(db: State, user: User, class_id: Str) -> Seat {
-  class = db.classes.get(class_id) else fail calls.not_found()
-  if class.tutor_id != user.id { fail calls.not_found() }
+  claim if succeeds {
+    result.user_id == user.id
+      and db.classes.row(class_id) is some(class)
+      and (class.tutor_id == user.id or db.players.row((class_id, user.id))?.is_removed == false)
+  }
+
+  class = db.classes.get(class_id) else fail not_found()
+  if class.tutor_id != user.id {
+    player = db.players.get((class_id, user.id)) else fail not_found()
+    if player.is_removed { fail removed() }
+  }
+
   Seat { user_id: user.id, class_id, class }
 }
 
+pub fn tutors_seat(db: State, user: User, class_id: Str) -> Seat {
+  found = seat(db, user, class_id)
+  if not found.is_tutor() { fail calls.forbidden("Only the class's tutor can do that.") }
+  found
+}
+
+// The classes that the user teaches, and then those that they play in.
 pub fn class_ids(db: State, user: User) -> List<Text> {
-  db.classes.all_with_key(it => it.tutor, user.id).keys()
+  played = db.players.all_with_key(it => it.playing, user.id).keys().map(key => key.0)
+  db.classes.all_with_key(it => it.tutor, user.id).keys() + played
+}
+
+// Whoever has a class's code may join it, unless its tutor has removed them.
+pub fn class_to_join(db: State, user: User, code: Str) -> (Text, Class) {
+  (id, class) = db.classes.find(it => it.code, class_code.normalize(code))
+    else fail calls.invalid("No class has that code. Ask your tutor for it.", field: "code")
+  if db.players.get((id, user.id))?.is_removed == true { fail removed() }
+  (id, class)
+}
+
+fn not_found() -> calls.CallError {
+  calls.not_found("There's nothing here, or it isn't in a class of yours.")
+}
+
+fn removed() -> calls.CallError {
+  calls.forbidden("The tutor has removed you from that class.")
 }

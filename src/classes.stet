@@ -1,28 +1,45 @@
 // Opening a class, and the classes that someone is in.
-import server/backend { Staff, Tx, User }
+import server/backend { After, Staff, Tx, User }
 import ./access { Seat }
 import ./account
+import ./class_code
 import ./state { Class, State }
 
 pub type ClassName = state.ClassName
 
-pub data ClassCard { key id: Text, name: Text, tutor: Text }
+// `is_tutor` is about whoever asked.
+pub data ClassInfo { key id: Text, name: Text, tutor: Text, is_tutor: Bool, player_count: Int }
 
-export query mine(user: User, db: State) -> List<ClassCard> {
-  access.class_ids(db, user).map(id => card(db, access.seat(db, user, id)))
+export query mine(user: User, db: State) -> List<ClassInfo> {
+  access.class_ids(db, user).map(id => describe(db, access.seat(db, user, id)))
 }
 
-fn card(db: State, seat: Seat) -> ClassCard {
-  ClassCard {
+export query info(user: User, db: State, id: Text) -> ClassInfo {
+  describe(db, access.seat(db, user, id))
+}
+
+fn describe(db: State, seat: Seat) -> ClassInfo {
+  players = db.players.all().under(seat.class_id).values()
+  ClassInfo {
     id: seat.class_id,
     name: seat.class.name,
     tutor: account.name_of(db, seat.class.tutor_id),
+    is_tutor: seat.is_tutor(),
+    player_count: players.count(player => not player.is_removed),
   }
 }
 
-// Returns the new class's id.
-export mutation open(tutor: Staff, edit db: State, edit tx: Tx, name: ClassName) -> Text {
-  id = tx.new_id()
-  db.classes.insert(id, Class { name, tutor_id: tutor.id })
-  id
+// Returns the new class's id. A transaction can't draw a random code, so that's done first.
+export mutation open(_: Staff, name: ClassName) -> After<NewClass, Text> {
+  After(NewClass { name, code: class_code.random() })
+}
+
+data NewClass { name: ClassName, code: Text }
+
+NewClass is backend.Change {
+  fn save(self, tutor: Staff, edit db: State, edit tx: Tx) -> Text {
+    id = tx.new_id()
+    db.classes.insert(id, Class { name: @name, tutor_id: tutor.id, code: @code })
+    id
+  }
 }

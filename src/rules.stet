@@ -9,19 +9,39 @@ pub State is saved_state.Stored {
 
   fn rules(before: State, after: State, edit tx: saved_state.Tx) {
     // A new table won't compile until it's listed here.
-    State { names, classes } = after
+    State { names, classes, players } = after
     is_tutor = tx.role >= Role.tutor.rank()
 
     only_own_name = names.all_changes(before.names, (member_id, _, _) => member_id == tx.user_id)
     tx.guard_rule("only a tutor can set someone else's name", only_own_name or is_tutor)
 
-    only_own_class = classes.all_changes(before.classes, (_, old_class, new_class) => {
-      new_class?.tutor_id == tx.user_id
-        and if old_class is some(class) { class.tutor_id == tx.user_id } else { is_tutor }
-    })
-
-    kept_classes =
-      tx.keeps_rule("only a tutor opens a class, and only they change it", only_own_class)
+    kept_classes = tx.keeps_rule(
+      "only a tutor opens a class, and only they change it",
+      classes.all_changes(before.classes, (_, was, now) => may_change_class(tx, was, now)),
+    )
     proved require kept_classes
+
+    kept_players = tx.keeps_rule(
+      "people join for themselves, and only the tutor removes them or lets them back in",
+      players.all_changes(before.players, (key, was, _) => before.may_change_player(tx, key, was)),
+    )
+    proved require kept_players
   }
+}
+
+// In each of these, `was` is none for a row that's being added, and `now` for one that's removed.
+
+fn may_change_class(tx: saved_state.Tx, was: Class?, now: Class?) -> Bool {
+  now?.tutor_id == tx.user_id
+    and if was is some(class) { class.tutor_id == tx.user_id } else { tx.role >= Role.tutor.rank() }
+}
+
+fn State.may_change_player(self, tx: saved_state.Tx, key: (Text, Text), was: Player?) -> Bool {
+  (class_id, player_id) = key
+  is_tutor = @is_tutor_of(class_id, tx.user_id)
+  if was is none { player_id == tx.user_id and not is_tutor } else { is_tutor }
+}
+
+fn State.is_tutor_of(self, class_id: Str, user_id: Str) -> Bool {
+  @classes.get(class_id)?.tutor_id == user_id
 }

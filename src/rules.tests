@@ -1,14 +1,20 @@
 // These tests break each rule on purpose. The mutations never do, so nothing else would notice if a
 // rule were weakened or removed.
 
-// Tia is the tutor of a class.
+// Tia is the tutor of a class in which Ann, Bo and Cy play. Rob has been removed from it.
 fn sample_state() -> State {
   var sample = State {}
-  sample.classes.insert("class", class_of("tia"))
+  sample.classes.insert("class", class_of("tia", "OLD"))
+  for id in ["ann", "bo", "cy", "rob"] {
+    sample.players.insert(("class", id), Player { is_removed: id == "rob" })
+  }
+
   sample
 }
 
-fn class_of(tutor_id: Str) -> Class { Class { name: "Monday night", tutor_id } }
+fn class_of(tutor_id: Str, code: Str = "NEW") -> Class {
+  Class { name: "Monday night", tutor_id, code }
+}
 
 fn is_allowed(user_id: Str, role: Role = :player, make_edit: fn(edit State)) -> Bool {
   before = sample_state()
@@ -30,4 +36,13 @@ test "only a tutor opens a class, and only they change it" {
   expect not is_allowed("tom", :tutor, db => db.classes.put("new", class_of("tia")))
   expect not is_allowed(each("tia", "tom"), :admin, db => db.classes.put("class", class_of("tom")))
   expect not is_allowed("tia", :tutor, db => db.classes.remove("class"))
+}
+
+test "people join for themselves, and only the tutor removes them or lets them back in" {
+  expect is_allowed("di", db => db.players.put(("class", "di"), Player {}))
+  expect not is_allowed(each("ann", "tia"), db => db.players.put(("class", "di"), Player {}))
+  expect not is_allowed("tia", db => db.players.put(("class", "tia"), Player {}))
+  expect is_allowed("tia", db => db.players.put(("class", "rob"), Player {}))
+  expect not is_allowed(each("ann", "rob"), db => db.players.put(("class", "rob"), Player {}))
+  expect not is_allowed("rob", db => db.players.remove(("class", "rob")))
 }

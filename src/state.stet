@@ -14,18 +14,36 @@ pub type UserName = Text
 pub type ClassName = Text
   where not it.is_blank() and it.char_count() <= 60, "Enter a name of up to 60 characters."
 
-pub data Class { name: ClassName, tutor_id: Text }
+// Whoever has the `code` can join.
+pub data Class { name: ClassName, tutor_id: Text, code: Text }
 
-pub data ClassIndexes { tutor: store.Index<Text> }
+pub data ClassIndexes { tutor: store.Index<Text>, code: store.Index<Text> }
 
 pub ClassIndexes is store.Indexes<Text, Class> {
-  fn add_keys(edit self, _id: Text, class: Class) { @tutor.add(class.tutor_id) }
+  fn add_keys(edit self, _id: Text, class: Class) {
+    @tutor.add(class.tutor_id)
+    @code.add_unique(class.code)
+  }
+}
+
+// A player who is removed keeps their row, so that the code doesn't let them straight back in.
+pub data Player { is_removed: Bool = false }
+
+pub data PlayerIndexes { playing: store.Index<Text> }
+
+pub PlayerIndexes is store.Indexes<(Text, Text), Player> {
+  fn add_keys(edit self, key: (Text, Text), player: Player) {
+    if not player.is_removed { @playing.add(key.1) }
+  }
 }
 
 pub type State {
   // By user id. Show these to others, and not email addresses.
   pub names: store.Table<Text, UserName> = store.Table(),
   pub classes: store.Table<Text, Class, store.InMemory, ClassIndexes> = store.Table(),
+
+  // By class id and user id.
+  pub players: store.Table<(Text, Text), Player, store.InMemory, PlayerIndexes> = store.Table(),
 }
 
 pub State is store.Tables

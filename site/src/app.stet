@@ -4,8 +4,10 @@ import calls { CallError }
 import site
 import ./layout { Shell }
 import ./account_screen
+import ./board_screen
 import ./home_screen
 import ./people_screen
+import ./players_screen
 import ./practice_screen
 import ./reset_screens
 import ./welcome { Welcome }

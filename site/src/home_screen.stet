@@ -1,22 +1,64 @@
-// The first screen has the classes that someone is in.
+// The first screen has the classes that someone is in, and the ways into another.
+import router
 import ../../src/account
-import ../../src/classes
+import ../../src/classes { ClassInfo }
+import ../../src/players
+import ./class_frame { byline }
 import ./layout { Field, Shell }
 
 view HomeScreen() at "/" in Shell {
-  live cards = await Server.classes.mine()
+  live mine = await Server.classes.mine()
   live me = await Server.account.me()
 
-  <header>
-    <h1>"Your classes"</h1>
-  </header>
-  for card in @cards {
-    <div class="card class-card"><h2>{card.name}</h2><p>"with {card.tutor}"</p></div>
-  }
-  if @me?.is_tutor == true {
-    <form on.submit={_ = await Server.classes.open(form)}>
-      <Field label="Class name" name="name" required/>
-      <button>"Open the class"</button>
-    </form>
-  }
+  <h1>"Your classes"</h1>
+  <div class="with-aside">
+    <div class="stack">
+      for info in @mine { <ClassCard info={info}/> }
+      if @mine.is_empty() {
+        <div class="empty">
+          <p>"You aren't in a class yet."</p>
+          <a href="/practice">"Warm up at the practice desk"</a>
+        </div>
+      }
+    </div>
+    <aside class="stack">
+      <JoinForm/>
+      if @me?.is_tutor == true { <NewClassForm/> }
+    </aside>
+  </div>
+}
+
+view ClassCard(info: ClassInfo) {
+  <a class="card class-card" href="/classes/{info.id}" aria-label={info.name}>
+    <h2>{info.name}</h2>
+    <p class="muted">{byline(info)}</p>
+  </a>
+}
+
+view JoinForm() {
+  <form
+    class="card"
+    on.submit={
+      id = await Server.players.join(form)
+      router.push("/classes/{id}")
+    }
+  >
+    <h2>"Join a class"</h2>
+    <Field label="Code from your tutor" name="code" required autocomplete="off" spellcheck="false"/>
+    <button>"Join the class"</button>
+  </form>
+}
+
+view NewClassForm() {
+  <form
+    class="card"
+    on.submit={
+      id = await Server.classes.open(form)
+      router.push("/classes/{id}/players")
+    }
+  >
+    <h2>"Open a class"</h2>
+    <Field label="Class name" name="name" required autocomplete="off"/>
+    <button>"Open the class"</button>
+  </form>
 }

@@ -1,0 +1,71 @@
+// Joining a class, and the tutor's say over who is in it.
+import calls
+import unicode
+import server/backend { After, Tx, User }
+import ./access
+import ./account
+import ./class_code
+import ./state { Class, Player, State }
+
+pub data Invitation { class_name: Text, tutor: Text }
+
+export query invitation(user: User, db: State, code: Text) -> Invitation {
+  (_, class) = access.class_to_join(db, user, code)
+  Invitation { class_name: class.name, tutor: account.name_of(db, class.tutor_id) }
+}
+
+// Returns the class's id. For someone who is already in it, that's all that happens.
+export mutation join(user: User, edit db: State, code: Text) -> Text {
+  (id, class) = access.class_to_join(db, user, code)
+  if class.tutor_id != user.id and not db.players.has((id, user.id)) {
+    db.players.insert((id, user.id), Player {})
+  }
+
+  id
+}
+
+pub data ListedPlayer { key id: Text, name: Text, is_removed: Bool }
+pub data Register { code: Text, players: List<ListedPlayer> }
+
+export query register(user: User, db: State, class_id: Text) -> Register {
+  seat = access.tutors_seat(db, user, class_id)
+  players = db.players.all().under(class_id).map(row => ListedPlayer {
+    id: row.key().1,
+    name: account.name_of(db, row.key().1),
+    is_removed: row.value().is_removed,
+  })
+
+  Register {
+    code: seat.class.code,
+    players: players.sorted_by(player => (player.is_removed, unicode.name_key(player.name))),
+  }
+}
+
+export mutation set_removed(
+  user: User,
+  edit db: State,
+  class_id: Text,
+  player_id: Text,
+  is_removed: Bool,
+) {
+  _ = access.tutors_seat(db, user, class_id)
+  if not db.players.has((class_id, player_id)) {
+    fail calls.not_found("They haven't joined this class.")
+  }
+
+  db.players.put((class_id, player_id), Player { is_removed })
+}
+
+// For when the code has got out. Those who have joined stay.
+export mutation renew_code(_user: User, class_id: Text) -> After<NewCode, ()> {
+  After(NewCode { class_id, code: class_code.random() })
+}
+
+data NewCode { class_id: Text, code: Text }
+
+NewCode is backend.Change {
+  fn save(self, user: User, edit db: State, edit _tx: Tx) {
+    seat = access.tutors_seat(db, user, @class_id)
+    db.classes.put(@class_id, Class { ..seat.class, code: @code })
+  }
+}
