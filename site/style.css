@@ -59,6 +59,8 @@ a.card { display: block; color: inherit; text-decoration: none; transition: bord
 a.card:hover { border-color: var(--primary) }
 h1, .class-card h2 { overflow-wrap: anywhere }
 .code { font: 600 1.6rem ui-monospace, "Liberation Mono", monospace; user-select: all }
+.chips-field { display: grid; gap: 0.4rem }
+.chips-field .chip { font: 1.1rem var(--font-verse) }
 
 .sections { display: flex; gap: clamp(0.8rem, 3.5vw, 1.75rem); margin-bottom: 1.5rem; overflow-x: auto; box-shadow: inset 0 -1px var(--border) }
 .sections a { padding: 0.6rem 0; border-bottom: 2px solid transparent; color: var(--muted-foreground); font-weight: 500; text-decoration: none }

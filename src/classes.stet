@@ -1,5 +1,8 @@
-// Opening a class, and the classes that someone is in.
+// Opening a class, listing its sounds, and the classes that someone is in.
+import calls { Edit }
 import server/backend { After, Staff, Tx, User }
+import ../share/alphabet { Alphabet, welsh }
+import ../share/sound_lists { SoundLists, lists_of }
 import ./access { Seat }
 import ./account
 import ./class_code
@@ -8,7 +11,14 @@ import ./state { Class, State }
 pub type ClassName = state.ClassName
 
 // `is_tutor` is about whoever asked.
-pub data ClassInfo { key id: Text, name: Text, tutor: Text, is_tutor: Bool, player_count: Int }
+pub data ClassInfo {
+  key id: Text,
+  name: Text,
+  tutor: Text,
+  is_tutor: Bool,
+  player_count: Int,
+  alphabet: Alphabet,
+}
 
 export query mine(user: User, db: State) -> List<ClassInfo> {
   access.class_ids(db, user).map(id => describe(db, access.seat(db, user, id)))
@@ -26,6 +36,7 @@ fn describe(db: State, seat: Seat) -> ClassInfo {
     tutor: account.name_of(db, seat.class.tutor_id),
     is_tutor: seat.is_tutor(),
     player_count: players.count(player => not player.is_removed),
+    alphabet: seat.class.alphabet,
   }
 }
 
@@ -39,7 +50,20 @@ data NewClass { name: ClassName, code: Text }
 NewClass is backend.Change {
   fn save(self, tutor: Staff, edit db: State, edit tx: Tx) -> Text {
     id = tx.new_id()
-    db.classes.insert(id, Class { name: @name, tutor_id: tutor.id, code: @code })
+    db.classes.insert(id, Class { name: @name, tutor_id: tutor.id, code: @code, alphabet: welsh })
     id
   }
+}
+
+export mutation set_sounds(
+  user: User,
+  edit db: State,
+  id: Text,
+  lists: Edit<SoundLists>,
+) -> SoundLists {
+  seat = access.tutors_seat(db, user, id)
+  typed = lists.over(lists_of(seat.class.alphabet))
+  alphabet = typed.to_alphabet() catch mistake { fail calls.invalid(mistake.message) }
+  db.classes.put(id, Class { ..seat.class, alphabet })
+  lists_of(alphabet)
 }

@@ -1,5 +1,6 @@
 import test_tabs { css }
-import server/scenarios { TestClient }
+import server/scenarios { TestClient, becomes_true }
+import ../share/sound_lists { Entries }
 import ./account { joined }
 import ./main { play }
 import ./people { invited }
@@ -31,6 +32,11 @@ pub fn Cast.remove(self, name: Str) {
   @tia.send(Server.players.set_removed(@id, player.id, true))
 }
 
+pub fn Cast.set_pairs(self, pairs: Entries) {
+  was = lists_of(@tia.send(Server.classes.info(@id)).alphabet)
+  _ = @tia.send(Server.classes.set_sounds(@id, Edit.of(was, SoundLists { ..was, pairs })))
+}
+
 test "a tutor opens a class, which nobody else is in" with test_tabs {
   play(() => {
     tab = invited("tia", :tutor).0.open_tab("/")
@@ -59,5 +65,47 @@ test "a stranger can't tell that a class exists, even if they're an admin" {
       expect stranger.send(Server.classes.info(cast.id)) fails e and e.kind is :not_found
       expect stranger.send(Server.players.register(cast.id)) fails e and e.kind is :not_found
     }
+  })
+}
+
+test "a pair that the tutor adds is one consonant on a player's desk" with test_tabs {
+  play(() => {
+    cast = monday_class()
+    (tia, ann) = (cast.tia.open_tab("/classes/{cast.id}"), cast.ann.open_tab("/classes/{cast.id}"))
+    ann.click("Sounds")
+    ann.type("Half line", "siop")
+    expect ann.texts(css("b.top")) == ["s", "p"] and not ann.is_visible("Save the sounds")
+
+    tia.click("Sounds")
+    tia.type("Pairs that count as one consonant", "SI")
+    tia.press("enter")
+    tia.click("Save the sounds")
+    expect becomes_true(5s, () => ann.texts(css("b.top")) == ["si", "p"])
+    expect ann.texts(css(".pairs span")) == ["ch", "dd", "ff", "ng", "ll", "ph", "rh", "th", "si"]
+    expect ann.texts(css(".vowels span")) == ["a", "e", "i", "o", "u", "w", "y"]
+  })
+}
+
+test "a mistake in the sounds is explained, and nothing is saved" with test_tabs {
+  play(() => {
+    cast = monday_class()
+    tab = cast.tia.open_tab("/classes/{cast.id}/sounds")
+    tab.type("Pairs that count as one consonant", "ngh")
+    tab.press("enter")
+    tab.click("Save the sounds")
+    expect tab.is_visible("A pair is two letters, and “ngh” isn't.")
+    expect cast.tia.send(Server.classes.info(cast.id)).alphabet == welsh
+  })
+}
+
+test "only the tutor changes the sounds, and not from a screen that's out of date" {
+  play(() => {
+    cast = monday_class()
+    change = Edit.of(lists_of(welsh), SoundLists { vowels: ["a"], pairs: [] })
+    expect cast.ann.send(Server.classes.set_sounds(cast.id, change)) fails e
+      and e.kind is :forbidden
+    cast.set_pairs(["ll"])
+    expect cast.tia.send(Server.classes.set_sounds(cast.id, change)) fails e
+      and e.code == "changed_elsewhere"
   })
 }

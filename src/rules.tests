@@ -1,5 +1,6 @@
 // These tests break each rule on purpose. The mutations never do, so nothing else would notice if a
 // rule were weakened or removed.
+import ../share/alphabet { welsh }
 
 // Tia is the tutor of a class in which Ann, Bo and Cy play. Rob has been removed from it.
 fn sample_state() -> State {
@@ -13,7 +14,7 @@ fn sample_state() -> State {
 }
 
 fn class_of(tutor_id: Str, code: Str = "NEW") -> Class {
-  Class { name: "Monday night", tutor_id, code }
+  Class { name: "Monday night", tutor_id, code, alphabet: welsh }
 }
 
 fn is_allowed(user_id: Str, role: Role = :player, make_edit: fn(edit State)) -> Bool {

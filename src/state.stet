@@ -5,6 +5,7 @@ part rules
 import server/members
 import server/saved_state
 import server/store
+import ../share/alphabet { Alphabet }
 import ./roles { Role }
 
 // A form shows the message that follows each `where`.
@@ -15,7 +16,7 @@ pub type ClassName = Text
   where not it.is_blank() and it.char_count() <= 60, "Enter a name of up to 60 characters."
 
 // Whoever has the `code` can join.
-pub data Class { name: ClassName, tutor_id: Text, code: Text }
+pub data Class { name: ClassName, tutor_id: Text, code: Text, alphabet: Alphabet }
 
 pub data ClassIndexes { tutor: store.Index<Text>, code: store.Index<Text> }
 

@@ -1,0 +1,78 @@
+// A class's vowels and pairs, which its tutor can edit, with a desk to try them on.
+import editing { Draft }
+import widgets/combobox { MultiSelect, Option }
+import widgets/toasts
+import ../../share/alphabet { Alphabet, welsh }
+import ../../share/sound_lists { SoundLists, lists_of }
+import ../../src/classes
+import ./class_frame { ClassFrame }
+import ./layout { Shell }
+import ./practice_screen { Desk, SoundKey }
+
+view SoundsScreen(id: Text) at "/classes/{id}/sounds" in Shell {
+  live info = await Server.classes.info(id)
+  var half_line = "Gardd y llan"
+
+  <ClassFrame info={@info} section={:sounds}/>
+  if @info.is_tutor { <SoundsEditor class_id={id} alphabet={@info.alphabet}/> }
+  <h2>"Try the class's sounds"</h2>
+  <div class="with-aside">
+    <Desk half_line={edit @half_line} alphabet={@info.alphabet}/>
+    <aside>
+      <SoundKey alphabet={@info.alphabet}/>
+      <p class="muted">
+        "Every other letter is a consonant. Capitals and accents make no difference. A space or a hyphen keeps two letters from being a pair."
+      </p>
+    </aside>
+  </div>
+}
+
+view SoundsEditor(class_id: Text, alphabet: Alphabet) {
+  live saved = lists_of(alphabet)
+  var draft = Draft.of(@saved)
+
+  <form
+    class="card"
+    edits={edit @draft}
+    key={class_id}
+    on.submit={
+      await Server.classes.set_sounds(class_id, form)
+      toasts.show("Saved. New rounds will use these sounds.", kind: :success)
+    }
+  >
+    <ChipsField
+      id="vowels"
+      label="Vowels"
+      entries={@draft.vowels.value() else []}
+      on.change={@draft.vowels.set(value)}
+    />
+    <ChipsField
+      id="pairs"
+      label="Pairs that count as one consonant"
+      entries={@draft.pairs.value() else []}
+      on.change={@draft.pairs.set(value)}
+    />
+    <p class="muted">
+      "Press Enter after each one. Rounds that have been set keep the sounds that they began with."
+    </p>
+    <div class="row">
+      <button class="primary">"Save the sounds"</button>
+      <button type="button" class="ghost" on.click={@draft.set(lists_of(welsh))}>
+        "Fill in the Welsh ones"
+      </button>
+    </div>
+  </form>
+}
+
+view ChipsField(id: HtmlName, label: Str, entries: List<Text>, on.change: List<Text>) {
+  <div class="chips-field">
+    <label for={id}>{label}</label>
+    <MultiSelect
+      id={id}
+      allows_custom={true}
+      options={[]}
+      chosen={entries.map(entry => Option { value: entry, label: entry })}
+      on.change={on.change(value.map(option => option.value))}
+    />
+  </div>
+}
