@@ -39,11 +39,14 @@ aside h2 { font-size: 1.15rem }
 
 .verse { font-family: var(--font-verse); font-size: 1.25rem; overflow-wrap: anywhere }
 input.verse { height: auto; padding-block: 0.5rem; font-size: 1.35rem }
+.marked { font-weight: 400 }
+.marked b { color: var(--primary-text) }
 .desk { --gap: 1.25rem }
 
 .sound-key { display: block }
-.sound-key dt { margin-bottom: 0.35rem; color: var(--muted-foreground); font-size: 0.85rem }
-.sound-key dd { display: flex; flex-wrap: wrap; gap: 0.25rem; margin: 0 0 0.9rem }
+.sound-key :is(dt, .muted) { margin-bottom: 0.35rem; color: var(--muted-foreground); font-size: 0.85rem }
+.sound-key dd { margin: 0 0 0.9rem }
+.vowels, .pairs { display: flex; flex-wrap: wrap; gap: 0.25rem }
 .sound-key span { min-width: 1.8rem; padding: 0.1rem 0.3rem; border-radius: 0.35rem; font: 1.05rem/1.5 var(--font-verse); text-align: center }
 .vowels span { background: var(--secondary); font-style: italic }
 .pairs span { background: var(--selected); color: var(--primary-text); font-weight: 700 }
@@ -66,6 +69,19 @@ h1, .class-card h2 { overflow-wrap: anywhere }
 .sections a { padding: 0.6rem 0; border-bottom: 2px solid transparent; color: var(--muted-foreground); font-weight: 500; text-decoration: none }
 .sections a:hover { color: var(--foreground) }
 .sections a[aria-current] { border-color: var(--primary); color: var(--foreground) }
+
+/* ## Rounds */
+
+.rounds { display: grid; gap: 0.6rem }
+.rounds:empty { display: none }
+.board > h2:not(:first-child) { margin-top: 1rem }
+a.round { display: flex; flex-wrap: wrap; align-items: center; justify-content: space-between; gap: 0.5rem 1rem; padding-block: 0.8rem }
+.round .verse { font-size: 1.5rem }
+
+.back { display: inline-flex; align-items: center; gap: 0.35rem; color: var(--muted-foreground); text-decoration: none }
+.back:hover { color: var(--foreground) }
+.round-heading { margin-bottom: 1.5rem }
+.round-heading h1 { font-size: clamp(2rem, 6vw, 3rem); letter-spacing: 0 }
 
 /* ## Signing in */
 

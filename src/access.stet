@@ -3,7 +3,9 @@
 import calls
 import server/backend { User }
 import ./class_code
-import ./state { Class, State }
+import ./state { Class, Round, State }
+
+// ## Classes
 
 // A user's place in a class. Only this module can make one, so no export can skip the check.
 pub check Seat {
@@ -49,6 +51,52 @@ pub fn class_to_join(db: State, user: User, code: Str) -> (Text, Class) {
     else fail calls.invalid("No class has that code. Ask your tutor for it.", field: "code")
   if db.players.get((id, user.id))?.is_removed == true { fail removed() }
   (id, class)
+}
+
+// ## Rounds
+
+// A tutor who sets a half line is still that round's tutor.
+pub type Part = tutor | setter | rival
+
+// A user's place in a round of one of their classes.
+pub check RoundSeat {
+  pub readonly user_id: Text,
+  pub readonly round_id: Text,
+  pub readonly round: Round,
+  pub readonly class: Class,
+}
+
+pub fn RoundSeat.part(self) -> Part {
+  if @class.tutor_id == @user_id { return :tutor }
+  if @round.setter_id == @user_id { :setter } else { :rival }
+}
+
+pub fn unfinished_round_ids(db: State, seat: Seat) -> List<Text> {
+  db.rounds.all_with_key(it => it.unfinished, seat.class_id).keys()
+}
+
+pub fn round(db: State, user: User, round_id: Str) -> RoundSeat {
+  saved = db.rounds.get(round_id) else fail not_found()
+  class = seat(db, user, saved.class_id).class
+  RoundSeat { user_id: user.id, round_id, round: saved, class }
+}
+
+pub type Action = take_back
+
+// Returns the seat if the user may do `action` in this round. Otherwise they're told why not.
+pub fn round_for(db: State, user: User, round_id: Str, action: Action) -> RoundSeat {
+  found = round(db, user, round_id)
+  if refusal(found, action) is some(reason) { fail calls.forbidden(reason) }
+  found
+}
+
+// The queries ask this too, so that the page offers only what the server would allow.
+pub fn refusal(seat: RoundSeat, action: Action) -> Str? { round_rules(action, seat.part()) }
+
+// The first row that matches wins.
+table round_rules(action: Action, part: Part) -> Str? {
+  :take_back | :rival => "Only its setter or the tutor can take back a half line."
+  :take_back | _      => none
 }
 
 fn not_found() -> calls.CallError {

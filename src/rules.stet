@@ -9,7 +9,7 @@ pub State is saved_state.Stored {
 
   fn rules(before: State, after: State, edit tx: saved_state.Tx) {
     // A new table won't compile until it's listed here.
-    State { names, classes, players } = after
+    State { names, classes, players, rounds } = after
     is_tutor = tx.role >= Role.tutor.rank()
 
     only_own_name = names.all_changes(before.names, (member_id, _, _) => member_id == tx.user_id)
@@ -26,6 +26,16 @@ pub State is saved_state.Stored {
       players.all_changes(before.players, (key, was, _) => before.may_change_player(tx, key, was)),
     )
     proved require kept_players
+
+    kept_rounds = tx.keeps_rule(
+      "a half line is set by someone in the class, with its sounds, and never changes",
+      rounds.all_changes(before.rounds, (_, was, now) => match (was, now) {
+        (none, some(round)) => before.may_set(tx, round)
+        (some(round), none) => before.may_take_back(tx, round)
+        else => was == now
+      }),
+    )
+    proved require kept_rounds
   }
 }
 
@@ -40,6 +50,20 @@ fn State.may_change_player(self, tx: saved_state.Tx, key: (Text, Text), was: Pla
   (class_id, player_id) = key
   is_tutor = @is_tutor_of(class_id, tx.user_id)
   if was is none { player_id == tx.user_id and not is_tutor } else { is_tutor }
+}
+
+fn State.may_set(self, tx: saved_state.Tx, round: Round) -> Bool {
+  round.setter_id == tx.user_id
+    and (@plays_in(round.class_id, tx.user_id) or @is_tutor_of(round.class_id, tx.user_id))
+    and @classes.get(round.class_id)?.alphabet == round.alphabet
+}
+
+fn State.may_take_back(self, tx: saved_state.Tx, round: Round) -> Bool {
+  round.setter_id == tx.user_id or @is_tutor_of(round.class_id, tx.user_id)
+}
+
+fn State.plays_in(self, class_id: Str, user_id: Str) -> Bool {
+  @players.get((class_id, user_id))?.is_removed == false
 }
 
 fn State.is_tutor_of(self, class_id: Str, user_id: Str) -> Bool {

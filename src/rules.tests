@@ -2,7 +2,8 @@
 // rule were weakened or removed.
 import ../share/alphabet { welsh }
 
-// Tia is the tutor of a class in which Ann, Bo and Cy play. Rob has been removed from it.
+// Tia is the tutor of a class in which Ann, Bo and Cy play. Rob has been removed from it. Ann has
+// set a half line.
 fn sample_state() -> State {
   var sample = State {}
   sample.classes.insert("class", class_of("tia", "OLD"))
@@ -10,7 +11,18 @@ fn sample_state() -> State {
     sample.players.insert(("class", id), Player { is_removed: id == "rob" })
   }
 
+  sample.rounds.insert("open", round_by("ann"))
   sample
+}
+
+fn round_by(setter_id: Str) -> Round {
+  Round {
+    class_id: "class",
+    setter_id,
+    half_line: "Gardd y llan",
+    alphabet: welsh,
+    closes_at: Moment.epoch() + 1h,
+  }
 }
 
 fn class_of(tutor_id: Str, code: Str = "NEW") -> Class {
@@ -46,4 +58,36 @@ test "people join for themselves, and only the tutor removes them or lets them b
   expect is_allowed("tia", db => db.players.put(("class", "rob"), Player {}))
   expect not is_allowed(each("ann", "rob"), db => db.players.put(("class", "rob"), Player {}))
   expect not is_allowed("rob", db => db.players.remove(("class", "rob")))
+}
+
+test "a half line is set by someone in the class, in their own name and with its sounds" {
+  for id in ["bo", "tia"] {
+    expect is_allowed(id, db => db.rounds.put("new", round_by(id)))
+  }
+
+  for id in ["rob", "mal"] {
+    expect not is_allowed(id, db => db.rounds.put("new", round_by(id)))
+  }
+
+  expect not is_allowed("bo", db => db.rounds.put("new", round_by("ann")))
+  no_pairs = Round { ..round_by("bo"), alphabet: Alphabet { ..welsh, pairs: [] } }
+  expect not is_allowed("bo", db => db.rounds.put("new", no_pairs))
+}
+
+test "a round's terms never change" {
+  round = round_by("ann")
+  changed = each(
+    Round { ..round, half_line: "Bore oer" },
+    Round { ..round, setter_id: "bo" },
+    Round { ..round, class_id: "other" },
+    Round { ..round, alphabet: Alphabet { ..welsh, pairs: [] } },
+    Round { ..round, closes_at: round.closes_at + 1h },
+  )
+
+  expect not is_allowed(each("ann", "tia"), db => db.rounds.put("open", changed))
+}
+
+test "only its setter or the tutor takes back a half line" {
+  expect is_allowed(each("ann", "tia"), db => db.rounds.remove("open"))
+  expect not is_allowed("bo", db => db.rounds.remove("open"))
 }

@@ -6,6 +6,7 @@ import server/members
 import server/saved_state
 import server/store
 import ../share/alphabet { Alphabet }
+import ../share/round_terms { Verse }
 import ./roles { Role }
 
 // A form shows the message that follows each `where`.
@@ -38,6 +39,21 @@ pub PlayerIndexes is store.Indexes<(Text, Text), Player> {
   }
 }
 
+// A round keeps its own copy of the class's alphabet, so that an answer which passed always will.
+pub data Round {
+  class_id: Text,
+  setter_id: Text,
+  half_line: Verse,
+  alphabet: Alphabet,
+  closes_at: Moment,
+}
+
+pub data RoundIndexes { unfinished: store.Index<Text> }
+
+pub RoundIndexes is store.Indexes<Text, Round> {
+  fn add_keys(edit self, _id: Text, round: Round) { @unfinished.add(round.class_id) }
+}
+
 pub type State {
   // By user id. Show these to others, and not email addresses.
   pub names: store.Table<Text, UserName> = store.Table(),
@@ -45,6 +61,7 @@ pub type State {
 
   // By class id and user id.
   pub players: store.Table<(Text, Text), Player, store.InMemory, PlayerIndexes> = store.Table(),
+  pub rounds: store.Table<Text, Round, store.InMemory, RoundIndexes> = store.Table(),
 }
 
 pub State is store.Tables

@@ -10,6 +10,7 @@ import ./people_screen
 import ./players_screen
 import ./practice_screen
 import ./reset_screens
+import ./round_screen
 import ./sounds_screen
 import ./welcome { Welcome }
 

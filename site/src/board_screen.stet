@@ -1,10 +1,18 @@
-// A class's first screen.
+// A class's first screen has its rounds, and the form for setting another.
+import widgets/relative_time { RelativeTime }
+import widgets/toasts
+import ../../share/alphabet { Alphabet }
+import ../../share/round_terms { Span }
+import ../../share/sounds
 import ../../src/classes
+import ../../src/rounds { RoundCard }
 import ./class_frame { ClassFrame }
-import ./layout { Shell }
+import ./layout { Shell, VerseField }
+import ./verse { Verse }
 
 view BoardScreen(id: Text) at "/classes/{id}" in Shell {
   live info = await Server.classes.info(id)
+  live board = await Server.rounds.board(id)
 
   <ClassFrame info={@info} section={:rounds}/>
   if @info.is_tutor and @info.player_count == 0 {
@@ -14,4 +22,60 @@ view BoardScreen(id: Text) at "/classes/{id}" in Shell {
       </span>
     </p>
   }
+  <div class="with-aside">
+    <div class="stack board">
+      <h2>"Open for answers"</h2>
+      <div class="rounds open">
+        for card in @board.open { <RoundLink card={card}/> }
+      </div>
+      if @board.open.is_empty() {
+        <p class="empty">"No half line is waiting for an answer. Why not set one?"</p>
+      }
+    </div>
+    <aside><SetForm class_id={id} alphabet={@info.alphabet}/></aside>
+  </div>
+}
+
+view RoundLink(card: RoundCard) {
+  <a class="card round" href="/rounds/{card.id}">
+    <div>
+      <p class="verse"><Verse text={card.half_line} alphabet={card.alphabet}/></p>
+      <small class="muted">
+        "Set by {card.setter} · closes " <RelativeTime at={card.closes_at}/>
+      </small>
+    </div>
+  </a>
+}
+
+view SetForm(class_id: Text, alphabet: Alphabet) {
+  var half_line = ""
+  var span = Span.three_days
+  live consonants = sounds.consonants(@half_line, alphabet)
+
+  <form
+    class="card"
+    on.submit={
+      _ = await Server.rounds.set(class_id, @half_line, @span)
+      @half_line = ""
+      toasts.show("Your half line is set.", kind: :success)
+    }
+  >
+    <h2>"Set a half line"</h2>
+    <VerseField label="Half line" name="half_line" value={edit @half_line} required/>
+    if not @consonants.is_empty() {
+      <div class="sound-key">
+        <p class="muted">"Rivals will have to answer"</p>
+        <p class="pairs">
+          for i, name in @consonants key i { <span>{name}</span> }
+        </p>
+      </div>
+    }
+    <label>
+      "Open for"
+      <select value={edit @span}>
+        for choice in Span.all { <option value={choice.name}>{choice.label}</option> }
+      </select>
+    </label>
+    <button class="primary">"Set it"</button>
+  </form>
 }

@@ -1,0 +1,13 @@
+// What a setter chooses.
+
+// A half line or an answer. A blank one is refused for its lack of consonants.
+pub type Verse = Text where it.char_count() <= 80, "Keep it to 80 characters."
+
+// How long a round is open.
+pub table Span | label: Str   | length: Duration {
+  ten_minutes  | "10 minutes" | 10m
+  hour         | "An hour"    | 1h
+  day          | "A day"      | 24h
+  three_days   | "Three days" | 72h
+  week         | "A week"     | 168h
+}

@@ -1,0 +1,77 @@
+// Setting a half line, and the rounds that a class has under way.
+import calls
+import server/backend { Tx, User }
+import ../share/alphabet { Alphabet }
+import ../share/round_terms { Span, Verse }
+import ../share/sounds
+import ./access { Part, RoundSeat }
+import ./account
+import ./state { Round, State }
+
+// What everyone in a class may know of a round. `part` is that of whoever asked.
+pub data RoundCard {
+  key id: Text,
+  half_line: Text,
+  alphabet: Alphabet,
+  setter: Text,
+  closes_at: Moment,
+  part: Part,
+}
+
+pub fn card(db: State, seat: RoundSeat) -> RoundCard {
+  RoundCard {
+    id: seat.round_id,
+    half_line: seat.round.half_line,
+    alphabet: seat.round.alphabet,
+    setter: account.name_of(db, seat.round.setter_id),
+    closes_at: seat.round.closes_at,
+    part: seat.part(),
+  }
+}
+
+// The round that closes soonest comes first.
+pub data Board { open: List<RoundCard> }
+
+export query board(user: User, db: State, class_id: Text) -> Board {
+  ids = access.unfinished_round_ids(db, access.seat(db, user, class_id))
+  cards = ids.map(id => card(db, access.round(db, user, id)))
+  Board { open: cards.sorted_by(it => it.closes_at) }
+}
+
+pub data RoundPage { card: RoundCard, class_id: Text, class_name: Text, may_take_back: Bool }
+
+export query one(user: User, db: State, id: Text) -> RoundPage {
+  seat = access.round(db, user, id)
+  RoundPage {
+    card: card(db, seat),
+    class_id: seat.round.class_id,
+    class_name: seat.class.name,
+    may_take_back: access.refusal(seat, :take_back) is none,
+  }
+}
+
+// Returns the new round's id.
+export mutation set(
+  user: User,
+  edit db: State,
+  edit tx: Tx,
+  class_id: Text,
+  half_line: Verse,
+  span: Span,
+) -> Text {
+  alphabet = access.seat(db, user, class_id).class.alphabet
+  if sounds.consonants(half_line, alphabet).is_empty() {
+    fail calls.invalid("A half line needs at least one consonant to answer.", field: "half_line")
+  }
+
+  id = tx.new_id()
+  closes_at = tx.now + span.length
+  db.rounds.insert(id, Round { class_id, setter_id: user.id, half_line, alphabet, closes_at })
+  id
+}
+
+// A half line never changes, so this is how a slip of the pen is put right.
+export mutation take_back(user: User, edit db: State, id: Text) {
+  _ = access.round_for(db, user, id, :take_back)
+  db.rounds.remove(id)
+}

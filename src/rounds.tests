@@ -1,0 +1,79 @@
+import test_tabs { css }
+import server/scenarios
+import ./account { joined }
+import ./classes { Cast, monday_class }
+import ./main { play }
+
+with scenarios
+
+// Ann sets a half line whose consonants are g r dd ll n. This returns the round's id.
+pub fn garden_round(cast: Cast, span: Span = :day) -> Text {
+  cast.ann.send(Server.rounds.set(cast.id, "Gardd y llan", span))
+}
+
+test "a player sets half lines, and the one that closes soonest is listed first" with test_tabs {
+  play(() => {
+    cast = monday_class()
+    tab = cast.ann.open_tab("/classes/{cast.id}")
+    expect tab.is_visible("No half line is waiting for an answer. Why not set one?")
+    tab.type("Half line", "Gardd y llan")
+    expect tab.texts(css("form .pairs span")) == ["g", "r", "dd", "ll", "n"]
+    tab.click("Set it")
+    tab.type("Half line", "Bore oer")
+    tab.type("Open for", "hour")
+    tab.click("Set it")
+
+    rival = cast.bo.open_tab("/classes/{cast.id}")
+    expect rival.texts(css(".open .verse")) == ["Bore oer", "Gardd y llan"]
+    expect rival.texts(css(".open .verse b")) == ["B", "r", "r", "G", "r", "dd", "ll", "n"]
+    expect rival.texts(css(".open time")) == ["in 59 minutes", "in 2 days"]  // These round down.
+  })
+}
+
+test "a half line needs a consonant, and what was typed stays" with test_tabs {
+  play(() => {
+    cast = monday_class()
+    tab = cast.ann.open_tab("/classes/{cast.id}")
+    tab.type("Half line", "a wy")
+    tab.click("Set it")
+    expect tab.is_visible("A half line needs at least one consonant to answer.")
+    expect tab.value("Half line") == "a wy" and tab.count(css(".round")) == 0
+  })
+}
+
+test "a half line is set once, whatever the network does" with test_tabs {
+  play(() => {
+    cast = monday_class()
+    tab = cast.ann.open_tab("/classes/{cast.id}")
+    tab.type("Half line", "Bore oer")
+    tab.set_network(each(:lost_request(1), :lost_reply(1), :repeat(5s)))
+    tab.click("Set it")
+    scenarios.wait(45s)
+    expect tab.texts(css(".open .verse")) == ["Bore oer"] and tab.value("Half line") == ""
+  })
+}
+
+test "its setter or the tutor can take a half line back, but a rival can't" with test_tabs {
+  play(() => {
+    cast = monday_class()
+    for person in [copy cast.ann, copy cast.tia] {
+      id = garden_round(cast)
+      expect not cast.bo.open_tab("/rounds/{id}").is_visible("Take back the half line")
+      expect cast.bo.send(Server.rounds.take_back(id)) fails e and e.kind is :forbidden
+      tab = person.open_tab("/rounds/{id}")
+      tab.click("Take back the half line")
+      tab.click("Take it back")
+      expect tab.address() == "/classes/{cast.id}" and tab.count(css(".round")) == 0
+    }
+  })
+}
+
+test "a stranger can't see a round, or set one" {
+  play(() => {
+    (cast, mal) = (monday_class(), joined("mal"))
+    id = garden_round(cast)
+    expect mal.send(Server.rounds.one(id)) fails e and e.kind is :not_found
+    expect mal.send(Server.rounds.board(cast.id)) fails e and e.kind is :not_found
+    expect mal.send(Server.rounds.set(cast.id, "Bore oer", :day)) fails e and e.kind is :not_found
+  })
+}
