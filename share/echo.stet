@@ -1,5 +1,6 @@
 // Whether an answer has the same consonants as its half line, and if not, where they part.
 import ./alphabet { Alphabet }
+import ./letters
 import ./sounds
 
 // What's wrong at the first unmatched sound.
@@ -56,3 +57,9 @@ pub fn Mismatch.explain(self) -> Text {
     :extra(found) => "Consonant {number}, “{found}”, is one more than the half line has."
   }
 }
+
+// Answers with the same wording differ only in capitals, accents, spacing or punctuation.
+pub fn wording(typed: Str) -> Text { letters.words(typed).join(" ") }
+
+// A repeat of the half line has no unmatched sound, so it passes, and is left to the tutor.
+pub fn is_repeat(half_line: Str, answer: Str) -> Bool { wording(half_line) == wording(answer) }

@@ -83,6 +83,10 @@ a.round { display: flex; flex-wrap: wrap; align-items: center; justify-content: 
 .round-heading { margin-bottom: 1.5rem }
 .round-heading h1 { font-size: clamp(2rem, 6vw, 3rem); letter-spacing: 0 }
 
+.tally { font: 1.5rem var(--font-verse) }
+.seal { align-items: center }
+.seal .verse { font-size: 1.1rem }
+
 /* ## Signing in */
 
 .welcome { display: grid; gap: 3rem; align-items: center; padding-block: 2rem; --gap: 1.25rem }

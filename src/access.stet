@@ -81,22 +81,30 @@ pub fn round(db: State, user: User, round_id: Str) -> RoundSeat {
   RoundSeat { user_id: user.id, round_id, round: saved, class }
 }
 
-pub type Action = take_back
+pub type Action = answer | take_back
 
 // Returns the seat if the user may do `action` in this round. Otherwise they're told why not.
 pub fn round_for(db: State, user: User, round_id: Str, action: Action) -> RoundSeat {
   found = round(db, user, round_id)
-  if refusal(found, action) is some(reason) { fail calls.forbidden(reason) }
+  if refusal(db, found, action) is some(reason) { fail calls.forbidden(reason) }
   found
 }
 
 // The queries ask this too, so that the page offers only what the server would allow.
-pub fn refusal(seat: RoundSeat, action: Action) -> Str? { round_rules(action, seat.part()) }
+pub fn refusal(db: State, seat: RoundSeat, action: Action) -> Str? {
+  round_rules(action, seat.part(), is_answered: db.answer_count(seat) > 0)
+}
+
+pub const too_late = "This round has closed, so its answers can't change."
 
 // The first row that matches wins.
-table round_rules(action: Action, part: Part) -> Str? {
-  :take_back | :rival => "Only its setter or the tutor can take back a half line."
-  :take_back | _      => none
+table round_rules(action: Action, part: Part, is_answered: Bool) -> Str? {
+  :answer    | :tutor  | _     => "The tutor judges the answers, so can't send one."
+  :answer    | :setter | _     => "You can't answer your own half line."
+  :answer    | :rival  | _     => none
+  :take_back | :rival  | _     => "Only its setter or the tutor can take back a half line."
+  :take_back | _       | true  => "Someone has answered it, so it can't be taken back."
+  :take_back | _       | false => none
 }
 
 fn not_found() -> calls.CallError {

@@ -4,18 +4,20 @@ import server/backend { Tx, User }
 import ../share/alphabet { Alphabet }
 import ../share/round_terms { Span, Verse }
 import ../share/sounds
-import ./access { Part, RoundSeat }
+import ./access { Action, Part, RoundSeat }
 import ./account
 import ./state { Round, State }
 
-// What everyone in a class may know of a round. `part` is that of whoever asked.
+// What everyone in a class may know of a round. `part` and `has_answered` are about whoever asked.
 pub data RoundCard {
   key id: Text,
   half_line: Text,
   alphabet: Alphabet,
   setter: Text,
   closes_at: Moment,
+  answer_count: Int,
   part: Part,
+  has_answered: Bool,
 }
 
 pub fn card(db: State, seat: RoundSeat) -> RoundCard {
@@ -25,7 +27,9 @@ pub fn card(db: State, seat: RoundSeat) -> RoundCard {
     alphabet: seat.round.alphabet,
     setter: account.name_of(db, seat.round.setter_id),
     closes_at: seat.round.closes_at,
+    answer_count: db.answer_count(seat),
     part: seat.part(),
+    has_answered: db.own_answer(seat) is not none,
   }
 }
 
@@ -38,7 +42,13 @@ export query board(user: User, db: State, class_id: Text) -> Board {
   Board { open: cards.sorted_by(it => it.closes_at) }
 }
 
-pub data RoundPage { card: RoundCard, class_id: Text, class_name: Text, may_take_back: Bool }
+pub data RoundPage {
+  card: RoundCard,
+  class_id: Text,
+  class_name: Text,
+  own_answer: Verse?,
+  allowed: List<Action>,
+}
 
 export query one(user: User, db: State, id: Text) -> RoundPage {
   seat = access.round(db, user, id)
@@ -46,7 +56,8 @@ export query one(user: User, db: State, id: Text) -> RoundPage {
     card: card(db, seat),
     class_id: seat.round.class_id,
     class_name: seat.class.name,
-    may_take_back: access.refusal(seat, :take_back) is none,
+    own_answer: db.own_answer(seat),
+    allowed: Action.all.filter(action => access.refusal(db, seat, action) is none),
   }
 }
 

@@ -9,7 +9,7 @@ pub State is saved_state.Stored {
 
   fn rules(before: State, after: State, edit tx: saved_state.Tx) {
     // A new table won't compile until it's listed here.
-    State { names, classes, players, rounds } = after
+    State { names, classes, players, rounds, answers } = after
     is_tutor = tx.role >= Role.tutor.rank()
 
     only_own_name = names.all_changes(before.names, (member_id, _, _) => member_id == tx.user_id)
@@ -36,6 +36,29 @@ pub State is saved_state.Stored {
       }),
     )
     proved require kept_rounds
+
+    kept_answered_rounds = tx.keeps_rule(
+      "a round that has an answer isn't removed",
+      rounds.all_changes(
+        before.rounds,
+        (id, _, now) => now is not none or answers.count_under(id) == 0,
+      ),
+    )
+    proved require kept_answered_rounds
+
+    kept_authors = tx.keeps_rule(
+      "only a rival answers, in their own name, and only while the round is open",
+      answers.all_changes(before.answers, (key, _, _) => before.may_change_answer(tx, key)),
+    )
+    proved require kept_authors
+
+    kept_echoes = tx.keeps_rule(
+      "only an answer that passes is saved",
+      answers.all_changes(before.answers, (key, _, now) => {
+        if now is some(answer) { after.passes(key.0, answer) } else { true }
+      }),
+    )
+    proved require kept_echoes
   }
 }
 
@@ -60,6 +83,21 @@ fn State.may_set(self, tx: saved_state.Tx, round: Round) -> Bool {
 
 fn State.may_take_back(self, tx: saved_state.Tx, round: Round) -> Bool {
   round.setter_id == tx.user_id or @is_tutor_of(round.class_id, tx.user_id)
+}
+
+fn State.may_change_answer(self, tx: saved_state.Tx, key: (Text, Text)) -> Bool {
+  (round_id, author_id) = key
+  round = @rounds.get(round_id) else return false
+  author_id == tx.user_id
+    and @plays_in(round.class_id, author_id)
+    and not @is_tutor_of(round.class_id, author_id)
+    and author_id != round.setter_id
+    and tx.now < round.closes_at
+}
+
+fn State.passes(self, round_id: Str, answer: Str) -> Bool {
+  round = @rounds.get(round_id) else return false
+  sounds.consonants(answer, round.alphabet) == sounds.consonants(round.half_line, round.alphabet)
 }
 
 fn State.plays_in(self, class_id: Str, user_id: Str) -> Bool {

@@ -3,7 +3,7 @@
 import ../share/alphabet { welsh }
 
 // Tia is the tutor of a class in which Ann, Bo and Cy play. Rob has been removed from it. Ann has
-// set a half line.
+// set two half lines, and Bo has answered one.
 fn sample_state() -> State {
   var sample = State {}
   sample.classes.insert("class", class_of("tia", "OLD"))
@@ -12,6 +12,8 @@ fn sample_state() -> State {
   }
 
   sample.rounds.insert("open", round_by("ann"))
+  sample.rounds.insert("answered", round_by("ann"))
+  sample.answers.insert(("answered", "bo"), "gwyrdd y llwyn")
   sample
 }
 
@@ -29,9 +31,15 @@ fn class_of(tutor_id: Str, code: Str = "NEW") -> Class {
   Class { name: "Monday night", tutor_id, code, alphabet: welsh }
 }
 
-fn is_allowed(user_id: Str, role: Role = :player, make_edit: fn(edit State)) -> Bool {
+fn is_allowed(
+  user_id: Str,
+  role: Role = :player,
+  after_wait: Duration = 0s,
+  make_edit: fn(edit State),
+) -> Bool {
   before = sample_state()
-  var after = copy before, tx = saved_state.fake_tx(user_id, Moment.epoch(), role.rank())
+  var after = copy before
+  var tx = saved_state.fake_tx(user_id, Moment.epoch() + after_wait, role.rank())
   make_edit(edit after)
   saved_state.run_rules(before, after, edit tx)
   tx.broken_rule is none
@@ -90,4 +98,33 @@ test "a round's terms never change" {
 test "only its setter or the tutor takes back a half line" {
   expect is_allowed(each("ann", "tia"), db => db.rounds.remove("open"))
   expect not is_allowed("bo", db => db.rounds.remove("open"))
+}
+
+test "a round that has an answer isn't removed" {
+  expect not is_allowed(each("ann", "tia"), db => db.rounds.remove("answered"))
+}
+
+test "only a rival answers, in their own name" {
+  expect is_allowed("cy", db => db.answers.put(("open", "cy"), "gwyrdd y llyn"))
+  for id in ["ann", "tia", "rob", "mal"] {
+    expect not is_allowed(id, db => db.answers.put(("open", id), "gwyrdd y llyn"))
+  }
+
+  for id in ["cy", "tia"] {
+    expect not is_allowed(id, db => db.answers.put(("answered", "bo"), "gwyrdd y llyn"))
+    expect not is_allowed(id, db => db.answers.remove(("answered", "bo")))
+  }
+}
+
+test "an answer changes only before the closing time" {
+  expect is_allowed("bo", after_wait: 1h - 1ms, db => db.answers.remove(("answered", "bo")))
+  expect not is_allowed("bo", after_wait: 1h, db => db.answers.remove(("answered", "bo")))
+  expect not is_allowed("bo", after_wait: 1h, db => db.answers.put(("open", "bo"), "gwyrdd y llyn"))
+}
+
+test "only an answer that passes is saved" {
+  expect not is_allowed(
+    "bo",
+    db => db.answers.put((each("open", "answered"), "bo"), "gwyrdd y lôn"),
+  )
 }

@@ -1,12 +1,15 @@
 // What the server saves. Rows are held in memory, and each change is synced to a log on disk before
 // the reply is sent.
 part rules
+part sealed
 
 import server/members
 import server/saved_state
 import server/store
 import ../share/alphabet { Alphabet }
 import ../share/round_terms { Verse }
+import ../share/sounds
+import ./access { RoundSeat }
 import ./roles { Role }
 
 // A form shows the message that follows each `where`.
@@ -62,6 +65,9 @@ pub type State {
   // By class id and user id.
   pub players: store.Table<(Text, Text), Player, store.InMemory, PlayerIndexes> = store.Table(),
   pub rounds: store.Table<Text, Round, store.InMemory, RoundIndexes> = store.Table(),
+
+  // By round id and author's id. Other modules have to go through sealed.stet.
+  answers: store.Table<(Text, Text), Verse> = store.Table(),
 }
 
 pub State is store.Tables

@@ -44,7 +44,23 @@ view RoundLink(card: RoundCard) {
         "Set by {card.setter} · closes " <RelativeTime at={card.closes_at}/>
       </small>
     </div>
+    <div class="row">
+      <small class="muted count">{card.answer_count.with_noun("answer", "answers")}</small>
+      <PartBadge card={card}/>
+    </div>
   </a>
+}
+
+view PartBadge(card: RoundCard) {
+  match card.part {
+    :rival => if card.has_answered {
+      <span class="badge">"You've answered"</span>
+    } else {
+      <span class="badge primary">"Your turn"</span>
+    }
+    :setter => <span class="badge">"Yours"</span>
+    :tutor => {}
+  }
 }
 
 view SetForm(class_id: Text, alphabet: Alphabet) {

@@ -66,7 +66,13 @@ fn spelled(half: Half) -> Text {
 pub view Outcome(half_line: Str, answer: Str, alphabet: Alphabet) {
   <div class="outcome" role="status">
     match echo.check(half_line, answer, alphabet) {
-      none => <p class="success"><Icon name={icons.circle_check}/>"Every consonant is answered."</p>
+      none => if echo.is_repeat(half_line, answer) {
+        <p class="warning">
+          <Icon name={icons.repeat}/>"This passes, but it only repeats the half line."
+        </p>
+      } else {
+        <p class="success"><Icon name={icons.circle_check}/>"Every consonant is answered."</p>
+      }
       some(mismatch) => if mismatch.fault is :missing(_) {
         <p class="muted"><Icon name={icons.circle_dashed}/>{mismatch.explain()}</p>
       } else {

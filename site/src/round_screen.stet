@@ -4,8 +4,10 @@ import locale
 import router
 import widgets/dialog
 import ../../share/letters
-import ../../src/rounds { RoundPage }
+import ../../src/rounds { RoundCard, RoundPage }
+import ./answer_form { AnswerForm }
 import ./layout { Shell }
+import ./line_up { LineUp }
 import ./practice_screen { SoundKey }
 import ./verse { Verse }
 
@@ -22,12 +24,34 @@ view RoundScreen(id: Text) at "/rounds/{id}" in Shell {
     <p>"Set by {@card.setter} · closes {locale.date_time(@card.closes_at)}"</p>
   </hgroup>
   <div class="with-aside">
-    <div class="stack"></div>
+    <div class="stack">
+      if @round.allowed.has(:answer) {
+        <AnswerForm card={@card} saved={@round.own_answer else ""}/>
+      } else {
+        <Onlooker card={@card}/>
+      }
+    </div>
     <aside class="stack">
+      <p class="tally">"{@card.answer_count.with_noun("answer", "answers")} so far"</p>
       <h2>"This round's sounds"</h2>
       <SoundKey alphabet={@card.alphabet}/>
-      if @round.may_take_back { <TakeBackButton round={@round}/> }
+      if @round.allowed.has(:take_back) { <TakeBackButton round={@round}/> }
     </aside>
+  </div>
+}
+
+// The setter and the tutor can only wait while a round is open.
+view Onlooker(card: RoundCard) {
+  <div class="card"><LineUp half_line={card.half_line} answer="" alphabet={card.alphabet}/></div>
+  <div class="alert seal">
+    <Icon name={icons.lock}/>
+    <p>
+      if card.part is :tutor {
+        "You'll read the answers, without their authors' names, once the round has closed."
+      } else {
+        "This half line is yours. You'll see the answers when the tutor has picked a winner."
+      }
+    </p>
   </div>
 }
 

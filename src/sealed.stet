@@ -1,0 +1,17 @@
+// The only way to the answers. Their table is private to this module, keys and all, since who wrote
+// an answer is as much a secret as what it says. Each function needs a seat in the round.
+part of state
+
+pub fn State.answer_count(self, seat: RoundSeat) -> Int { @answers.count_under(seat.round_id) }
+
+pub fn State.own_answer(self, seat: RoundSeat) -> Verse? {
+  @answers.get((seat.round_id, seat.user_id))
+}
+
+pub fn State.put_own_answer(edit self, seat: RoundSeat, answer: Verse) {
+  @answers.put((seat.round_id, seat.user_id), answer)
+}
+
+pub fn State.remove_own_answer(edit self, seat: RoundSeat) {
+  @answers.remove((seat.round_id, seat.user_id))
+}
