@@ -72,9 +72,9 @@ h1, .class-card h2 { overflow-wrap: anywhere }
 
 /* ## Rounds */
 
-.rounds { display: grid; gap: 0.6rem }
-.rounds:empty { display: none }
-.board > h2:not(:first-child) { margin-top: 1rem }
+.board { --gap: 1.75rem }
+.shelf { display: grid; gap: 0.6rem }
+.badge.urgent { background: var(--primary); color: var(--primary-foreground) }
 a.round { display: flex; flex-wrap: wrap; align-items: center; justify-content: space-between; gap: 0.5rem 1rem; padding-block: 0.8rem }
 .round .verse { font-size: 1.5rem }
 

@@ -3,7 +3,7 @@
 import calls
 import server/backend { User }
 import ./class_code
-import ./state { Class, Round, State }
+import ./state { Class, Round, Stage, State }
 
 // ## Classes
 
@@ -35,7 +35,7 @@ pub fn seat(db: State, user: User, class_id: Str) -> Seat {
 
 pub fn tutors_seat(db: State, user: User, class_id: Str) -> Seat {
   found = seat(db, user, class_id)
-  if not found.is_tutor() { fail calls.forbidden("Only the class's tutor can do that.") }
+  if not found.is_tutor() { fail calls.forbidden(only_tutor) }
   found
 }
 
@@ -75,13 +75,18 @@ pub fn unfinished_round_ids(db: State, seat: Seat) -> List<Text> {
   db.rounds.all_with_key(it => it.unfinished, seat.class_id).keys()
 }
 
+// The one that ended last comes first.
+pub fn finished_round_ids(db: State, seat: Seat, limit: Size) -> List<Text> {
+  db.rounds.all_by(it => it.finished).under(seat.class_id).reversed().limit(limit).keys()
+}
+
 pub fn round(db: State, user: User, round_id: Str) -> RoundSeat {
   saved = db.rounds.get(round_id) else fail not_found()
   class = seat(db, user, saved.class_id).class
   RoundSeat { user_id: user.id, round_id, round: saved, class }
 }
 
-pub type Action = answer | take_back
+pub type Action = answer | take_back | close | call_off
 
 // Returns the seat if the user may do `action` in this round. Otherwise they're told why not.
 pub fn round_for(db: State, user: User, round_id: Str, action: Action) -> RoundSeat {
@@ -92,19 +97,31 @@ pub fn round_for(db: State, user: User, round_id: Str, action: Action) -> RoundS
 
 // The queries ask this too, so that the page offers only what the server would allow.
 pub fn refusal(db: State, seat: RoundSeat, action: Action) -> Str? {
-  round_rules(action, seat.part(), is_answered: db.answer_count(seat) > 0)
+  round_rules(
+    action,
+    seat.part(),
+    seat.round.stage,
+    is_answered: db.answer_count(seat.round_id) > 0,
+  )
 }
 
+const only_tutor = "Only the class's tutor can do that."
 pub const too_late = "This round has closed, so its answers can't change."
 
 // The first row that matches wins.
-table round_rules(action: Action, part: Part, is_answered: Bool) -> Str? {
-  :answer    | :tutor  | _     => "The tutor judges the answers, so can't send one."
-  :answer    | :setter | _     => "You can't answer your own half line."
-  :answer    | :rival  | _     => none
-  :take_back | :rival  | _     => "Only its setter or the tutor can take back a half line."
-  :take_back | _       | true  => "Someone has answered it, so it can't be taken back."
-  :take_back | _       | false => none
+table round_rules(action: Action, part: Part, stage: Stage, is_answered: Bool) -> Str? {
+  :answer    | :tutor            | _                 | _     => "The tutor judges the answers, so can't send one."
+  :answer    | :setter           | _                 | _     => "You can't answer your own half line."
+  :answer    | :rival            | :open             | _     => none
+  :answer    | :rival            | _                 | _     => too_late
+  :take_back | :rival            | _                 | _     => "Only its setter or the tutor can take back a half line."
+  :take_back | _                 | _                 | true  => "Someone has answered it, so it can't be taken back."
+  :take_back | _                 | _                 | false => none
+  _          | :setter or :rival | _                 | _     => only_tutor
+  :close     | :tutor            | :open             | _     => none
+  :close     | :tutor            | _                 | _     => "This round has already closed."
+  :call_off  | :tutor            | :open or :judging | _     => none
+  :call_off  | :tutor            | _                 | _     => "This round has already ended."
 }
 
 fn not_found() -> calls.CallError {

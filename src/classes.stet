@@ -48,9 +48,9 @@ export mutation open(_: Staff, name: ClassName) -> After<NewClass, Text> {
 data NewClass { name: ClassName, code: Text }
 
 NewClass is backend.Change {
-  fn save(self, tutor: Staff, edit db: State, edit tx: Tx) -> Text {
+  fn save(self, _tutor: Staff, edit db: State, edit tx: Tx) -> Text {
     id = tx.new_id()
-    db.classes.insert(id, Class { name: @name, tutor_id: tutor.id, code: @code, alphabet: welsh })
+    db.classes.insert(id, Class { name: @name, tutor_id: tx.user_id, code: @code, alphabet: welsh })
     id
   }
 }

@@ -6,7 +6,7 @@ import ../share/round_terms { Span, Verse }
 import ../share/sounds
 import ./access { Action, Part, RoundSeat }
 import ./account
-import ./state { Round, State }
+import ./state { Round, Stage, State }
 
 // What everyone in a class may know of a round. `part` and `has_answered` are about whoever asked.
 pub data RoundCard {
@@ -15,6 +15,8 @@ pub data RoundCard {
   alphabet: Alphabet,
   setter: Text,
   closes_at: Moment,
+  stage: Stage,
+  since: Moment,
   answer_count: Int,
   part: Part,
   has_answered: Bool,
@@ -27,19 +29,32 @@ pub fn card(db: State, seat: RoundSeat) -> RoundCard {
     alphabet: seat.round.alphabet,
     setter: account.name_of(db, seat.round.setter_id),
     closes_at: seat.round.closes_at,
-    answer_count: db.answer_count(seat),
+    stage: seat.round.stage,
+    since: seat.round.since,
+    answer_count: db.answer_count(seat.round_id),
     part: seat.part(),
     has_answered: db.own_answer(seat) is not none,
   }
 }
 
-// The round that closes soonest comes first.
-pub data Board { open: List<RoundCard> }
+pub data Board { open: List<RoundCard>, judging: List<RoundCard>, finished: List<RoundCard> }
 
+const finished_on_board = 5
+
+// The round that closes soonest comes first, and so does the one that has waited longest for a
+// winner.
 export query board(user: User, db: State, class_id: Text) -> Board {
-  ids = access.unfinished_round_ids(db, access.seat(db, user, class_id))
-  cards = ids.map(id => card(db, access.round(db, user, id)))
-  Board { open: cards.sorted_by(it => it.closes_at) }
+  seat = access.seat(db, user, class_id)
+  unfinished = cards(db, user, access.unfinished_round_ids(db, seat))
+  Board {
+    open: unfinished.filter(it => it.stage is :open).sorted_by(it => it.closes_at),
+    judging: unfinished.filter(it => it.stage is :judging).sorted_by(it => it.since),
+    finished: cards(db, user, access.finished_round_ids(db, seat, finished_on_board)),
+  }
+}
+
+fn cards(db: State, user: User, ids: [Text]) -> List<RoundCard> {
+  ids.map(id => card(db, access.round(db, user, id)))
 }
 
 pub data RoundPage {
@@ -77,7 +92,15 @@ export mutation set(
 
   id = tx.new_id()
   closes_at = tx.now + span.length
-  db.rounds.insert(id, Round { class_id, setter_id: user.id, half_line, alphabet, closes_at })
+  db.rounds.insert(id, Round {
+    class_id,
+    setter_id: user.id,
+    half_line,
+    alphabet,
+    closes_at,
+    since: tx.now,
+  })
+
   id
 }
 

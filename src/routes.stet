@@ -5,6 +5,7 @@ import ./account
 import ./account_mail
 import ./answers
 import ./classes
+import ./closing
 import ./people
 import ./players
 import ./reset
@@ -23,11 +24,13 @@ pub fn add(edit router: backend.Router) {
   account.add_routes(edit router)
   answers.add_routes(edit router)
   classes.add_routes(edit router)
+  closing.add_routes(edit router)
   people.add_routes(edit router)
   players.add_routes(edit router)
   reset.add_routes(edit router)
   rounds.add_routes(edit router)
   backend.add_sign_out(edit router, database)
+  router.background(() => closing.close_rounds_on_time())
   router.background(() => account_mail.send_codes(database))
   router.background(() => account_mail.send_links(database))
 }

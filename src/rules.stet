@@ -32,10 +32,21 @@ pub State is saved_state.Stored {
       rounds.all_changes(before.rounds, (_, was, now) => match (was, now) {
         (none, some(round)) => before.may_set(tx, round)
         (some(round), none) => before.may_take_back(tx, round)
-        else => was == now
+        (some(earlier), some(later)) => later
+          == Round { ..earlier, stage: later.stage, since: later.since }
+        (none, none) => true
       }),
     )
     proved require kept_rounds
+
+    kept_stages = tx.keeps_rule(
+      "a round only moves forward, by its tutor or by the clock",
+      rounds.all_changes(before.rounds, (_, was, now) => match (was, now) {
+        (some(earlier), some(later)) => before.may_advance(tx, earlier, later.stage)
+        else => true
+      }),
+    )
+    proved require kept_stages
 
     kept_answered_rounds = tx.keeps_rule(
       "a round that has an answer isn't removed",
@@ -77,12 +88,22 @@ fn State.may_change_player(self, tx: saved_state.Tx, key: (Text, Text), was: Pla
 
 fn State.may_set(self, tx: saved_state.Tx, round: Round) -> Bool {
   round.setter_id == tx.user_id
+    and round.stage is :open
     and (@plays_in(round.class_id, tx.user_id) or @is_tutor_of(round.class_id, tx.user_id))
     and @classes.get(round.class_id)?.alphabet == round.alphabet
 }
 
 fn State.may_take_back(self, tx: saved_state.Tx, round: Round) -> Bool {
   round.setter_id == tx.user_id or @is_tutor_of(round.class_id, tx.user_id)
+}
+
+fn State.may_advance(self, tx: saved_state.Tx, round: Round, next: Stage) -> Bool {
+  is_tutor = @is_tutor_of(round.class_id, tx.user_id)
+  match (round.stage, next) {
+    (:open, :judging | :unanswered) => is_tutor or tx.now >= round.closes_at
+    (:open | :judging, :called_off) => is_tutor
+    else => false
+  }
 }
 
 fn State.may_change_answer(self, tx: saved_state.Tx, key: (Text, Text)) -> Bool {
@@ -92,6 +113,7 @@ fn State.may_change_answer(self, tx: saved_state.Tx, key: (Text, Text)) -> Bool 
     and @plays_in(round.class_id, author_id)
     and not @is_tutor_of(round.class_id, author_id)
     and author_id != round.setter_id
+    and round.stage is :open
     and tx.now < round.closes_at
 }
 

@@ -3,7 +3,7 @@
 import ../share/alphabet { welsh }
 
 // Tia is the tutor of a class in which Ann, Bo and Cy play. Rob has been removed from it. Ann has
-// set two half lines, and Bo has answered one.
+// set three half lines. Bo has answered two, and one of those has closed.
 fn sample_state() -> State {
   var sample = State {}
   sample.classes.insert("class", class_of("tia", "OLD"))
@@ -12,8 +12,11 @@ fn sample_state() -> State {
   }
 
   sample.rounds.insert("open", round_by("ann"))
-  sample.rounds.insert("answered", round_by("ann"))
-  sample.answers.insert(("answered", "bo"), "gwyrdd y llwyn")
+  for (id, stage) in [("answered", Stage.open), ("closed", Stage.judging)] {
+    sample.rounds.insert(id, Round { ..round_by("ann"), stage })
+    sample.answers.insert((id, "bo"), "gwyrdd y llwyn")
+  }
+
   sample
 }
 
@@ -24,6 +27,7 @@ fn round_by(setter_id: Str) -> Round {
     half_line: "Gardd y llan",
     alphabet: welsh,
     closes_at: Moment.epoch() + 1h,
+    since: Moment.epoch(),
   }
 }
 
@@ -127,4 +131,28 @@ test "only an answer that passes is saved" {
     "bo",
     db => db.answers.put((each("open", "answered"), "bo"), "gwyrdd y lôn"),
   )
+}
+
+test "an answer doesn't change once the tutor has closed the round" {
+  expect not is_allowed("bo", db => db.answers.remove(("closed", "bo")))
+  expect not is_allowed("cy", db => db.answers.put(("closed", "cy"), "gwyrdd y llyn"))
+}
+
+fn move_to(edit db: State, round_id: Str, stage: Stage) {
+  _ = db.rounds.update(round_id, round => { round.stage = stage })
+}
+
+test "a round only moves forward, by its tutor or by the clock" {
+  expect is_allowed(
+    "tia",
+    db => move_to(edit db, "answered", each(Stage.judging, Stage.called_off)),
+  )
+  expect not is_allowed(each("ann", "bo", ""), db => move_to(edit db, "answered", :judging))
+  expect is_allowed("", after_wait: 1h, db => move_to(edit db, "answered", :judging))
+  expect not is_allowed("ann", after_wait: 1h, db => move_to(edit db, "closed", :called_off))
+  expect not is_allowed("tia", db => move_to(edit db, "closed", :open))
+  expect not is_allowed("bo", db => db.rounds.put("new", Round {
+    ..round_by("bo"),
+    stage: :judging,
+  }))
 }

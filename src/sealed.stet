@@ -1,8 +1,9 @@
 // The only way to the answers. Their table is private to this module, keys and all, since who wrote
-// an answer is as much a secret as what it says. Each function needs a seat in the round.
+// an answer is as much a secret as what it says.
 part of state
 
-pub fn State.answer_count(self, seat: RoundSeat) -> Int { @answers.count_under(seat.round_id) }
+// The count is no secret within a class.
+pub fn State.answer_count(self, round_id: Str) -> Int { @answers.count_under(round_id) }
 
 pub fn State.own_answer(self, seat: RoundSeat) -> Verse? {
   @answers.get((seat.round_id, seat.user_id))

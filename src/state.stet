@@ -42,6 +42,9 @@ pub PlayerIndexes is store.Indexes<(Text, Text), Player> {
   }
 }
 
+// A round is open, then is judged, and then ends in one of the other stages.
+pub type Stage = open | judging | unanswered | called_off
+
 // A round keeps its own copy of the class's alphabet, so that an answer which passed always will.
 pub data Round {
   class_id: Text,
@@ -49,12 +52,25 @@ pub data Round {
   half_line: Verse,
   alphabet: Alphabet,
   closes_at: Moment,
+  stage: Stage = :open,
+  since: Moment,  // when it reached that stage
 }
 
-pub data RoundIndexes { unfinished: store.Index<Text> }
+pub data RoundIndexes {
+  closes: store.Due,
+  unfinished: store.Index<Text>,          // by class
+  finished: store.Index<(Text, Moment)>,  // by class, in the order that they ended
+}
 
 pub RoundIndexes is store.Indexes<Text, Round> {
-  fn add_keys(edit self, _id: Text, round: Round) { @unfinished.add(round.class_id) }
+  fn add_keys(edit self, _id: Text, round: Round) {
+    if round.stage is :open { @closes.add(round.closes_at) }
+    if round.stage is :open | :judging {
+      @unfinished.add(round.class_id)
+    } else {
+      @finished.add((round.class_id, round.since))
+    }
+  }
 }
 
 pub type State {

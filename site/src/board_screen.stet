@@ -1,5 +1,4 @@
 // A class's first screen has its rounds, and the form for setting another.
-import widgets/relative_time { RelativeTime }
 import widgets/toasts
 import ../../share/alphabet { Alphabet }
 import ../../share/round_terms { Span }
@@ -8,6 +7,7 @@ import ../../src/classes
 import ../../src/rounds { RoundCard }
 import ./class_frame { ClassFrame }
 import ./layout { Shell, VerseField }
+import ./round_status { Byline, StatusBadge }
 import ./verse { Verse }
 
 view BoardScreen(id: Text) at "/classes/{id}" in Shell {
@@ -24,43 +24,43 @@ view BoardScreen(id: Text) at "/classes/{id}" in Shell {
   }
   <div class="with-aside">
     <div class="stack board">
-      <h2>"Open for answers"</h2>
-      <div class="rounds open">
-        for card in @board.open { <RoundLink card={card}/> }
-      </div>
+      // What's waiting for the reader goes first.
+      if @info.is_tutor {
+        <Shelf class="judging" title="Waiting for you" cards={@board.judging}/>
+      }
+      <Shelf class="open" title="Open for answers" cards={@board.open}/>
       if @board.open.is_empty() {
         <p class="empty">"No half line is waiting for an answer. Why not set one?"</p>
       }
+      if not @info.is_tutor {
+        <Shelf class="judging" title="Being judged" cards={@board.judging}/>
+      }
+      <Shelf class="finished" title="Lately ended" cards={@board.finished}/>
     </div>
     <aside><SetForm class_id={id} alphabet={@info.alphabet}/></aside>
   </div>
+}
+
+view Shelf(title: Str, cards: List<RoundCard>, ...div) {
+  if not cards.is_empty() {
+    <div class="shelf" ...>
+      <h2>{title}</h2>
+      for card in cards { <RoundLink card={card}/> }
+    </div>
+  }
 }
 
 view RoundLink(card: RoundCard) {
   <a class="card round" href="/rounds/{card.id}">
     <div>
       <p class="verse"><Verse text={card.half_line} alphabet={card.alphabet}/></p>
-      <small class="muted">
-        "Set by {card.setter} · closes " <RelativeTime at={card.closes_at}/>
-      </small>
+      <small class="muted"><Byline card={card}/></small>
     </div>
     <div class="row">
       <small class="muted count">{card.answer_count.with_noun("answer", "answers")}</small>
-      <PartBadge card={card}/>
+      <StatusBadge card={card}/>
     </div>
   </a>
-}
-
-view PartBadge(card: RoundCard) {
-  match card.part {
-    :rival => if card.has_answered {
-      <span class="badge">"You've answered"</span>
-    } else {
-      <span class="badge primary">"Your turn"</span>
-    }
-    :setter => <span class="badge">"Yours"</span>
-    :tutor => {}
-  }
 }
 
 view SetForm(class_id: Text, alphabet: Alphabet) {

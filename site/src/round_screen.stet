@@ -1,14 +1,14 @@
 // One round. What it shows depends on the round's stage, and on the reader's part in it.
 import icons { Icon }
 import locale
-import router
-import widgets/dialog
 import ../../share/letters
 import ../../src/rounds { RoundCard, RoundPage }
 import ./answer_form { AnswerForm }
 import ./layout { Shell }
 import ./line_up { LineUp }
 import ./practice_screen { SoundKey }
+import ./round_actions { RoundActions }
+import ./round_status { Byline }
 import ./verse { Verse }
 
 view RoundScreen(id: Text) at "/rounds/{id}" in Shell {
@@ -17,57 +17,71 @@ view RoundScreen(id: Text) at "/rounds/{id}" in Shell {
 
   <title>{letters.tidy(@card.half_line)}</title>
   <a class="back" href="/classes/{@round.class_id}">
-    <Icon name={icons.arrow_left}/>{@round.class_name}
+    <Icon name={icons.arrow_left}/>
+    {@round.class_name}
   </a>
   <hgroup class="round-heading">
     <h1><Verse text={@card.half_line} alphabet={@card.alphabet}/></h1>
-    <p>"Set by {@card.setter} · closes {locale.date_time(@card.closes_at)}"</p>
+    <p><Byline card={@card}/></p>
   </hgroup>
   <div class="with-aside">
     <div class="stack">
       if @round.allowed.has(:answer) {
         <AnswerForm card={@card} saved={@round.own_answer else ""}/>
       } else {
-        <Onlooker card={@card}/>
+        <Onlooker round={@round}/>
       }
     </div>
     <aside class="stack">
-      <p class="tally">"{@card.answer_count.with_noun("answer", "answers")} so far"</p>
+      <Tally card={@card}/>
+      <RoundActions round={@round}/>
       <h2>"This round's sounds"</h2>
       <SoundKey alphabet={@card.alphabet}/>
-      if @round.allowed.has(:take_back) { <TakeBackButton round={@round}/> }
     </aside>
   </div>
 }
 
-// The setter and the tutor can only wait while a round is open.
-view Onlooker(card: RoundCard) {
-  <div class="card"><LineUp half_line={card.half_line} answer="" alphabet={card.alphabet}/></div>
-  <div class="alert seal">
-    <Icon name={icons.lock}/>
-    <p>
-      if card.part is :tutor {
-        "You'll read the answers, without their authors' names, once the round has closed."
-      } else {
-        "This half line is yours. You'll see the answers when the tutor has picked a winner."
-      }
-    </p>
+view Tally(card: RoundCard) {
+  live count = card.answer_count.with_noun("answer", "answers")
+
+  <div>
+    if card.stage is :open {
+      <p class="tally">"{@count} so far"</p>
+      <small class="muted">"Open until {locale.date_time(card.closes_at)}"</small>
+    } else {
+      <p class="tally">{@count}</p>
+    }
   </div>
 }
 
-view TakeBackButton(round: RoundPage) {
-  <button
-    on.click={
-      if await dialog.confirm(
-        "Take back this half line?",
-        accept: "Take it back",
-        is_destructive: true,
-      ) {
-        await Server.rounds.take_back(round.card.id)
-        router.replace("/classes/{round.class_id}")
-      }
+// For someone who has nothing to do here but wait, or see how it ended.
+view Onlooker(round: RoundPage) {
+  live card = round.card
+
+  <div class="alert seal" role="status">
+    <Icon name={icons.lock}/>
+    <p>{explanation(@card)}</p>
+  </div>
+  <div class="card stack">
+    if round.own_answer is some(answer) {
+      <p>"You answered " <q class="verse">{answer}</q></p>
     }
-  >
-    "Take back the half line"
-  </button>
+    <LineUp
+      half_line={@card.half_line}
+      answer={round.own_answer else ""}
+      alphabet={@card.alphabet}
+    />
+  </div>
+}
+
+fn explanation(card: RoundCard) -> Text {
+  match (card.stage, card.part) {
+    (:open, :tutor) =>
+      "You'll read the answers, without their authors' names, once the round has closed."
+    (:open, _) =>
+      "This half line is yours. You'll see the answers when the tutor has picked a winner."
+    (:judging, _) => "This round has closed, and the tutor is reading the answers without names."
+    (:unanswered, _) => "This round closed with no answers."
+    (:called_off, _) => "The tutor called this round off, so its answers stay hidden."
+  }
 }
