@@ -43,7 +43,7 @@ Each says what the app does until the owner decides otherwise.
 - A half line needs a consonant. It, and an answer, can have up to 80 characters.
 - The setter chooses how long a round is open, from ten minutes to a week. The tutor can close it sooner. One that closes with no answers ends without a winner.
 - Its setter or the tutor can take back a half line that nobody has answered. After that, only the tutor can call the round off.
-- Answers are the same words if they differ only in capitals, accents, spacing or punctuation.
+- Answers are the same words if they differ only in capitals, spacing or punctuation. An accent makes another word, as in tan and tân.
 - Once the winner is picked, the whole class sees every answer, its author and the tutor's remark on it.
 - The standings count only rounds that have a winner. Players with as many wins share a place.
 - A player who is removed can't come back with the code, but the tutor can let them back in. Their answers stay, since one that vanished would tell the tutor whose it was.

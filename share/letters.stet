@@ -10,9 +10,10 @@ pub fn glyphs(typed: Str) -> List<Glyph> {
   found
 }
 
-// The letters of each word, as "dŵr-oer!" has "dwr" and "oer".
+// The words in lower case, with their accents but no punctuation.
 pub fn words(typed: Str) -> List<Text> {
-  spelled = glyphs(typed).map(glyph => glyph.letter else " ").join("")
+  kept = glyphs(typed).map(glyph => if glyph.letter is none { " " } else { glyph.shown })
+  spelled = unicode.lower(kept.join(""))
   unicode.words(spelled).map(word => Text(word))
 }
 
@@ -41,8 +42,9 @@ fn letter(shown: Str) -> Text? {
   none
 }
 
-expect words("  Dŵr-oer,  a’r TÂN! 42") == ["dwr", "oer", "a", "r", "tan"]
-expect words("dw\u{302}r a\u{2bc}r") == ["dwr", "a", "r"]
+expect words("  Dŵr-oer,  a’r TÂN! 42") == ["dŵr", "oer", "a", "r", "tân"]
+expect words("dw\u{302}r a\u{2bc}r") == ["dŵr", "a", "r"]
 expect words("l\u{200b}l d\u{ad}d \u{fb00} c\u{1}h") == ["ll", "dd", "ff", "ch"]
 expect tidy(" Y\u{202e}  dw\u{302}r\n") == "Y dŵr"
+expect glyphs("Ŵ-â").map(glyph => glyph.letter) == [some("w"), none, some("a")]
 expect glyphs("").is_empty()

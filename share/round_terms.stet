@@ -1,4 +1,4 @@
-// What a setter chooses.
+// What people write and choose in a round.
 
 // A half line or an answer. A blank one is refused for its lack of consonants.
 pub type Verse = Text where it.char_count() <= 80, "Keep it to 80 characters."
@@ -11,3 +11,8 @@ pub table Span | label: Str   | length: Duration {
   three_days   | "Three days" | 72h
   week         | "A week"     | 168h
 }
+
+pub type Note = Text where it.char_count() <= 400, "Keep a remark to 400 characters."
+
+// What the tutor says of an answer.
+pub data Remark { answer: Verse, note: Note }

@@ -87,6 +87,15 @@ a.round { display: flex; flex-wrap: wrap; align-items: center; justify-content: 
 .seal { align-items: center }
 .seal .verse { font-size: 1.1rem }
 
+.entry { --line-up-size: 1.05rem; --gap: 0.9rem }
+.entry .verse { font-size: 1.5rem }
+.entry label { flex: 1; align-items: center; cursor: pointer }
+.entry textarea { min-height: 0 }
+.gold { border-color: var(--warning-mark); background: color-mix(in oklab, var(--warning-soft) 55%, var(--card)) }
+.laurel { display: flex; align-items: center; gap: 0.4rem }
+.laurel svg { color: var(--warning) }
+.remark { margin: 0; padding-left: 0.8rem; border-left: 2px solid var(--input); color: var(--foreground); font: italic 1.05rem/1.45 var(--font-verse); white-space: pre-line; overflow-wrap: anywhere }
+
 /* ## Signing in */
 
 .welcome { display: grid; gap: 3rem; align-items: center; padding-block: 2rem; --gap: 1.25rem }

@@ -71,6 +71,8 @@ pub fn RoundSeat.part(self) -> Part {
   if @round.setter_id == @user_id { :setter } else { :rival }
 }
 
+pub fn RoundSeat.is_judging(self) -> Bool { @part() is :tutor and @round.stage is :judging }
+
 pub fn unfinished_round_ids(db: State, seat: Seat) -> List<Text> {
   db.rounds.all_with_key(it => it.unfinished, seat.class_id).keys()
 }
@@ -86,7 +88,7 @@ pub fn round(db: State, user: User, round_id: Str) -> RoundSeat {
   RoundSeat { user_id: user.id, round_id, round: saved, class }
 }
 
-pub type Action = answer | take_back | close | call_off
+pub type Action = answer | take_back | close | pick | call_off
 
 // Returns the seat if the user may do `action` in this round. Otherwise they're told why not.
 pub fn round_for(db: State, user: User, round_id: Str, action: Action) -> RoundSeat {
@@ -110,18 +112,20 @@ pub const too_late = "This round has closed, so its answers can't change."
 
 // The first row that matches wins.
 table round_rules(action: Action, part: Part, stage: Stage, is_answered: Bool) -> Str? {
-  :answer    | :tutor            | _                 | _     => "The tutor judges the answers, so can't send one."
-  :answer    | :setter           | _                 | _     => "You can't answer your own half line."
-  :answer    | :rival            | :open             | _     => none
-  :answer    | :rival            | _                 | _     => too_late
-  :take_back | :rival            | _                 | _     => "Only its setter or the tutor can take back a half line."
-  :take_back | _                 | _                 | true  => "Someone has answered it, so it can't be taken back."
-  :take_back | _                 | _                 | false => none
-  _          | :setter or :rival | _                 | _     => only_tutor
-  :close     | :tutor            | :open             | _     => none
-  :close     | :tutor            | _                 | _     => "This round has already closed."
-  :call_off  | :tutor            | :open or :judging | _     => none
-  :call_off  | :tutor            | _                 | _     => "This round has already ended."
+  :answer            | :tutor            | _                 | _     => "The tutor judges the answers, so can't send one."
+  :answer            | :setter           | _                 | _     => "You can't answer your own half line."
+  :answer            | :rival            | :open             | _     => none
+  :answer            | :rival            | _                 | _     => too_late
+  :take_back         | :rival            | _                 | _     => "Only its setter or the tutor can take back a half line."
+  :take_back         | _                 | _                 | true  => "Someone has answered it, so it can't be taken back."
+  :take_back         | _                 | _                 | false => none
+  _                  | :setter or :rival | _                 | _     => only_tutor
+  :close             | :tutor            | :open             | _     => none
+  :close             | :tutor            | _                 | _     => "This round has already closed."
+  :pick              | :tutor            | :open             | _     => "Close the round before you pick its winner."
+  :pick              | :tutor            | :judging          | _     => none
+  :call_off          | :tutor            | :open or :judging | _     => none
+  :pick or :call_off | :tutor            | _                 | _     => "This round has already ended."
 }
 
 fn not_found() -> calls.CallError {

@@ -6,6 +6,8 @@ import ../share/round_terms { Span, Verse }
 import ../share/sounds
 import ./access { Action, Part, RoundSeat }
 import ./account
+import ./judging { Entry }
+import ./results { SignedAnswer }
 import ./state { Round, Stage, State }
 
 // What everyone in a class may know of a round. `part` and `has_answered` are about whoever asked.
@@ -62,6 +64,8 @@ pub data RoundPage {
   class_id: Text,
   class_name: Text,
   own_answer: Verse?,
+  entries: List<Entry>,
+  results: List<SignedAnswer>,
   allowed: List<Action>,
 }
 
@@ -72,6 +76,8 @@ export query one(user: User, db: State, id: Text) -> RoundPage {
     class_id: seat.round.class_id,
     class_name: seat.class.name,
     own_answer: db.own_answer(seat),
+    entries: judging.entries(db, seat),
+    results: results.answers(db, seat),
     allowed: Action.all.filter(action => access.refusal(db, seat, action) is none),
   }
 }

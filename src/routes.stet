@@ -6,6 +6,7 @@ import ./account_mail
 import ./answers
 import ./classes
 import ./closing
+import ./judging
 import ./people
 import ./players
 import ./reset
@@ -25,6 +26,7 @@ pub fn add(edit router: backend.Router) {
   answers.add_routes(edit router)
   classes.add_routes(edit router)
   closing.add_routes(edit router)
+  judging.add_routes(edit router)
   people.add_routes(edit router)
   players.add_routes(edit router)
   reset.add_routes(edit router)

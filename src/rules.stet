@@ -33,7 +33,7 @@ pub State is saved_state.Stored {
         (none, some(round)) => before.may_set(tx, round)
         (some(round), none) => before.may_take_back(tx, round)
         (some(earlier), some(later)) => later
-          == Round { ..earlier, stage: later.stage, since: later.since }
+          == Round { ..earlier, stage: later.stage, since: later.since, verdict: later.verdict }
         (none, none) => true
       }),
     )
@@ -47,6 +47,14 @@ pub State is saved_state.Stored {
       }),
     )
     proved require kept_stages
+
+    kept_winners = tx.keeps_rule(
+      "the winner is one of the round's answers",
+      rounds.all_changes(before.rounds, (id, _, now) => {
+        if now?.verdict is some(verdict) { before.is_answer(id, verdict.winner) } else { true }
+      }),
+    )
+    proved require kept_winners
 
     kept_answered_rounds = tx.keeps_rule(
       "a round that has an answer isn't removed",
@@ -101,7 +109,7 @@ fn State.may_advance(self, tx: saved_state.Tx, round: Round, next: Stage) -> Boo
   is_tutor = @is_tutor_of(round.class_id, tx.user_id)
   match (round.stage, next) {
     (:open, :judging | :unanswered) => is_tutor or tx.now >= round.closes_at
-    (:open | :judging, :called_off) => is_tutor
+    (:judging, :decided) | (:open | :judging, :called_off) => is_tutor
     else => false
   }
 }

@@ -3,7 +3,7 @@
 import ../share/alphabet { welsh }
 
 // Tia is the tutor of a class in which Ann, Bo and Cy play. Rob has been removed from it. Ann has
-// set three half lines. Bo has answered two, and one of those has closed.
+// set four rounds, whose ids say how far they have got. Bo has answered all but the "open" one.
 fn sample_state() -> State {
   var sample = State {}
   sample.classes.insert("class", class_of("tia", "OLD"))
@@ -12,11 +12,17 @@ fn sample_state() -> State {
   }
 
   sample.rounds.insert("open", round_by("ann"))
-  for (id, stage) in [("answered", Stage.open), ("closed", Stage.judging)] {
+  for (id, stage) in [
+    ("answered", Stage.open),
+    ("closed", Stage.judging),
+    ("decided", Stage.judging),
+  ] {
     sample.rounds.insert(id, Round { ..round_by("ann"), stage })
     sample.answers.insert((id, "bo"), "gwyrdd y llwyn")
   }
 
+  sample.answers.insert(("decided", "cy"), "gwyrdd y llyn")
+  decide(edit sample, "decided", "gwyrdd y llwyn")
   sample
 }
 
@@ -153,6 +159,34 @@ test "a round only moves forward, by its tutor or by the clock" {
   expect not is_allowed("tia", db => move_to(edit db, "closed", :open))
   expect not is_allowed("bo", db => db.rounds.put("new", Round {
     ..round_by("bo"),
+    stage: :judging,
+  }))
+}
+
+fn decide(edit db: State, round_id: Str, winner: Verse) {
+  round = db.rounds.get(round_id) else panic("there's no such round")
+  db.rounds.put(round_id, Round {
+    ..round,
+    stage: :decided,
+    verdict: Verdict { winner, remarks: [] },
+  })
+}
+
+test "only the tutor picks the winner, from a closed round's answers" {
+  expect is_allowed("tia", db => decide(edit db, "closed", "gwyrdd y llwyn"))
+  expect not is_allowed(
+    each("ann", "bo", ""),
+    after_wait: 1h,
+    db => decide(edit db, "closed", "gwyrdd y llwyn"),
+  )
+  expect not is_allowed("tia", db => decide(edit db, "answered", "gwyrdd y llwyn"))
+  expect not is_allowed("tia", db => decide(edit db, "closed", "gwyrdd y llyn"))
+}
+
+test "a pick is final" {
+  expect not is_allowed("tia", db => decide(edit db, "decided", "gwyrdd y llyn"))
+  expect not is_allowed("tia", db => db.rounds.put("decided", Round {
+    ..round_by("ann"),
     stage: :judging,
   }))
 }

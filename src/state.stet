@@ -7,7 +7,7 @@ import server/members
 import server/saved_state
 import server/store
 import ../share/alphabet { Alphabet }
-import ../share/round_terms { Verse }
+import ../share/round_terms { Remark, Verse }
 import ../share/sounds
 import ./access { RoundSeat }
 import ./roles { Role }
@@ -43,7 +43,10 @@ pub PlayerIndexes is store.Indexes<(Text, Text), Player> {
 }
 
 // A round is open, then is judged, and then ends in one of the other stages.
-pub type Stage = open | judging | unanswered | called_off
+pub type Stage = open | judging | decided | unanswered | called_off
+
+// Every answer that has the winner's wording wins.
+pub data Verdict { winner: Verse, remarks: List<Remark> }
 
 // A round keeps its own copy of the class's alphabet, so that an answer which passed always will.
 pub data Round {
@@ -54,7 +57,8 @@ pub data Round {
   closes_at: Moment,
   stage: Stage = :open,
   since: Moment,  // when it reached that stage
-}
+  verdict: Verdict? = none,
+} where (stage is :decided) == (verdict is not none)
 
 pub data RoundIndexes {
   closes: store.Due,

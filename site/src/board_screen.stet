@@ -8,7 +8,7 @@ import ../../src/rounds { RoundCard }
 import ./class_frame { ClassFrame }
 import ./layout { Shell, VerseField }
 import ./round_status { Byline, StatusBadge }
-import ./verse { Verse }
+import ./verse { MarkedVerse }
 
 view BoardScreen(id: Text) at "/classes/{id}" in Shell {
   live info = await Server.classes.info(id)
@@ -53,7 +53,7 @@ view Shelf(title: Str, cards: List<RoundCard>, ...div) {
 view RoundLink(card: RoundCard) {
   <a class="card round" href="/rounds/{card.id}">
     <div>
-      <p class="verse"><Verse text={card.half_line} alphabet={card.alphabet}/></p>
+      <p class="verse"><MarkedVerse text={card.half_line} alphabet={card.alphabet}/></p>
       <small class="muted"><Byline card={card}/></small>
     </div>
     <div class="row">

@@ -4,12 +4,14 @@ import locale
 import ../../share/letters
 import ../../src/rounds { RoundCard, RoundPage }
 import ./answer_form { AnswerForm }
+import ./judging_form { JudgingForm }
 import ./layout { Shell }
 import ./line_up { LineUp }
 import ./practice_screen { SoundKey }
+import ./result_list { ResultList }
 import ./round_actions { RoundActions }
 import ./round_status { Byline }
-import ./verse { Verse }
+import ./verse { MarkedVerse }
 
 view RoundScreen(id: Text) at "/rounds/{id}" in Shell {
   live round = await Server.rounds.one(id)
@@ -21,13 +23,17 @@ view RoundScreen(id: Text) at "/rounds/{id}" in Shell {
     {@round.class_name}
   </a>
   <hgroup class="round-heading">
-    <h1><Verse text={@card.half_line} alphabet={@card.alphabet}/></h1>
+    <h1><MarkedVerse text={@card.half_line} alphabet={@card.alphabet}/></h1>
     <p><Byline card={@card}/></p>
   </hgroup>
   <div class="with-aside">
     <div class="stack">
       if @round.allowed.has(:answer) {
         <AnswerForm card={@card} saved={@round.own_answer else ""}/>
+      } else if @round.allowed.has(:pick) {
+        <JudgingForm card={@card} entries={@round.entries}/>
+      } else if @card.stage is :decided {
+        <ResultList card={@card} answers={@round.results}/>
       } else {
         <Onlooker round={@round}/>
       }
@@ -81,6 +87,7 @@ fn explanation(card: RoundCard) -> Text {
     (:open, _) =>
       "This half line is yours. You'll see the answers when the tutor has picked a winner."
     (:judging, _) => "This round has closed, and the tutor is reading the answers without names."
+    (:decided, _) => "The winner has been picked."
     (:unanswered, _) => "This round closed with no answers."
     (:called_off, _) => "The tutor called this round off, so its answers stay hidden."
   }

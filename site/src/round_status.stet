@@ -29,6 +29,7 @@ fn status(card: RoundCard) -> (Text, Bool) {
     (:open, :tutor) => ("Open", false)
     (:judging, :tutor) => ("Pick the winner", true)
     (:judging, _) => ("With the tutor", false)
+    (:decided, _) => ("Decided", false)
     (:unanswered, _) => ("Unanswered", false)
     (:called_off, _) => ("Called off", false)
   }

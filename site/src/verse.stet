@@ -2,7 +2,7 @@
 import ../../share/alphabet { Alphabet }
 import ../../share/sounds
 
-pub view Verse(text: Str, alphabet: Alphabet) {
+pub view MarkedVerse(text: Str, alphabet: Alphabet) {
   <span class="marked">
     for sound in sounds.read(text, alphabet) key sound.start {
       if sound.kind is :consonant { <b>{sound.shown}</b> } else { {sound.shown} }

@@ -1,0 +1,122 @@
+import tasks
+import test_tabs { css }
+import server/scenarios { becomes_true }
+import ./answers { answer }
+import ./classes { Cast, enrolled, monday_class }
+import ./main { play }
+import ./rounds { garden_round }
+import ./closing
+
+with scenarios
+
+// Bo and Cy answer Ann's half line, and the tutor closes the round. This returns its id.
+pub fn closed_round(
+  cast: Cast,
+  by_bo: Verse = "gwyrdd y llyn",
+  by_cy: Verse = "gwyrdd y llwyn",
+) -> Text {
+  id = garden_round(cast)
+  answer(cast.bo, id, by_bo)
+  answer(cast.cy, id, by_cy)
+  cast.tia.send(Server.closing.close(id))
+  id
+}
+
+test "the tutor picks from unsigned answers, and then everyone sees who wrote each" with test_tabs {
+  play(() => {
+    cast = monday_class()
+    id = closed_round(cast)
+    (tia, bo) = (cast.tia.open_tab("/rounds/{id}"), cast.bo.open_tab("/rounds/{id}"))
+    expect tia.texts(css(".entry .verse")) == ["gwyrdd y llwyn", "gwyrdd y llyn"]
+    expect tia.count(css(".author")) == 0 and tia.is_disabled("Announce the winner")
+    expect not bo.screen().contains("llwyn") and not bo.is_visible("Announce the winner")
+
+    tia.click(css("input[aria-label='gwyrdd y llyn']"))
+    tia.click(css("input[aria-label='gwyrdd y llwyn']"))
+    tia.type("Remark on gwyrdd y llyn", "A near thing.")
+    tia.click("Announce the winner")
+    tia.click("Announce it")
+    expect becomes_true(5s, () => bo.texts(css(".author")) == ["cy", "bo (you)"])
+    expect bo.texts(css(".gold .verse")) == ["gwyrdd y llwyn"]
+    expect bo.texts(css(".entry:not(.gold) .remark")) == ["A near thing."]
+      and bo.count(css(".remark")) == 1
+    expect tia.texts(css(".author")) == ["cy", "bo"]
+  })
+}
+
+test "players who sent the same words are read once, and win together" with test_tabs {
+  play(() => {
+    cast = monday_class()
+    (id, di, ed) = (garden_round(cast), enrolled("di", cast.code()), enrolled("ed", cast.code()))
+    answer(cast.bo, id, "gwyrdd y llyn")
+    answer(cast.cy, id, "Gwyrdd  y llyn!")
+    answer(di, id, "gwyrdd y llŷn")
+    answer(ed, id, "gardd y llan")
+    cast.tia.send(Server.closing.close(id))
+    tab = cast.tia.open_tab("/rounds/{id}")
+    expect tab.texts(css(".entry .verse")) == ["gardd y llan", "Gwyrdd y llyn!", "gwyrdd y llŷn"]
+    expect tab.texts(css(".entry .badge")) == ["Repeats the half line", "Sent by 2 players"]
+
+    remark = Remark { answer: "Gwyrdd  y llyn!", note: "Da iawn." }
+    cast.tia.send(Server.judging.pick(id, "Gwyrdd  y llyn!", [remark]))
+    expect becomes_true(5s, () => tab.texts(css(".gold .author")) == ["bo", "cy"])
+    expect tab.texts(css(".gold .remark")) == ["Da iawn.", "Da iawn."]
+  })
+}
+
+test "only the tutor picks, after the round has closed, and from its own answers" {
+  play(() => {
+    cast = monday_class()
+    (open, closed) = (garden_round(cast), closed_round(cast))
+    answer(cast.bo, open, "gwyrdd y llun")
+    expect cast.tia.send(Server.judging.pick(open, "gwyrdd y llun", [])) fails e
+      and e.message == "Close the round before you pick its winner."
+    expect cast.tia.send(Server.judging.pick(closed, "gwyrdd y llun", [])) fails e
+      and e.message == "Pick one of this round's answers."
+    for player in [copy cast.ann, copy cast.bo] {
+      expect player.send(Server.judging.pick(closed, "gwyrdd y llyn", [])) fails e
+        and e.kind is :forbidden
+    }
+  })
+}
+
+test "of two picks at once, one stands, and it's final" {
+  play(() => {
+    simulate(only: [], () => {
+      cast = monday_class()
+      id = closed_round(cast)
+      picks: List<Verse> = ["gwyrdd y llyn", "gwyrdd y llwyn"]
+      statuses =
+        tasks.map_index(2, i => cast.tia.post_call(Server.judging.pick(id, picks[i], [])).status())
+      expect statuses.sorted() == [200, 403]
+      winners = cast.ann.send(Server.rounds.one(id)).results.filter(it => it.is_winner)
+      expect winners.map(it => it.text) == [picks[statuses.find(200) else never]]
+      expect cast.tia.send(Server.closing.call_off(id)) fails e
+        and e.message == "This round has already ended."
+    })
+  })
+}
+
+test "a round that was called off shows no answers, and can't be given a winner" {
+  play(() => {
+    cast = monday_class()
+    id = closed_round(cast)
+    cast.tia.send(Server.closing.call_off(id))
+    expect cast.tia.send(Server.judging.pick(id, "gwyrdd y llyn", [])) fails e
+      and e.kind is :forbidden
+    for person in [copy cast.tia, copy cast.ann, copy cast.bo] {
+      page = person.send(Server.rounds.one(id))
+      expect page.entries.is_empty() and page.results.is_empty()
+    }
+  })
+}
+
+test "removing a player doesn't show the tutor which answer was theirs" {
+  play(() => {
+    cast = monday_class()
+    id = closed_round(cast)
+    before = cast.tia.send(Server.rounds.one(id))
+    cast.remove("bo")
+    expect cast.tia.send(Server.rounds.one(id)) == before
+  })
+}
