@@ -15,4 +15,4 @@ pub table Span | label: Str   | length: Duration {
 pub type Note = Text where it.char_count() <= 400, "Keep a remark to 400 characters."
 
 // What the tutor says of an answer.
-pub data Remark { answer: Verse, note: Note }
+pub data Remark { key answer: Verse, note: Note }

@@ -96,6 +96,19 @@ a.round { display: flex; flex-wrap: wrap; align-items: center; justify-content: 
 .laurel svg { color: var(--warning) }
 .remark { margin: 0; padding-left: 0.8rem; border-left: 2px solid var(--input); color: var(--foreground); font: italic 1.05rem/1.45 var(--font-verse); white-space: pre-line; overflow-wrap: anywhere }
 
+/* ## The anthology and the standings */
+
+.anthology { display: grid; gap: 2.25rem; padding: 0.75rem 0 0; list-style: none; text-align: center }
+.anthology li { display: grid; justify-items: center; gap: 0.25rem; break-inside: avoid }
+.anthology .verse { color: inherit; font-size: clamp(1.3rem, 4vw, 1.9rem); text-decoration: none }
+.anthology .verse:hover { text-decoration: underline 1px var(--input); text-underline-offset: 0.25em }
+.anthology .marked { display: inline-block }
+.anthology .remark { max-width: 34rem; padding: 0; border: 0 }
+.caesura { margin-inline: 0.2em; color: var(--warning-mark) }
+
+.standings { max-width: 44rem }
+.leader { padding: 0.15rem 0.5rem; margin-inline: -0.5rem; border-radius: 1rem; background: var(--warning-soft); color: var(--warning); font-weight: 700 }
+
 /* ## Signing in */
 
 .welcome { display: grid; gap: 3rem; align-items: center; padding-block: 2rem; --gap: 1.25rem }

@@ -2,6 +2,7 @@
 // test the user themselves.
 import calls
 import server/backend { User }
+import server/store
 import ./class_code
 import ./state { Class, Round, Stage, State }
 
@@ -45,6 +46,12 @@ pub fn class_ids(db: State, user: User) -> List<Text> {
   db.classes.all_with_key(it => it.tutor, user.id).keys() + played
 }
 
+// This leaves out those who have been removed.
+pub fn player_ids(db: State, seat: Seat) -> List<Text> {
+  keys = db.players.all().under(seat.class_id).keys()
+  keys.filter(key => db.players.get(key)?.is_removed == false).map(key => key.1)
+}
+
 // Whoever has a class's code may join it, unless its tutor has removed them.
 pub fn class_to_join(db: State, user: User, code: Str) -> (Text, Class) {
   (id, class) = db.classes.find(it => it.code, class_code.normalize(code))
@@ -80,6 +87,15 @@ pub fn unfinished_round_ids(db: State, seat: Seat) -> List<Text> {
 // The one that ended last comes first.
 pub fn finished_round_ids(db: State, seat: Seat, limit: Size) -> List<Text> {
   db.rounds.all_by(it => it.finished).under(seat.class_id).reversed().limit(limit).keys()
+}
+
+pub fn decided_round_ids(db: State, seat: Seat) -> List<Text> {
+  db.rounds.all_by(it => it.decided).under(seat.class_id).keys()
+}
+
+pub fn decided_round_page(db: State, seat: Seat, cursor: Str, limit: Size) -> store.Page<Text> {
+  latest_first = db.rounds.all_by(it => it.decided).under(seat.class_id).reversed()
+  latest_first.page(cursor, limit, (id, _) => some(copy id))
 }
 
 pub fn round(db: State, user: User, round_id: Str) -> RoundSeat {

@@ -29,13 +29,12 @@ export query info(user: User, db: State, id: Text) -> ClassInfo {
 }
 
 fn describe(db: State, seat: Seat) -> ClassInfo {
-  players = db.players.all().under(seat.class_id).values()
   ClassInfo {
     id: seat.class_id,
     name: seat.class.name,
     tutor: account.name_of(db, seat.class.tutor_id),
     is_tutor: seat.is_tutor(),
-    player_count: players.count(player => not player.is_removed),
+    player_count: access.player_ids(db, seat).size,
     alphabet: seat.class.alphabet,
   }
 }

@@ -17,14 +17,16 @@ pub data SignedAnswer {
 // The winners come first. This is empty until there is one.
 pub fn answers(db: State, seat: RoundSeat) -> List<SignedAnswer> {
   verdict = seat.round.verdict else return []
+  winning = echo.wording(verdict.winner)
+  remarks = Map.of(verdict.remarks, remark => (echo.wording(remark.answer), remark.note))
   signed = db.signed_answers(seat).map(((author_id, text)) => {
     wording = echo.wording(text)
     SignedAnswer {
       author_id,
       author: account.name_of(db, author_id),
       text,
-      remark: verdict.remarks.first_where(remark => echo.wording(remark.answer) == wording)?.note,
-      is_winner: wording == echo.wording(verdict.winner),
+      remark: remarks.get(wording),
+      is_winner: wording == winning,
       is_mine: author_id == seat.user_id,
     }
   })

@@ -4,6 +4,7 @@ import server/http
 import ./account
 import ./account_mail
 import ./answers
+import ./anthology
 import ./classes
 import ./closing
 import ./judging
@@ -11,6 +12,7 @@ import ./people
 import ./players
 import ./reset
 import ./rounds
+import ./standings
 import ./state { database }
 
 // To keep one user from filling the server, add `calls_per_tenant` (`stet doc OVERLOAD`).
@@ -24,6 +26,7 @@ pub fn config() -> http.Config {
 pub fn add(edit router: backend.Router) {
   account.add_routes(edit router)
   answers.add_routes(edit router)
+  anthology.add_routes(edit router)
   classes.add_routes(edit router)
   closing.add_routes(edit router)
   judging.add_routes(edit router)
@@ -31,6 +34,7 @@ pub fn add(edit router: backend.Router) {
   players.add_routes(edit router)
   reset.add_routes(edit router)
   rounds.add_routes(edit router)
+  standings.add_routes(edit router)
   backend.add_sign_out(edit router, database)
   router.background(() => closing.close_rounds_on_time())
   router.background(() => account_mail.send_codes(database))

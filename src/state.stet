@@ -64,6 +64,7 @@ pub data RoundIndexes {
   closes: store.Due,
   unfinished: store.Index<Text>,          // by class
   finished: store.Index<(Text, Moment)>,  // by class, in the order that they ended
+  decided: store.Index<(Text, Moment)>,   // the same, for those that have a winner
 }
 
 pub RoundIndexes is store.Indexes<Text, Round> {
@@ -74,6 +75,8 @@ pub RoundIndexes is store.Indexes<Text, Round> {
     } else {
       @finished.add((round.class_id, round.since))
     }
+
+    if round.stage is :decided { @decided.add((round.class_id, round.since)) }
   }
 }
 

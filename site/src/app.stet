@@ -4,6 +4,7 @@ import calls { CallError }
 import site
 import ./layout { Shell }
 import ./account_screen
+import ./anthology_screen
 import ./board_screen
 import ./home_screen
 import ./people_screen
@@ -12,6 +13,7 @@ import ./practice_screen
 import ./reset_screens
 import ./round_screen
 import ./sounds_screen
+import ./standings_screen
 import ./welcome { Welcome }
 
 // The page's settings, which an ordinary app leaves as they are.

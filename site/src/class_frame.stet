@@ -2,7 +2,7 @@
 import ../../src/classes { ClassInfo }
 import ./layout { NavLink }
 
-pub type Section = rounds | sounds | players
+pub type Section = rounds | anthology | standings | sounds | players
 
 pub view ClassFrame(info: ClassInfo, section: Section) {
   <title>{info.name}</title>
@@ -12,6 +12,12 @@ pub view ClassFrame(info: ClassInfo, section: Section) {
   </hgroup>
   <nav class="sections" aria-label="This class">
     <NavLink href="/classes/{info.id}" is_current={section is :rounds}>"Rounds"</NavLink>
+    <NavLink href="/classes/{info.id}/anthology" is_current={section is :anthology}>
+      "Anthology"
+    </NavLink>
+    <NavLink href="/classes/{info.id}/standings" is_current={section is :standings}>
+      "Standings"
+    </NavLink>
     <NavLink href="/classes/{info.id}/sounds" is_current={section is :sounds}>"Sounds"</NavLink>
     if info.is_tutor {
       <NavLink href="/classes/{info.id}/players" is_current={section is :players}>

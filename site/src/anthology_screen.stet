@@ -1,0 +1,45 @@
+// The lines that a class has made, set out to be read or printed.
+import locale
+import ../../src/anthology { Line }
+import ../../src/classes
+import ./class_frame { ClassFrame }
+import ./layout { Shell }
+import ./verse { MarkedVerse }
+
+view AnthologyScreen(id: Text, before: Text? = none) at "/classes/{id}/anthology" in Shell {
+  live info = await Server.classes.info(id)
+  live found = await Server.anthology.lines(id, before)
+
+  <ClassFrame info={@info} section={:anthology}/>
+  if @found.lines.is_empty() {
+    <p class="empty">"Each half line will be kept here with its winning answer."</p>
+  }
+  <ol class="anthology">
+    for line in @found.lines key line.card.id { <WholeLine line={line}/> }
+  </ol>
+  <nav class="row" aria-label="Pages">
+    if before is not none { <a href="/classes/{id}/anthology">"Newest lines"</a> }
+    if @found.older is some(older) {
+      <a href="/classes/{id}/anthology?before={older}" class="end">"Older lines"</a>
+    }
+  </nav>
+}
+
+view WholeLine(line: Line) {
+  live card = line.card
+  live authors = locale.list(line.winners.map(winner => winner.author))
+
+  winner = line.winners.first() else return
+
+  <li>
+    <a class="verse" href="/rounds/{@card.id}">
+      <MarkedVerse text={@card.half_line} alphabet={@card.alphabet}/>
+      <span class="caesura">" | "</span>
+      <MarkedVerse text={winner.text} alphabet={@card.alphabet}/>
+    </a>
+    <small class="muted">
+      "Set by {@card.setter}, answered by {@authors} · {locale.moment_date(@card.since)}"
+    </small>
+    if winner.remark is some(remark) { <blockquote class="remark">{remark}</blockquote> }
+  </li>
+}

@@ -1,0 +1,56 @@
+import test_tabs { css }
+import server/scenarios { wait }
+import ./answers { answer }
+import ./classes { monday_class }
+import ./judging { closed_round }
+import ./main { play }
+import ./closing
+import ../share/round_terms { Remark }
+
+with scenarios
+
+test "the anthology has each decided line with its winner, the latest first" with test_tabs {
+  play(() => {
+    cast = monday_class()
+    tab = cast.cy.open_tab("/classes/{cast.id}/anthology")
+    expect tab.is_visible("Each half line will be kept here with its winning answer.")
+    (first, second, _) =
+      (closed_round(cast), closed_round(cast, by_bo: "gwyrdd y llwyn"), closed_round(cast))
+    cast.tia.send(Server.closing.call_off(closed_round(cast)))
+    cast.tia.send(Server.judging.pick(second, "gwyrdd y llwyn", []))
+    wait(1s)
+    remarks = [
+      Remark { answer: "gwyrdd y llwyn", note: "Close." },
+      Remark { answer: "gwyrdd y llyn", note: "Clear." },
+    ]
+    cast.tia.send(Server.judging.pick(first, "gwyrdd y llyn", remarks))
+    tab.reload()
+    expect tab.texts(css(".anthology .verse"))
+      == ["Gardd y llan | gwyrdd y llyn", "Gardd y llan | gwyrdd y llwyn"]
+    expect tab.texts(css(".anthology small")) == [
+      "Set by ann, answered by bo · Mar 1, 2027",
+      "Set by ann, answered by bo and cy · Mar 1, 2027",
+    ]
+    expect tab.texts(css(".remark")) == ["Clear."]
+  })
+}
+
+test "the second page starts where the first one ends" with test_tabs {
+  play(() => {
+    cast = monday_class()
+    for number in 1..=22 {
+      id = cast.ann.send(Server.rounds.set(cast.id, "Bore oer {number}", :day))
+      answer(cast.bo, id, "bwrw eira")
+      cast.tia.send(Server.closing.close(id))
+      cast.tia.send(Server.judging.pick(id, "bwrw eira", []))
+      wait(1s)
+    }
+
+    tab = cast.cy.open_tab("/classes/{cast.id}/anthology")
+    expect tab.texts(css(".anthology .verse")).last() == "Bore oer 3 | bwrw eira"
+    tab.click("Older lines")
+    expect tab.texts(css(".anthology .verse"))
+      == ["Bore oer 2 | bwrw eira", "Bore oer 1 | bwrw eira"]
+    expect not tab.is_visible("Older lines")
+  })
+}

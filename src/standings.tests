@@ -1,0 +1,51 @@
+import test_tabs { BrowserTab, css }
+import server/scenarios
+import ./answers { answer }
+import ./classes { enrolled, monday_class }
+import ./judging { closed_round }
+import ./main { play }
+import ./rounds { garden_round }
+import ./closing
+
+with scenarios
+
+// Each row is a name, and then its place, wins, answers and half lines.
+fn rows(tab: BrowserTab) -> List<Text> {
+  (names, figures) = (tab.texts(css(".player")), tab.texts(css(".figure")))
+  List.filled_by(names.size, i => "{names[i]}: {figures[4 * i..4 * i + 4].join(" ")}")
+}
+
+test "the standings count decided rounds, and players who tie share a place" with test_tabs {
+  play(() => {
+    cast = monday_class()
+    _ = enrolled("al", cast.code())
+    cast.tia.send(Server.judging.pick(closed_round(cast), "gwyrdd y llwyn", []))
+    cast.tia.send(
+      Server.judging.pick(closed_round(cast, by_bo: "gwyrdd y llwyn"), "gwyrdd y llwyn", [])
+    )
+    id = cast.cy.send(Server.rounds.set(cast.id, "Bore oer", :day))
+    answer(cast.ann, id, "bwrw eira")
+    answer(cast.bo, id, "y bore oer")
+    cast.tia.send(Server.closing.close(id))
+    cast.tia.send(Server.judging.pick(id, "bwrw eira", []))
+
+    // None of these has a winner.
+    answer(cast.bo, garden_round(cast), "gwyrdd y llyn")
+    _ = closed_round(cast)
+    cast.tia.send(Server.closing.call_off(closed_round(cast)))
+
+    tab = cast.bo.open_tab("/classes/{cast.id}/standings")
+    expect rows(tab) == ["cy: 1 2 2 1", "ann: 2 1 1 2", "bo (you): 2 1 3 0", "al: 4 0 0 0"]
+    cast.remove("cy")
+    tab.reload()
+    expect rows(tab) == ["ann: 1 1 1 2", "bo (you): 1 1 3 0", "al: 3 0 0 0"]
+  })
+}
+
+test "a class with no players says so" with test_tabs {
+  play(() => {
+    tia = monday_class().tia
+    id = tia.send(Server.classes.open("Tuesday"))
+    expect tia.open_tab("/classes/{id}/standings").is_visible("Nobody has joined yet.")
+  })
+}
