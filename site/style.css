@@ -58,7 +58,7 @@ input.verse { height: auto; padding-block: 0.5rem; font-size: 1.35rem }
 
 /* ## Classes */
 
-a.card { display: block; color: inherit; text-decoration: none; transition: border-color 120ms }
+a.card { display: flex; flex-wrap: wrap; align-items: center; justify-content: space-between; gap: 0.5rem 1rem; color: inherit; text-decoration: none; transition: border-color 120ms }
 a.card:hover { border-color: var(--primary) }
 h1, .class-card h2 { overflow-wrap: anywhere }
 .code { font: 600 1.6rem ui-monospace, "Liberation Mono", monospace; user-select: all }
@@ -75,7 +75,7 @@ h1, .class-card h2 { overflow-wrap: anywhere }
 .board { --gap: 1.75rem }
 .shelf { display: grid; gap: 0.6rem }
 .badge.urgent { background: var(--primary); color: var(--primary-foreground) }
-a.round { display: flex; flex-wrap: wrap; align-items: center; justify-content: space-between; gap: 0.5rem 1rem; padding-block: 0.8rem }
+a.round { padding-block: 0.8rem }
 .round .verse { font-size: 1.5rem }
 
 .back { display: inline-flex; align-items: center; gap: 0.35rem; color: var(--muted-foreground); text-decoration: none }

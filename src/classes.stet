@@ -3,7 +3,7 @@ import calls { Edit }
 import server/backend { After, Staff, Tx, User }
 import ../share/alphabet { Alphabet, welsh }
 import ../share/sound_lists { SoundLists, lists_of }
-import ./access { Seat }
+import ./access { RoundSeat, Seat }
 import ./account
 import ./class_code
 import ./state { Class, State }
@@ -20,8 +20,21 @@ pub data ClassInfo {
   alphabet: Alphabet,
 }
 
-export query mine(user: User, db: State) -> List<ClassInfo> {
-  access.class_ids(db, user).map(id => describe(db, access.seat(db, user, id)))
+// `waiting` is how many rounds the user has still to answer, or to judge if they're the tutor.
+pub data ClassCard { info: ClassInfo, waiting: Int }
+
+export query mine(user: User, db: State) -> List<ClassCard> {
+  access.class_ids(db, user).map(id => {
+    seat = access.seat(db, user, id)
+    waiting = access.unfinished_round_ids(db, seat)
+      .count(round_id => { is_waiting(db, access.round(db, user, round_id)) })
+
+    ClassCard { info: describe(db, seat), waiting }
+  })
+}
+
+fn is_waiting(db: State, seat: RoundSeat) -> Bool {
+  seat.is_judging() or (access.refusal(db, seat, :answer) is none and db.own_answer(seat) is none)
 }
 
 export query info(user: User, db: State, id: Text) -> ClassInfo {

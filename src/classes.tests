@@ -2,9 +2,12 @@ import test_tabs { css }
 import server/scenarios { TestClient, becomes_true }
 import ../share/sound_lists { Entries }
 import ./account { joined }
+import ./answers { answer }
+import ./judging { closed_round }
 import ./main { play }
 import ./people { invited }
 import ./players
+import ./rounds { garden_round }
 
 with scenarios
 
@@ -107,5 +110,18 @@ test "only the tutor changes the sounds, and not from a screen that's out of dat
     cast.set_pairs(["ll"])
     expect cast.tia.send(Server.classes.set_sounds(cast.id, change)) fails e
       and e.code == "changed_elsewhere"
+  })
+}
+
+test "the first screen counts the rounds that are waiting for each person" with test_tabs {
+  play(() => {
+    cast = monday_class()
+    (answered, _, _) = (garden_round(cast), garden_round(cast), garden_round(cast))
+    answer(cast.bo, answered, "gwyrdd y llyn")
+    _ = closed_round(cast)
+    expect cast.bo.open_tab("/").texts(css(".badge")) == ["2 to answer"]
+    expect cast.cy.open_tab("/").texts(css(".badge")) == ["3 to answer"]
+    expect cast.tia.open_tab("/").texts(css(".badge")) == ["1 to judge"]
+    expect cast.ann.open_tab("/").count(css(".badge")) == 0
   })
 }

@@ -39,7 +39,7 @@ test "joining again changes nothing, and nor does the tutor's joining" {
     cast = monday_class()
     for person in [copy cast.ann, copy cast.tia] {
       expect person.send(Server.players.join(cast.code())) == cast.id
-      expect person.send(Server.classes.mine()).map(info => info.player_count) == [3]
+      expect person.send(Server.classes.mine()).map(card => card.info.player_count) == [3]
     }
   })
 }

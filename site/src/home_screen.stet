@@ -1,7 +1,7 @@
 // The first screen has the classes that someone is in, and the ways into another.
 import router
 import ../../src/account
-import ../../src/classes { ClassInfo }
+import ../../src/classes { ClassCard }
 import ../../src/players
 import ./class_frame { byline }
 import ./layout { Field, Shell }
@@ -13,7 +13,7 @@ view HomeScreen() at "/" in Shell {
   <h1>"Your classes"</h1>
   <div class="with-aside">
     <div class="stack">
-      for info in @mine { <ClassCard info={info}/> }
+      for card in @mine key card.info.id { <ClassLink card={card}/> }
       if @mine.is_empty() {
         <div class="empty">
           <p>"You aren't in a class yet."</p>
@@ -28,10 +28,19 @@ view HomeScreen() at "/" in Shell {
   </div>
 }
 
-view ClassCard(info: ClassInfo) {
-  <a class="card class-card" href="/classes/{info.id}" aria-label={info.name}>
-    <h2>{info.name}</h2>
-    <p class="muted">{byline(info)}</p>
+view ClassLink(card: ClassCard) {
+  live info = card.info
+
+  <a class="card class-card" href="/classes/{@info.id}">
+    <div>
+      <h2>{@info.name}</h2>
+      <p class="muted">{byline(@info)}</p>
+    </div>
+    if card.waiting > 0 {
+      <span class="badge urgent">
+        "{card.waiting} to {if @info.is_tutor { "judge" } else { "answer" }}"
+      </span>
+    }
   </a>
 }
 
