@@ -13,7 +13,6 @@
 
 /* ## The frame */
 
-main.flow { max-width: 66rem }
 h1 { font-size: 2rem }
 h2 { font-family: var(--font-verse); font-size: 1.35rem }
 .me { display: flex; align-items: center; gap: 0.5rem; color: inherit; text-decoration: none }
@@ -29,11 +28,13 @@ h2 { font-family: var(--font-verse); font-size: 1.35rem }
   color: var(--primary-foreground);
 }
 
+@media (max-width: 40rem) { .toasts { --toasts-inset: auto 1rem 4.5rem auto } }
+
 .slim { max-width: 28rem }
 .with-aside { display: grid; gap: 2rem; align-items: start }
 .with-aside > * { min-width: 0 }
 aside h2 { font-size: 1.15rem }
-@media (min-width: 56rem) { .with-aside { grid-template-columns: 1fr 17rem } }
+@media (min-width: 56rem) { .with-aside { grid-template-columns: 1fr 19rem } }
 
 /* ## Verse */
 
@@ -44,8 +45,10 @@ input.verse { height: auto; padding-block: 0.5rem; font-size: 1.35rem }
 .desk { --gap: 1.25rem }
 
 .sound-key { display: block }
-.sound-key :is(dt, .muted) { margin-bottom: 0.35rem; color: var(--muted-foreground); font-size: 0.85rem }
-.sound-key dd { margin: 0 0 0.9rem }
+.sound-key dt { margin-bottom: 0.35rem; color: var(--muted-foreground); font-size: 0.85rem }
+.sound-key dd { margin: 0 }
+.sound-key dd + dt { margin-top: 0.9rem }
+.card > .sound-key:only-child span { min-width: 2.6rem; font-size: 1.6rem }
 .vowels, .pairs { display: flex; flex-wrap: wrap; gap: 0.25rem }
 .sound-key span { min-width: 1.8rem; padding: 0.1rem 0.3rem; border-radius: 0.35rem; font: 1.05rem/1.5 var(--font-verse); text-align: center }
 .vowels span { background: var(--secondary); font-style: italic }
@@ -74,7 +77,9 @@ h1, .class-card h2 { overflow-wrap: anywhere }
 
 .board { --gap: 1.75rem }
 .shelf { display: grid; gap: 0.6rem }
+.badge.won { background: var(--warning-soft); color: var(--warning) }
 .badge.urgent { background: var(--primary); color: var(--primary-foreground) }
+a.card :is(h2, p), .tally { margin: 0 }
 a.round { padding-block: 0.8rem }
 .round .verse { font-size: 1.5rem }
 
@@ -106,7 +111,9 @@ a.round { padding-block: 0.8rem }
 .anthology .remark { max-width: 34rem; padding: 0; border: 0 }
 .caesura { margin-inline: 0.2em; color: var(--warning-mark) }
 
-.standings { max-width: 44rem }
+.standings { max-width: 52rem }
+.standings .row { flex-wrap: nowrap }
+.standings .player { white-space: normal; overflow-wrap: anywhere }
 .leader { padding: 0.15rem 0.5rem; margin-inline: -0.5rem; border-radius: 1rem; background: var(--warning-soft); color: var(--warning); font-weight: 700 }
 
 /* ## Signing in */

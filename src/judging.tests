@@ -120,3 +120,16 @@ test "removing a player doesn't show the tutor which answer was theirs" {
     expect cast.tia.send(Server.rounds.one(id)) == before
   })
 }
+
+test "the board says who won" with test_tabs {
+  play(() => {
+    cast = monday_class()
+    for id in [closed_round(cast), closed_round(cast, by_bo: "gwyrdd y llwyn")] {
+      cast.tia.send(Server.judging.pick(id, "gwyrdd y llwyn", []))
+    }
+
+    expect cast.ann.open_tab("/classes/{cast.id}").texts(css(".badge"))
+      == ["2 joint winners", "cy won"]
+    expect cast.bo.open_tab("/classes/{cast.id}").texts(css(".badge")) == ["You won", "cy won"]
+  })
+}

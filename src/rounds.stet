@@ -22,9 +22,10 @@ pub data RoundCard {
   answer_count: Int,
   part: Part,
   has_answered: Bool,
+  winners: List<SignedAnswer>,
 }
 
-pub fn card(db: State, seat: RoundSeat) -> RoundCard {
+fn card(db: State, seat: RoundSeat) -> RoundCard {
   RoundCard {
     id: seat.round_id,
     half_line: seat.round.half_line,
@@ -36,6 +37,7 @@ pub fn card(db: State, seat: RoundSeat) -> RoundCard {
     answer_count: db.answer_count(seat.round_id),
     part: seat.part(),
     has_answered: db.own_answer(seat) is not none,
+    winners: results.answers(db, seat).filter(answer => answer.is_winner),
   }
 }
 
@@ -55,7 +57,7 @@ export query board(user: User, db: State, class_id: Text) -> Board {
   }
 }
 
-fn cards(db: State, user: User, ids: [Text]) -> List<RoundCard> {
+pub fn cards(db: State, user: User, ids: [Text]) -> List<RoundCard> {
   ids.map(id => card(db, access.round(db, user, id)))
 }
 

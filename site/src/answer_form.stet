@@ -3,6 +3,7 @@ import calls
 import editing { Draft }
 import icons { Icon }
 import widgets/dialog
+import widgets/toasts
 import ../../share/echo
 import ../../share/round_terms { Verse }
 import ../../src/answers
@@ -20,7 +21,10 @@ pub view AnswerForm(card: RoundCard, saved: Verse) {
     class="card"
     edits={edit @draft}
     key={card.id}
-    on.submit={await Server.answers.send(card.id, form)}
+    on.submit={
+      await Server.answers.send(card.id, form)
+      toasts.show("Your answer is in.", kind: :success)
+    }
   >
     <VerseField label="Your answer" value={edit @draft} autofocus={saved.is_empty()}/>
     <LineUp half_line={card.half_line} answer={@typed} alphabet={card.alphabet}/>

@@ -1,7 +1,8 @@
 // The lines that a class has made, set out to be read or printed.
 import locale
-import ../../src/anthology { Line }
+import ../../src/anthology
 import ../../src/classes
+import ../../src/rounds { RoundCard }
 import ./class_frame { ClassFrame }
 import ./layout { Shell }
 import ./verse { MarkedVerse }
@@ -15,7 +16,7 @@ view AnthologyScreen(id: Text, before: Text? = none) at "/classes/{id}/anthology
     <p class="empty">"Each half line will be kept here with its winning answer."</p>
   }
   <ol class="anthology">
-    for line in @found.lines key line.card.id { <WholeLine line={line}/> }
+    for card in @found.lines { <WholeLine card={card}/> }
   </ol>
   <nav class="row" aria-label="Pages">
     if before is not none { <a href="/classes/{id}/anthology">"Newest lines"</a> }
@@ -25,20 +26,19 @@ view AnthologyScreen(id: Text, before: Text? = none) at "/classes/{id}/anthology
   </nav>
 }
 
-view WholeLine(line: Line) {
-  live card = line.card
-  live authors = locale.list(line.winners.map(winner => winner.author))
+view WholeLine(card: RoundCard) {
+  live authors = locale.list(card.winners.map(winner => winner.author))
 
-  winner = line.winners.first() else return
+  winner = card.winners.first() else return
 
   <li>
-    <a class="verse" href="/rounds/{@card.id}">
-      <MarkedVerse text={@card.half_line} alphabet={@card.alphabet}/>
+    <a class="verse" href="/rounds/{card.id}">
+      <MarkedVerse text={card.half_line} alphabet={card.alphabet}/>
       <span class="caesura">" | "</span>
-      <MarkedVerse text={winner.text} alphabet={@card.alphabet}/>
+      <MarkedVerse text={winner.text} alphabet={card.alphabet}/>
     </a>
     <small class="muted">
-      "Set by {@card.setter}, answered by {@authors} · {locale.moment_date(@card.since)}"
+      "Set by {card.setter}, answered by {@authors} · {locale.moment_date(card.since)}"
     </small>
     if winner.remark is some(remark) { <blockquote class="remark">{remark}</blockquote> }
   </li>

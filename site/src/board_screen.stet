@@ -2,13 +2,12 @@
 import widgets/toasts
 import ../../share/alphabet { Alphabet }
 import ../../share/round_terms { Span }
-import ../../share/sounds
 import ../../src/classes
 import ../../src/rounds { RoundCard }
 import ./class_frame { ClassFrame }
 import ./layout { Shell, VerseField }
 import ./round_status { Byline, StatusBadge }
-import ./verse { MarkedVerse }
+import ./verse { ConsonantRow, MarkedVerse }
 
 view BoardScreen(id: Text) at "/classes/{id}" in Shell {
   live info = await Server.classes.info(id)
@@ -24,6 +23,8 @@ view BoardScreen(id: Text) at "/classes/{id}" in Shell {
   }
   <div class="with-aside">
     <div class="stack board">
+      // On a phone, the form is below all the rounds.
+      <button class="narrow-only" on.click={Window.focus("half-line")}>"Set a half line"</button>
       // What's waiting for the reader goes first.
       if @info.is_tutor {
         <Shelf class="judging" title="Waiting for you" cards={@board.judging}/>
@@ -66,7 +67,6 @@ view RoundLink(card: RoundCard) {
 view SetForm(class_id: Text, alphabet: Alphabet) {
   var half_line = ""
   var span = Span.three_days
-  live consonants = sounds.consonants(@half_line, alphabet)
 
   <form
     class="card"
@@ -77,15 +77,8 @@ view SetForm(class_id: Text, alphabet: Alphabet) {
     }
   >
     <h2>"Set a half line"</h2>
-    <VerseField label="Half line" name="half_line" value={edit @half_line} required/>
-    if not @consonants.is_empty() {
-      <div class="sound-key">
-        <p class="muted">"Rivals will have to answer"</p>
-        <p class="pairs">
-          for i, name in @consonants key i { <span>{name}</span> }
-        </p>
-      </div>
-    }
+    <VerseField label="Half line" id="half-line" name="half_line" value={edit @half_line} required/>
+    <ConsonantRow label="Rivals will have to answer" text={@half_line} alphabet={alphabet}/>
     <label>
       "Open for"
       <select value={edit @span}>

@@ -3,6 +3,7 @@ import ../../share/alphabet { Alphabet, welsh }
 import ../../share/sounds
 import ./layout { Shell, VerseField }
 import ./line_up { LineUp, Outcome }
+import ./verse { SoundKey }
 
 data Exercise { key half_line: Text, meaning: Text }
 
@@ -60,19 +61,4 @@ pub view Desk(edit half_line: Text, alphabet: Alphabet) {
       <Outcome half_line={@half_line} answer={@answer} alphabet={alphabet}/>
     }
   </div>
-}
-
-pub view SoundKey(alphabet: Alphabet) {
-  <dl class="sound-key">
-    <dt>"Vowels, which are free"</dt>
-    <dd class="vowels">
-      for vowel in alphabet.vowels { <span>{vowel}</span> }
-    </dd>
-    if not alphabet.pairs.is_empty() {
-      <dt>"Pairs that are one consonant"</dt>
-      <dd class="pairs">
-        for pair in alphabet.pairs key pair.spelling() { <span>{pair.spelling()}</span> }
-      </dd>
-    }
-  </dl>
 }

@@ -7,11 +7,10 @@ import ./answer_form { AnswerForm }
 import ./judging_form { JudgingForm }
 import ./layout { Shell }
 import ./line_up { LineUp }
-import ./practice_screen { SoundKey }
 import ./result_list { ResultList }
 import ./round_actions { RoundActions }
 import ./round_status { Byline }
-import ./verse { MarkedVerse }
+import ./verse { ConsonantRow, MarkedVerse, SoundKey }
 
 view RoundScreen(id: Text) at "/rounds/{id}" in Shell {
   live round = await Server.rounds.one(id)
@@ -68,16 +67,20 @@ view Onlooker(round: RoundPage) {
     <Icon name={icons.lock}/>
     <p>{explanation(@card)}</p>
   </div>
-  <div class="card stack">
-    if round.own_answer is some(answer) {
+  if round.own_answer is some(answer) {
+    <div class="card stack">
       <p>"You answered " <q class="verse">{answer}</q></p>
-    }
-    <LineUp
-      half_line={@card.half_line}
-      answer={round.own_answer else ""}
-      alphabet={@card.alphabet}
-    />
-  </div>
+      <LineUp half_line={@card.half_line} answer={answer} alphabet={@card.alphabet}/>
+    </div>
+  } else {
+    <div class="card">
+      <ConsonantRow
+        label="The consonants to answer"
+        text={@card.half_line}
+        alphabet={@card.alphabet}
+      />
+    </div>
+  }
 }
 
 fn explanation(card: RoundCard) -> Text {

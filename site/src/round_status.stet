@@ -11,26 +11,28 @@ pub view Byline(card: RoundCard) {
   }
 }
 
-pub view StatusBadge(card: RoundCard) {
-  live (label, is_urgent) = status(card)
+type Tone = quiet | urgent | won
 
-  <span class="badge" class.urgent={@is_urgent}>{@label}</span>
+pub view StatusBadge(card: RoundCard) {
+  live (label, tone) = status(card)
+
+  <span class="badge {@tone.name}">{@label}</span>
 }
 
-// The Bool says whether the round is waiting for the reader.
-fn status(card: RoundCard) -> (Text, Bool) {
+fn status(card: RoundCard) -> (Text, Tone) {
   match (card.stage, card.part) {
-    (:open, :rival) => if card.has_answered {
-      ("You've answered", false)
-    } else {
-      ("Your turn", true)
+    (:open, :rival) if card.has_answered => ("You've answered", :quiet)
+    (:open, :rival) => ("Your turn", :urgent)
+    (:open, :setter) => ("Yours", :quiet)
+    (:open, :tutor) => ("Open", :quiet)
+    (:judging, :tutor) => ("Pick the winner", :urgent)
+    (:judging, _) => ("With the tutor", :quiet)
+    (:decided, _) => match card.winners {
+      winners if winners.any(winner => winner.is_mine) => ("You won", :won)
+      [winner] => ("{winner.author} won", :quiet)
+      winners => ("{winners.size} joint winners", :quiet)
     }
-    (:open, :setter) => ("Yours", false)
-    (:open, :tutor) => ("Open", false)
-    (:judging, :tutor) => ("Pick the winner", true)
-    (:judging, _) => ("With the tutor", false)
-    (:decided, _) => ("Decided", false)
-    (:unanswered, _) => ("Unanswered", false)
-    (:called_off, _) => ("Called off", false)
+    (:unanswered, _) => ("Unanswered", :quiet)
+    (:called_off, _) => ("Called off", :quiet)
   }
 }

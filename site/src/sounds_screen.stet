@@ -7,18 +7,22 @@ import ../../share/sound_lists { SoundLists, lists_of }
 import ../../src/classes
 import ./class_frame { ClassFrame }
 import ./layout { Shell }
-import ./practice_screen { Desk, SoundKey }
+import ./practice_screen { Desk }
+import ./verse { SoundKey }
 
 view SoundsScreen(id: Text) at "/classes/{id}/sounds" in Shell {
   live info = await Server.classes.info(id)
   var half_line = "Gardd y llan"
 
   <ClassFrame info={@info} section={:sounds}/>
-  if @info.is_tutor { <SoundsEditor class_id={id} alphabet={@info.alphabet}/> }
-  <h2>"Try the class's sounds"</h2>
   <div class="with-aside">
-    <Desk half_line={edit @half_line} alphabet={@info.alphabet}/>
-    <aside>
+    <div class="stack">
+      if @info.is_tutor { <SoundsEditor class_id={id} alphabet={@info.alphabet}/> }
+      <h2>"Try them out"</h2>
+      <Desk half_line={edit @half_line} alphabet={@info.alphabet}/>
+    </div>
+    <aside class="stack">
+      <h2>"The class's sounds"</h2>
       <SoundKey alphabet={@info.alphabet}/>
       <p class="muted">
         "Every other letter is a consonant. Capitals and accents make no difference. A space or a hyphen keeps two letters from being a pair."

@@ -1,11 +1,40 @@
-// Half a line as it reads, with its consonants picked out.
+// Small views of verse and its sounds.
 import ../../share/alphabet { Alphabet }
 import ../../share/sounds
 
+// Half a line as it reads, with its consonants picked out.
 pub view MarkedVerse(text: Str, alphabet: Alphabet) {
   <span class="marked">
     for sound in sounds.read(text, alphabet) key sound.start {
       if sound.kind is :consonant { <b>{sound.shown}</b> } else { {sound.shown} }
     }
   </span>
+}
+
+pub view ConsonantRow(label: Str, text: Str, alphabet: Alphabet) {
+  live consonants = sounds.consonants(text, alphabet)
+
+  if not @consonants.is_empty() {
+    <dl class="sound-key">
+      <dt>{label}</dt>
+      <dd class="pairs">
+        for i, name in @consonants key i { <span>{name}</span> }
+      </dd>
+    </dl>
+  }
+}
+
+pub view SoundKey(alphabet: Alphabet) {
+  <dl class="sound-key">
+    <dt>"Vowels, which are free"</dt>
+    <dd class="vowels">
+      for vowel in alphabet.vowels { <span>{vowel}</span> }
+    </dd>
+    if not alphabet.pairs.is_empty() {
+      <dt>"Pairs that are one consonant"</dt>
+      <dd class="pairs">
+        for pair in alphabet.pairs key pair.spelling() { <span>{pair.spelling()}</span> }
+      </dd>
+    }
+  </dl>
 }
