@@ -1,5 +1,5 @@
 // Joining, signing in, and a user's own account.
-import calls
+import calls { Edit }
 import server/backend { Password, Session, User }
 import ../share/joining { anyone_may_join }
 import ./account_mail
@@ -8,9 +8,9 @@ import ./state { database, State }
 
 pub type UserName = state.UserName
 
-pub fn name_of(db: State, user_id: Str) -> Text { db.names.get(user_id) else "" }
+pub fn name_of(db: State, user_id: Str) -> UserName { db.names.get(user_id) else "Someone" }
 
-pub data Me { name: Text, is_tutor: Bool, is_admin: Bool }
+pub data Me { name: UserName, is_tutor: Bool, is_admin: Bool }
 
 // Returns none for a visitor.
 export query me(user: User?, db: State) -> Me? by anyone {
@@ -20,6 +20,12 @@ export query me(user: User?, db: State) -> Me? by anyone {
     is_tutor: known.role >= Role.tutor.rank(),
     is_admin: known.role >= Role.admin.rank(),
   }
+}
+
+export mutation rename(user: User, edit db: State, name: Edit<UserName>) -> UserName {
+  typed = name.over(name_of(db, user.id))
+  db.names.put(user.id, typed)
+  typed
 }
 
 // The page calls this twice: the first call mails a code, and the second brings it. Without that, a

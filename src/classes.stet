@@ -13,7 +13,7 @@ pub type ClassName = state.ClassName
 // `is_tutor` is about whoever asked.
 pub data ClassInfo {
   key id: Text,
-  name: Text,
+  name: ClassName,
   tutor: Text,
   is_tutor: Bool,
   player_count: Int,
@@ -78,4 +78,11 @@ export mutation set_sounds(
   alphabet = typed.to_alphabet() catch mistake { fail calls.invalid(mistake.message) }
   db.classes.put(id, Class { ..seat.class, alphabet })
   lists_of(alphabet)
+}
+
+export mutation rename(user: User, edit db: State, id: Text, name: Edit<ClassName>) -> ClassName {
+  seat = access.tutors_seat(db, user, id)
+  typed = name.over(seat.class.name)
+  db.classes.put(id, Class { ..seat.class, name: typed })
+  typed
 }

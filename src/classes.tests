@@ -125,3 +125,22 @@ test "the first screen counts the rounds that are waiting for each person" with 
     expect cast.ann.open_tab("/").count(css(".badge")) == 0
   })
 }
+
+test "a tutor changes their own name and the class's, and a player can't rename it" with test_tabs {
+  play(() => {
+    cast = monday_class()
+    tab = cast.tia.open_tab("/classes/{cast.id}")
+    tab.click("Rename")
+    tab.type("Class name", "Nos Lun")
+    tab.click("Save")
+    tab.click("Your account")
+    tab.type("The name that your classes see", "Tia Huws")
+    tab.click("Change name")
+
+    ann = cast.ann.open_tab("/classes/{cast.id}")
+    expect ann.texts(css("h1")) == ["Nos Lun"] and ann.is_visible("With Tia Huws · 3 players")
+    expect not ann.is_visible("Rename")
+    expect cast.ann.send(Server.classes.rename(cast.id, Edit.of("Nos Lun", "Mine"))) fails e
+      and e.kind is :forbidden
+  })
+}

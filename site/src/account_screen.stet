@@ -1,5 +1,7 @@
 // A user's own account.
-import ../../src/account
+import editing { Draft }
+import widgets/toasts
+import ../../src/account { UserName }
 import ./layout { Field, Shell }
 import ./welcome { Welcome }
 
@@ -7,13 +9,35 @@ view AccountScreen() at "/account" in Shell {
   live me = await Server.account.me()
 
   <title>"Your account"</title>
-  if @me is none { <Welcome/> } else { <PasswordForm/> }
+  if @me is some(me) {
+    <h1>"Your account"</h1>
+    <NameForm name={me.name}/>
+    <PasswordForm/>
+  } else {
+    <Welcome/>
+  }
+}
+
+view NameForm(name: UserName) {
+  var draft = Draft.of(name)
+
+  <form
+    class="card slim"
+    edits={edit @draft}
+    key={1}
+    on.submit={
+      await Server.account.rename(form)
+      toasts.show("Your name has been changed.", kind: :success)
+    }
+  >
+    <Field label="The name that your classes see" value={edit @draft} required/>
+    <button>"Change name"</button>
+  </form>
 }
 
 view PasswordForm() {
   var is_changed = false
 
-  <h1>"Your account"</h1>
   <form
     class="card slim"
     on.submit={

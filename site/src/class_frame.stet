@@ -1,15 +1,27 @@
 // The heading and the links that go above each of a class's screens.
+import editing { Draft }
+import widgets/dialog
 import ../../src/classes { ClassInfo }
-import ./layout { NavLink }
+import ./layout { Field, NavLink }
 
 pub type Section = rounds | anthology | standings | sounds | players
 
 pub view ClassFrame(info: ClassInfo, section: Section) {
+  var is_renaming = false
+
   <title>{info.name}</title>
-  <hgroup>
-    <h1>{info.name}</h1>
-    <p>{byline(info)}</p>
-  </hgroup>
+  <header>
+    <hgroup>
+      <h1>{info.name}</h1>
+      <p>{byline(info)}</p>
+    </hgroup>
+    if info.is_tutor {
+      <button class="ghost" on.click={@is_renaming = true}>"Rename"</button>
+    }
+  </header>
+  if @is_renaming {
+    <RenameDialog info={info} on.close={@is_renaming = false}/>
+  }
   <nav class="sections" aria-label="This class">
     <NavLink href="/classes/{info.id}" is_current={section is :rounds}>"Rounds"</NavLink>
     <NavLink href="/classes/{info.id}/anthology" is_current={section is :anthology}>
@@ -25,6 +37,27 @@ pub view ClassFrame(info: ClassInfo, section: Section) {
       </NavLink>
     }
   </nav>
+}
+
+view RenameDialog(info: ClassInfo, on.close) {
+  var draft = Draft.of(info.name)
+
+  <dialog.Dialog aria-label="Rename the class" on.close={on.close()}>
+    <form
+      edits={edit @draft}
+      key={info.id}
+      on.submit={
+        await Server.classes.rename(info.id, form)
+        await on.close()
+      }
+    >
+      <Field label="Class name" value={edit @draft} required autofocus/>
+      <footer>
+        <button type="button" on.click={on.close()}>"Cancel"</button>
+        <button class="primary">"Save"</button>
+      </footer>
+    </form>
+  </dialog.Dialog>
 }
 
 pub fn byline(info: ClassInfo) -> Text {
