@@ -1,0 +1,92 @@
+// Each of these plays a scene twice, changing only a secret. The outsiders then call every export,
+// including any that's added later, and the test fails if one of them is sent anything different.
+import server/scenarios
+import server/two_worlds
+import ./answers { answer, answering }
+import ./classes { monday_class }
+import ./main { play }
+import ./rounds { garden_round }
+import ./judging
+import ./closing
+
+with scenarios
+
+const lake = "gwyrdd y llyn"
+const grove = "gwyrdd y llwyn"
+
+test "while a round is open, nobody else can tell what Bo answered" {
+  set_time_limit(5m)
+  two_worlds.run(play, worlds => {
+    cast = monday_class()
+    id = garden_round(cast)
+    _ = worlds.secretly_either(
+      owner: cast.bo,
+      outsiders: [copy cast.ann, copy cast.cy, copy cast.tia],
+      () => cast.bo.post_call(answering(id, lake)),
+      () => cast.bo.post_call(answering(id, grove)),
+    )
+
+    // Neither the same answer nor a guess at the winner is refused any differently.
+    answer(cast.cy, id, lake)
+    _ = cast.tia.post_call(Server.judging.pick(id, lake, []))
+  })
+}
+
+test "once it has closed or been called off, his rivals still can't" {
+  set_time_limit(5m)
+  is_called_off = each(false, true)
+  two_worlds.run(play, worlds => {
+    cast = monday_class()
+    id = garden_round(cast)
+    answer(cast.cy, id, lake)
+    _ = worlds.secretly_either(
+      owner: cast.bo,
+      outsiders: [copy cast.ann, copy cast.cy],
+      () => cast.bo.post_call(answering(id, lake)),
+      () => cast.bo.post_call(answering(id, grove)),
+    )
+
+    cast.tia.send(
+      if is_called_off { Server.closing.call_off(id) } else { Server.closing.close(id) }
+    )
+    _ = cast.cy.post_call(Server.judging.pick(id, grove, []))
+  })
+}
+
+test "the tutor can't tell who wrote which answer, or which came first" {
+  set_time_limit(5m)
+  two_worlds.run(play, worlds => {
+    cast = monday_class()
+    id = garden_round(cast)
+    _ = worlds.secretly_either(
+      owner: cast.bo,
+      outsiders: [copy cast.tia, copy cast.ann],
+      () => {
+        answer(cast.cy, id, grove)
+        cast.bo.post_call(answering(id, lake))
+      },
+      () => {
+        answer(cast.cy, id, lake)
+        cast.bo.post_call(answering(id, grove))
+      },
+    )
+
+    cast.tia.send(Server.closing.close(id))
+  })
+}
+
+test "the tutor can't tell which players have answered" {
+  set_time_limit(5m)
+  two_worlds.run(play, worlds => {
+    cast = monday_class()
+    id = garden_round(cast)
+    _ = worlds.secretly_either(
+      owner: cast.bo,
+      outsiders: [copy cast.tia, copy cast.ann],
+      () => cast.bo.post_call(answering(id, lake)),
+      () => cast.cy.post_call(answering(id, lake)),
+    )
+
+    cast.tia.send(Server.closing.close(id))
+  })
+}
