@@ -19,10 +19,9 @@ pub fn Seat.is_tutor(self) -> Bool { @class.tutor_id == @user_id }
 
 // A stranger gets the same answer whether or not the class exists.
 pub fn seat(db: State, user: User, class_id: Str) -> Seat {
+  claim succeeds == is_in_class(db, user.id, class_id)
   claim if succeeds {
-    result.user_id == user.id
-      and db.classes.row(class_id) is some(class)
-      and (class.tutor_id == user.id or db.players.row((class_id, user.id))?.is_removed == false)
+    result.user_id == user.id and db.classes.row(class_id) == result.class
   }
 
   class = db.classes.get(class_id) else fail not_found()
@@ -32,6 +31,11 @@ pub fn seat(db: State, user: User, class_id: Str) -> Seat {
   }
 
   Seat { user_id: user.id, class_id, class }
+}
+
+spec fn is_in_class(db: State, user_id: Str, class_id: Str) -> Bool {
+  db.classes.row(class_id) is some(class)
+    and (class.tutor_id == user_id or db.players.row((class_id, user_id))?.is_removed == false)
 }
 
 pub fn tutors_seat(db: State, user: User, class_id: Str) -> Seat {
@@ -99,6 +103,14 @@ pub fn decided_round_page(db: State, seat: Seat, cursor: Str, limit: Size) -> st
 }
 
 pub fn round(db: State, user: User, round_id: Str) -> RoundSeat {
+  claim if succeeds {
+    result.user_id == user.id
+      and result.round_id == round_id
+      and db.rounds.row(round_id) == result.round
+      and db.classes.row(result.round.class_id) == result.class
+      and is_in_class(db, user.id, result.round.class_id)
+  }
+
   saved = db.rounds.get(round_id) else fail not_found()
   class = seat(db, user, saved.class_id).class
   RoundSeat { user_id: user.id, round_id, round: saved, class }
@@ -109,18 +121,21 @@ pub type Action = answer | take_back | close | pick | call_off
 // Returns the seat if the user may do `action` in this round. Otherwise they're told why not.
 pub fn round_for(db: State, user: User, round_id: Str, action: Action) -> RoundSeat {
   found = round(db, user, round_id)
-  if refusal(db, found, action) is some(reason) { fail calls.forbidden(reason) }
+  is_answered = db.answer_count(round_id) > 0
+  if round_rules(action, found.part(), found.round.stage, is_answered) is some(reason) {
+    fail calls.forbidden(reason)
+  }
+
   found
 }
 
-// The queries ask this too, so that the page offers only what the server would allow.
-pub fn refusal(db: State, seat: RoundSeat, action: Action) -> Str? {
-  round_rules(
-    action,
-    seat.part(),
-    seat.round.stage,
-    is_answered: db.answer_count(seat.round_id) > 0,
-  )
+// The page offers only these, so it never offers what the server would refuse.
+pub fn allowed(db: State, seat: RoundSeat) -> List<Action> {
+  allowed_for(seat.part(), seat.round.stage, is_answered: db.answer_count(seat.round_id) > 0)
+}
+
+fn allowed_for(part: Part, stage: Stage, is_answered: Bool) -> List<Action> {
+  Action.all.filter(action => round_rules(action, part, stage, is_answered) is none)
 }
 
 const only_tutor = "Only the class's tutor can do that."

@@ -34,7 +34,7 @@ export query mine(user: User, db: State) -> List<ClassCard> {
 }
 
 fn is_waiting(db: State, seat: RoundSeat) -> Bool {
-  seat.is_judging() or (access.refusal(db, seat, :answer) is none and db.own_answer(seat) is none)
+  seat.is_judging() or (access.allowed(db, seat).has(:answer) and db.own_answer(seat) is none)
 }
 
 export query info(user: User, db: State, id: Text) -> ClassInfo {

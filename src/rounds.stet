@@ -80,7 +80,7 @@ export query one(user: User, db: State, id: Text) -> RoundPage {
     own_answer: db.own_answer(seat),
     entries: judging.entries(db, seat),
     results: results.answers(db, seat),
-    allowed: Action.all.filter(action => access.refusal(db, seat, action) is none),
+    allowed: access.allowed(db, seat),
   }
 }
 
