@@ -27,43 +27,32 @@ pub State is saved_state.Stored {
     )
     proved require kept_players
 
-    kept_rounds = tx.keeps_rule(
+    kept_terms = tx.keeps_rule(
       "a half line is set by someone in the class, with its sounds, and never changes",
-      rounds.all_changes(before.rounds, (_, was, now) => match (was, now) {
-        (none, some(round)) => before.may_set(tx, round)
-        (some(round), none) => before.may_take_back(tx, round)
-        (some(earlier), some(later)) => later
-          == Round { ..earlier, stage: later.stage, since: later.since, verdict: later.verdict }
-        (none, none) => true
-      }),
+      rounds.all_changes(before.rounds, (_, was, now) => before.keeps_terms(tx, was, now)),
     )
-    proved require kept_rounds
+    proved require kept_terms
 
     kept_stages = tx.keeps_rule(
       "a round only moves forward, by its tutor or by the clock",
-      rounds.all_changes(before.rounds, (_, was, now) => match (was, now) {
-        (some(earlier), some(later)) => before.may_advance(tx, earlier, later.stage)
-        else => true
-      }),
+      rounds.all_changes(before.rounds, (_, was, now) => before.may_advance(tx, was, now)),
     )
     proved require kept_stages
 
     kept_winners = tx.keeps_rule(
       "the winner is one of the round's answers",
-      rounds.all_changes(before.rounds, (id, _, now) => {
-        if now?.verdict is some(verdict) { before.is_answer(id, verdict.winner) } else { true }
-      }),
+      rounds.all_changes(before.rounds, (id, _, now) => before.has_real_winner(id, now)),
     )
     proved require kept_winners
 
-    kept_answered_rounds = tx.keeps_rule(
+    kept_answered = tx.keeps_rule(
       "a round that has an answer isn't removed",
       rounds.all_changes(
         before.rounds,
-        (id, _, now) => now is not none or answers.count_under(id) == 0,
+        (id, _, _) => rounds.has(id) or answers.count_under(id) == 0,
       ),
     )
-    proved require kept_answered_rounds
+    proved require kept_answered
 
     kept_authors = tx.keeps_rule(
       "only a rival answers, in their own name, and only while the round is open",
@@ -73,9 +62,7 @@ pub State is saved_state.Stored {
 
     kept_echoes = tx.keeps_rule(
       "only an answer that passes is saved",
-      answers.all_changes(before.answers, (key, _, now) => {
-        if now is some(answer) { after.passes(key.0, answer) } else { true }
-      }),
+      answers.all_changes(before.answers, (key, _, now) => after.passes(key.0, now)),
     )
     proved require kept_echoes
   }
@@ -94,6 +81,17 @@ fn State.may_change_player(self, tx: saved_state.Tx, key: (Text, Text), was: Pla
   if was is none { player_id == tx.user_id and not is_tutor } else { is_tutor }
 }
 
+fn State.keeps_terms(self, tx: saved_state.Tx, was: Round?, now: Round?) -> Bool {
+  match (was, now) {
+    (none, some(round)) => @may_set(tx, round)
+    (some(round), none) => round.setter_id == tx.user_id or @is_tutor_of(round.class_id, tx.user_id)
+    (some(earlier), some(later)) => {
+      later == Round { ..earlier, stage: later.stage, since: later.since, verdict: later.verdict }
+    }
+    (none, none) => true
+  }
+}
+
 fn State.may_set(self, tx: saved_state.Tx, round: Round) -> Bool {
   round.setter_id == tx.user_id
     and round.stage is :open
@@ -101,17 +99,19 @@ fn State.may_set(self, tx: saved_state.Tx, round: Round) -> Bool {
     and @classes.get(round.class_id)?.alphabet == round.alphabet
 }
 
-fn State.may_take_back(self, tx: saved_state.Tx, round: Round) -> Bool {
-  round.setter_id == tx.user_id or @is_tutor_of(round.class_id, tx.user_id)
-}
-
-fn State.may_advance(self, tx: saved_state.Tx, round: Round, next: Stage) -> Bool {
+fn State.may_advance(self, tx: saved_state.Tx, was: Round?, now: Round?) -> Bool {
+  (some(round), some(later)) = (was, now) else return true
   is_tutor = @is_tutor_of(round.class_id, tx.user_id)
-  match (round.stage, next) {
+  match (round.stage, later.stage) {
     (:open, :judging | :unanswered) => is_tutor or tx.now >= round.closes_at
     (:judging, :decided) | (:open | :judging, :called_off) => is_tutor
     else => false
   }
+}
+
+fn State.has_real_winner(self, round_id: Str, now: Round?) -> Bool {
+  verdict = now?.verdict else return true
+  @is_answer(round_id, verdict.winner)
 }
 
 fn State.may_change_answer(self, tx: saved_state.Tx, key: (Text, Text)) -> Bool {
@@ -125,7 +125,8 @@ fn State.may_change_answer(self, tx: saved_state.Tx, key: (Text, Text)) -> Bool 
     and tx.now < round.closes_at
 }
 
-fn State.passes(self, round_id: Str, answer: Str) -> Bool {
+fn State.passes(self, round_id: Str, now: Verse?) -> Bool {
+  answer = now else return true
   round = @rounds.get(round_id) else return false
   sounds.consonants(answer, round.alphabet) == sounds.consonants(round.half_line, round.alphabet)
 }
