@@ -1,6 +1,6 @@
 import tasks
 import test_tabs { css }
-import server/scenarios { becomes_true }
+import server/scenarios { becomes_true, wait }
 import ./answers { answer }
 import ./classes { Cast, enrolled, monday_class }
 import ./main { play }
@@ -131,5 +131,25 @@ test "the board says who won" with test_tabs {
     expect cast.ann.open_tab("/classes/{cast.id}").texts(css(".badge"))
       == ["2 joint winners", "cy won"]
     expect cast.bo.open_tab("/classes/{cast.id}").texts(css(".badge")) == ["You won", "cy won"]
+  })
+}
+
+test "a remark that the tutor is writing outlasts a reload, and a lost reply picks once"
+    with test_tabs {
+  play(() => {
+    cast = monday_class()
+    tab = cast.tia.open_tab("/rounds/{closed_round(cast)}")
+    tab.type("Remark on gwyrdd y llyn", "Clear as water.")
+    wait(2s)
+    tab.reload()
+    expect tab.value("Remark on gwyrdd y llyn") == "Clear as water."
+
+    tab.click(css("input[aria-label='gwyrdd y llyn']"))
+    tab.set_network(:lost_reply(1))
+    tab.click("Announce the winner")
+    tab.click("Announce it")
+    wait(45s)
+    expect tab.texts(css(".gold .remark")) == ["Clear as water."]
+    expect not tab.has_text(css("body"), "already ended")
   })
 }

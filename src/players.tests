@@ -26,6 +26,11 @@ test "a player joins with the code, however they type it" with test_tabs {
 test "a link leads a newcomer through making an account and into the class" with test_tabs {
   play(() => {
     cast = monday_class()
+    register = cast.tia.open_tab("/classes/{cast.id}/players")
+    register.click("Copy a link to join")
+    expect register.copied() is some(link)
+      and link.starts_with("http")
+      and link.ends_with("/join/{cast.code()}")
     tab = open_tab("/join/{cast.code()}")
     join_by_form(tab, "di")
     expect tab.is_visible("tia invites you to join this class.")
