@@ -128,3 +128,18 @@ test "the board has the five rounds that ended last, the latest first" {
     expect finished.map(card => card.id) == [0, 4, 5, 2, 6].map(i => ids[i])
   })
 }
+
+test "the round that has waited longest for a winner is listed first" {
+  play(() => {
+    cast = monday_class()
+    ids = List.filled_by(3, _ => garden_round(cast))
+    for i in [1, 2, 0] {
+      answer(cast.bo, ids[i], "gwyrdd y llwyn")
+      cast.tia.send(Server.closing.close(ids[i]))
+      wait(1s)
+    }
+
+    judging = cast.tia.send(Server.rounds.board(cast.id)).judging
+    expect judging.map(card => card.id) == [1, 2, 0].map(i => ids[i])
+  })
+}

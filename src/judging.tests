@@ -1,5 +1,5 @@
 import tasks
-import test_tabs { css }
+import test_tabs { BrowserTab, css }
 import server/scenarios { becomes_true, wait }
 import ./answers { answer }
 import ./classes { Cast, enrolled, monday_class }
@@ -22,12 +22,18 @@ pub fn closed_round(
   id
 }
 
+// The letters in the lower half of each line-up.
+fn drawn_answers(tab: BrowserTab) -> Text {
+  tab.texts(css(".line-up .bottom")).join("").replace(" ", "")
+}
+
 test "the tutor picks from unsigned answers, and then everyone sees who wrote each" with test_tabs {
   play(() => {
     cast = monday_class()
     id = closed_round(cast)
     (tia, bo) = (cast.tia.open_tab("/rounds/{id}"), cast.bo.open_tab("/rounds/{id}"))
     expect tia.texts(css(".entry .verse")) == ["gwyrdd y llwyn", "gwyrdd y llyn"]
+    expect drawn_answers(tia) == "gwyrddyllwyngwyrddyllyn"
     expect tia.count(css(".author")) == 0 and tia.is_disabled("Announce the winner")
     expect not bo.screen().contains("llwyn") and not bo.is_visible("Announce the winner")
 
@@ -37,6 +43,7 @@ test "the tutor picks from unsigned answers, and then everyone sees who wrote ea
     tia.click("Announce the winner")
     tia.click("Announce it")
     expect becomes_true(5s, () => bo.texts(css(".author")) == ["cy", "bo (you)"])
+    expect drawn_answers(bo) == "gwyrddyllwyngwyrddyllyn"
     expect bo.texts(css(".gold .verse")) == ["gwyrdd y llwyn"]
     expect bo.texts(css(".entry:not(.gold) .remark")) == ["A near thing."]
       and bo.count(css(".remark")) == 1
