@@ -13,14 +13,14 @@ Each says what the app does until the owner decides otherwise.
 ### Who may see and do what
 - **A visitor** can use the practice desk, and create an account.
 - **A player** joins a class with its code. There they set half lines, answer other people's, and read the results.
-- **A tutor** opens classes. In their own, they list the sounds, set half lines, close rounds, pick winners and remove players. They never answer there. In another tutor's class they're a player like any other.
+- **A tutor** opens classes. In their own, they list the sounds, set half lines, close rounds, pick winners and remove players. They never answer there. In another tutor's class they're a player like any other. They can also see the list of accounts, and invite or disable players.
 - **An admin** is a tutor who also gives out roles. That shows them nothing of anyone else's class.
 - Nobody outside a class can see anything of it, or do anything in it.
 
 ### Sounds
 - A letter pair that counts as one consonant is never split: ll doesn't answer l, or two l's that are apart.
 - An answer passes if it has the half line's consonants, in the same order, and no others.
-- Every rejection points to the first unmatched sound.
+- Every rejection of an answer's sounds points to the first that's unmatched. One that's late or too long is told that instead.
 - Only a class's tutor can change its sounds, and a round keeps those that it was set with.
 
 ### Rounds
@@ -45,6 +45,7 @@ Each says what the app does until the owner decides otherwise.
 - Its setter or the tutor can take back a half line that nobody has answered. After that, only the tutor can call the round off.
 - Answers are the same words if they differ only in capitals, spacing or punctuation. An accent makes another word, as in tan and tân.
 - Once the winner is picked, the whole class sees every answer, its author and the tutor's remark on it.
-- The standings count only rounds that have a winner. Players with as many wins share a place.
+- The standings count only rounds that have a winner, and leave out the tutor and anyone who has been removed. Players with as many wins share a place.
+- A new class starts with the Welsh vowels and pairs, and can have up to 60 of each. Its tutor can rename it, and replace its code.
 - A player who is removed can't come back with the code, but the tutor can let them back in. Their answers stay, since one that vanished would tell the tutor whose it was.
 - A tutor who is made a player again keeps their classes, but can't open another.
