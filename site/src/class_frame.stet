@@ -10,15 +10,16 @@ pub view ClassFrame(info: ClassInfo, section: Section) {
   var is_renaming = false
 
   <title>{info.name}</title>
-  <header>
-    <hgroup>
-      <h1>{info.name}</h1>
-      <p>{byline(info)}</p>
-    </hgroup>
-    if info.is_tutor {
-      <button class="ghost" on.click={@is_renaming = true}>"Rename"</button>
-    }
-  </header>
+  <hgroup>
+    <h1>{info.name}</h1>
+    <p>
+      <span>{byline(info)}</span>
+      if info.is_tutor {
+        " · "
+        <button class="link" on.click={@is_renaming = true}>"Rename"</button>
+      }
+    </p>
+  </hgroup>
   if @is_renaming {
     <RenameDialog info={info} on.close={@is_renaming = false}/>
   }
