@@ -1,12 +1,7 @@
 # Notes
 
 ## Open questions about the spec
-Each says what the app does until the owner decides otherwise.
-
-- **Should an answer that just repeats the half line pass?** It does, since it has no unmatched sound for a rejection to point to. Its writer and the tutor are both told that it's a repeat.
-- **Who wins if two players sent the winning words?** Both do. The tutor can't tell them apart, so reads those words once.
-- **May people see how many answers a round has?** They may, since the tutor needs that to know when to close it. In a class where only one person could have answered, that says who did.
-- **What happens to a class whose tutor leaves?** It stays theirs, and its rounds wait. There's no handing a class over.
+There are none.
 
 ## Rules that always hold
 
@@ -43,9 +38,13 @@ Each says what the app does until the owner decides otherwise.
 - A half line needs a consonant. It, and an answer, can have up to 80 characters.
 - The setter chooses how long a round is open, from ten minutes to a week. The tutor can close it sooner. One that closes with no answers ends without a winner.
 - Its setter or the tutor can take back a half line that nobody has answered. After that, only the tutor can call the round off.
-- Answers are the same words if they differ only in capitals, spacing or punctuation. An accent makes another word, as in tan and tân.
+- An answer that just repeats the half line passes. Its writer and the tutor are both warned that it's a repeat.
+- Everyone in a class sees how many answers a round has, even where only one person could have answered.
+- Answers are the same words if they have the same letters and accents, broken in the same places. Any run of spaces, punctuation or digits is one break, and capitals, or a break at either end, make no difference. So "Gwan-fyd!" is "gwan fyd", but "gwanfyd" isn't, and tân isn't tan.
+- The tutor reads the same words once, however many players sent them. If those words are picked, all of those players win.
 - Once the winner is picked, the whole class sees every answer, its author and the tutor's remark on it.
 - The standings count only rounds that have a winner, and leave out the tutor and anyone who has been removed. Players with as many wins share a place.
 - A new class starts with the Welsh vowels and pairs, and can have up to 60 of each. Its tutor can rename it, and replace its code.
 - A player who is removed can't come back with the code, but the tutor can let them back in. Their answers stay, since one that vanished would tell the tutor whose it was.
+- A class is never handed over. If its tutor leaves, it stays theirs, and its rounds wait.
 - A tutor who is made a player again keeps their classes, but can't open another.

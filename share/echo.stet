@@ -58,7 +58,7 @@ pub fn Mismatch.explain(self) -> Text {
   }
 }
 
-// Answers with the same wording differ only in capitals, spacing or punctuation.
+// Answers with the same wording have the same letters and accents, broken in the same places.
 pub fn wording(typed: Str) -> Text { letters.words(typed).join(" ") }
 
 // A repeat of the half line has no unmatched sound, so it passes, and is left to the tutor.

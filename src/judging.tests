@@ -1,6 +1,6 @@
 import tasks
 import test_tabs { BrowserTab, css }
-import server/scenarios { becomes_true, wait }
+import server/scenarios { TestClient, becomes_true, wait }
 import ./answers { answer }
 import ./classes { Cast, enrolled, monday_class }
 import ./main { play }
@@ -18,6 +18,19 @@ pub fn closed_round(
   id = garden_round(cast)
   answer(cast.bo, id, by_bo)
   answer(cast.cy, id, by_cy)
+  cast.tia.send(Server.closing.close(id))
+  id
+}
+
+// Each of these has joined the class.
+fn rivals(cast: Cast, count: Int) -> List<TestClient> {
+  List.filled_by(count, i => enrolled("rival{i}", cast.code()))
+}
+
+// The players send an answer each, in turn, and the tutor closes the round. This returns its id.
+fn answered_round(cast: Cast, half_line: Verse, players: [TestClient], texts: [Verse]) -> Text {
+  id = cast.ann.send(Server.rounds.set(cast.id, half_line, :day))
+  for i, text in texts { answer(players[i], id, text) }
   cast.tia.send(Server.closing.close(id))
   id
 }
@@ -68,6 +81,21 @@ test "players who sent the same words are read once, and win together" with test
     cast.tia.send(Server.judging.pick(id, "Gwyrdd  y llyn!", [remark]))
     expect becomes_true(5s, () => tab.texts(css(".gold .author")) == ["bo", "cy"])
     expect tab.texts(css(".gold .remark")) == ["Da iawn.", "Da iawn."]
+  })
+}
+
+test "a break makes other words, whatever it's written with" with test_tabs {
+  play(() => {
+    cast = monday_class()
+    texts: List<Verse> = ["gwên fud", "gwanfyd", "gwan fyd", "Gwan-fyd!"]
+    tab = cast.tia.open_tab("/rounds/{answered_round(cast, "Gwyn fyd", rivals(cast, 4), texts)}")
+    expect tab.texts(css(".entry .row")) == ["Gwan-fyd! Sent by 2 players", "gwanfyd", "gwên fud"]
+
+    tab.click(css("input[aria-label='Gwan-fyd!']"))
+    tab.click("Announce the winner")
+    tab.click("Announce it")
+    expect tab.texts(css(".gold .author")) == ["rival2", "rival3"]
+    expect tab.texts(css(".entry:not(.gold) .author")) == ["rival0", "rival1"]
   })
 }
 
