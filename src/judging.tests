@@ -84,6 +84,40 @@ test "players who sent the same words are read once, and win together" with test
   })
 }
 
+test "the tutor reads the answers in alphabetical order, whatever their accents" with test_tabs {
+  play(() => {
+    cast = monday_class()
+    texts: List<Verse> = ["cyn y mur", "cân y mêr", "cwyn y môr", "cwyn y mur", "cŵn y mur"]
+    tab = cast.tia.open_tab("/rounds/{answered_round(cast, "Cân y môr", rivals(cast, 5), texts)}")
+    expect tab.texts(css(".entry .verse"))
+      == ["cân y mêr", "cŵn y mur", "cwyn y môr", "cwyn y mur", "cyn y mur"]
+  })
+}
+
+test "a plain letter comes before an accented one, whoever sent them and when" with test_tabs {
+  play(() => {
+    cast = monday_class()
+    players = rivals(cast, 10)
+    texts: List<Verse> = ["tyn", "tân", "tan", "Tôn", "tên"]
+    first = answered_round(cast, "Ton", players[..5], texts)
+    second = answered_round(cast, "Ton", players[5..], texts.reversed())
+    for id in [first, second] {
+      expect cast.tia.open_tab("/rounds/{id}").texts(css(".entry .verse"))
+        == ["tan", "tân", "tên", "Tôn", "tyn"]
+    }
+  })
+}
+
+test "an accent has one place in the order, however it was typed" with test_tabs {
+  play(() => {
+    cast = monday_class()
+    texts: List<Verse> = ["dyr", "dwyr", "dur", "d\u{175}r", "dw\u{302}r"]
+    tab = cast.tia.open_tab("/rounds/{answered_round(cast, "Dŵr", rivals(cast, 5), texts)}")
+    expect tab.texts(css(".entry .row"))
+      == ["dur", "dŵr Sent by 2 players Repeats the half line", "dwyr", "dyr"]
+  })
+}
+
 test "a break makes other words, whatever it's written with" with test_tabs {
   play(() => {
     cast = monday_class()
