@@ -13,8 +13,12 @@ pub data Entry { key text: Verse, count: Int = 1 }
 // In alphabetical order. This is empty for all but the tutor, and while the round is open.
 pub fn entries(db: State, seat: RoundSeat) -> List<Entry> {
   if not seat.is_judging() { return [] }
+  entries_of(db.unsigned_answers(seat))
+}
+
+fn entries_of(answers: [Verse]) -> List<Entry> {
   var by_wording = Map<Text, Entry>()
-  for text in db.unsigned_answers(seat).sorted_by(text => echo.wording(text)) {
+  for text in answers.sorted_by(text => echo.wording(text)) {
     by_wording.get_or_insert(echo.wording(text), Entry { text, count: 0 }).count += 1
   }
 

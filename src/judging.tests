@@ -1,5 +1,6 @@
 import tasks
 import test_tabs { BrowserTab, css }
+import unicode
 import server/scenarios { TestClient, becomes_true, wait }
 import ./answers { answer }
 import ./classes { Cast, enrolled, monday_class }
@@ -221,4 +222,61 @@ test "a remark that the tutor is writing outlasts a reload, and a lost reply pic
     expect tab.texts(css(".gold .remark")) == ["Clear as water."]
     expect not tab.has_text(css("body"), "already ended")
   })
+}
+
+// ## The order, against a model that never reads text
+
+// Each of these is in the order that it should sort in. There are few letters, so that answers
+// often differ only in their accents. Some, such as w with a caron, have no single character.
+type Letter = c | h | w | y
+
+table Accent   | mark: Str {
+  plain        | ""
+  acute        | "\u{301}"
+  circumflex   | "\u{302}"
+  caron        | "\u{30c}"
+  dotted_acute | "\u{1dc1}"
+}
+
+// How it's typed, which makes no difference.
+table Break  | typed: Str {
+  space      | " "
+  hyphen     | "-"
+  apostrophe | "’"
+  run        | ", 10 ~"
+}
+
+data Keystroke { letter: Letter, accent: Accent, is_capital: Bool, is_composed: Bool }
+
+type Word = List<Keystroke> where 1 <= it.size <= 3
+type Words = List<Word> where 1 <= it.size <= 3
+data DrawnAnswer { words: Words, between: Break, has_ends: Bool }
+
+fn Keystroke.typed(self) -> Text {
+  letter = if @is_capital { @letter.name.upper_ascii() } else { Text(@letter.name) }
+  if @is_composed { unicode.nfc(letter + @accent.mark) } else { letter + @accent.mark }
+}
+
+fn DrawnAnswer.typed(self) -> Verse {
+  text = @words.map(word => word.map(key => key.typed()).join("")).join(@between.typed)
+  if @has_ends { "“{text}!”" } else { text }
+}
+
+// Word by word, so that a break comes before any letter. The accents only settle a tie.
+fn DrawnAnswer.place(self) -> (List<List<Int>>, List<Int>) {
+  letters = @words.map(word => word.map(key => Int(key.letter)))
+  (letters, @words.flat_map(word => word.map(key => Int(key.accent))))
+}
+
+test "any answers are read by their letters and then their accents, in whatever order they came" (
+  drawn: List<DrawnAnswer>,
+) {
+  places = Map.of(drawn, it => (it.typed(), it.place()))
+  expected = drawn.map(it => it.place()).sorted()
+  texts = drawn.map(it => it.typed())
+  for arrived in [copy texts, texts.reversed()] {
+    found = entries_of(arrived)
+    expect found.size == Set.of(expected).size
+    expect found.flat_map(entry => List.filled(entry.count, places[entry.text])) == expected
+  }
 }
