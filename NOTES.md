@@ -28,7 +28,8 @@ There are none.
 
 ### Secrets
 - Until the winner is picked, nobody sees a rival's answer, and that includes the setter.
-- Until the winner is picked, the tutor isn't told who wrote an answer, or who has answered. They read the answers only once the round has closed, and in alphabetical order, so that the time at which one came gives nothing away.
+- Until the winner is picked, the tutor isn't told who wrote an answer, or who has answered. They read the answers only once the round has closed.
+- The tutor reads the answers in alphabetical order, whatever accents they have. That order depends only on the words, and never on who sent them or when.
 - If a round is called off, its answers stay hidden for good.
 
 ## Other rules that a user would notice
@@ -41,6 +42,7 @@ There are none.
 - An answer that just repeats the half line passes. Its writer and the tutor are both warned that it's a repeat.
 - Everyone in a class sees how many answers a round has, even where only one person could have answered.
 - Answers are the same words if they have the same letters and accents, broken in the same places. Any run of spaces, punctuation or digits is one break, and capitals, or a break at either end, make no difference. So "Gwan-fyd!" is "gwan fyd", but "gwanfyd" isn't, and tân isn't tan.
+- Alphabetical order goes letter by letter from a to z, ignoring capitals and accents. A pair such as ll has no place of its own, and a break comes before any letter. Answers that differ only in accents go by the first letter that differs: plain, and then grave, acute, circumflex and diaeresis, with any others as Unicode numbers them.
 - The tutor reads the same words once, however many players sent them. If those words are picked, all of those players win.
 - Once the winner is picked, the whole class sees every answer, its author and the tutor's remark on it.
 - The standings count only rounds that have a winner, and leave out the tutor and anyone who has been removed. Players with as many wins share a place.

@@ -1,7 +1,10 @@
 // The tutor reads a closed round's answers without names, and picks the winner.
 import calls
+import unicode
+import extra/text_order
 import server/backend { Tx, User }
 import ../share/echo
+import ../share/letters
 import ../share/round_terms { Remark, Verse }
 import ./access { RoundSeat }
 import ./state { Round, State, Verdict }
@@ -18,11 +21,19 @@ pub fn entries(db: State, seat: RoundSeat) -> List<Entry> {
 
 fn entries_of(answers: [Verse]) -> List<Entry> {
   var by_wording = Map<Text, Entry>()
-  for text in answers.sorted_by(text => echo.wording(text)) {
+  for text in answers.sorted_by(alphabetical_key) {
     by_wording.get_or_insert(echo.wording(text), Entry { text, count: 0 }).count += 1
   }
 
   by_wording.values()
+}
+
+// The letters decide, with a space for each break, and accents only settle a tie. In NFD an accent
+// follows its letter, so a plain letter comes before an accented one.
+fn alphabetical_key(answer: Str) -> (Text, List<Text>) {
+  glyphs = letters.glyphs(echo.wording(answer))
+  plain = glyphs.map(glyph => glyph.letter else " ").join("")
+  (text_order.sort_key(plain), glyphs.map(glyph => unicode.nfd(glyph.shown)))
 }
 
 export mutation pick(

@@ -224,6 +224,12 @@ test "a remark that the tutor is writing outlasts a reload, and a lost reply pic
   })
 }
 
+test "a stroke is ignored as an accent is, and a pair has no place of its own" {
+  in_order: List<Verse> = ["lo", "lø", "løn", "lu", "łu", "lw"]
+  expect entries_of(in_order.reversed()).map(entry => entry.text) == in_order
+  expect entries_of(["lo", "llo", "li"]).map(entry => entry.text) == ["li", "llo", "lo"]
+}
+
 // ## The order, against a model that never reads text
 
 // Each of these is in the order that it should sort in. There are few letters, so that answers
