@@ -55,6 +55,9 @@ test "once it has closed or been called off, his rivals still can't" {
 
 test "the tutor can't tell who wrote which answer, or which came first" {
   set_time_limit(5m)
+
+  // The last two tie with `lake` on their letters, so nothing else may be left to settle the order.
+  other: Verse = each(grove, "gwyrdd y llŷn", "Gwyrdd y llyn!")
   two_worlds.run(play, worlds => {
     cast = monday_class()
     id = garden_round(cast)
@@ -62,12 +65,12 @@ test "the tutor can't tell who wrote which answer, or which came first" {
       owner: cast.bo,
       outsiders: [copy cast.tia, copy cast.ann],
       () => {
-        answer(cast.cy, id, grove)
+        answer(cast.cy, id, other)
         cast.bo.post_call(answering(id, lake))
       },
       () => {
         answer(cast.cy, id, lake)
-        cast.bo.post_call(answering(id, grove))
+        cast.bo.post_call(answering(id, other))
       },
     )
 
