@@ -1,3 +1,4 @@
+import calls { Edit }
 import test_tabs { BrowserTab, css }
 import server/scenarios
 import ./answers { answer }
@@ -6,6 +7,7 @@ import ./judging { closed_round }
 import ./main { play }
 import ./rounds { garden_round }
 import ./closing
+import ./players
 
 with scenarios
 
@@ -39,6 +41,28 @@ test "the standings count decided rounds, and players who tie share a place" wit
     cast.remove("cy")
     tab.reload()
     expect rows(tab) == ["ann: 1 1 1 2", "bo (you): 1 1 3 0", "al: 3 0 0 0"]
+  })
+}
+
+test "every list of players has their names in alphabetical order, whatever their accents" {
+  play(() => {
+    cast = monday_class()
+    (id, names) = (garden_round(cast), ["Siwan", "Siân", "Éla", "Sioned", "Sian"])
+    for i, name in names {
+      player = enrolled("player{i}", cast.code())
+      _ = player.send(Server.account.rename(Edit.of("player{i}", name)))
+      answer(player, id, "gwyrdd y llyn")
+    }
+
+    in_order: List<Text> = ["Éla", "Sian", "Siân", "Sioned", "Siwan"]
+    register = cast.tia.send(Server.players.register(cast.id)).players
+    expect register.map(it => it.name) == ["ann", "bo", "cy"] + in_order
+
+    cast.tia.send(Server.closing.close(id))
+    cast.tia.send(Server.judging.pick(id, "gwyrdd y llyn", []))
+    expect cast.tia.send(Server.rounds.one(id)).results.map(it => it.author) == in_order
+    standings = cast.tia.send(Server.standings.list(cast.id))
+    expect standings.map(it => it.name) == in_order + ["ann", "bo", "cy"]
   })
 }
 
