@@ -46,6 +46,7 @@ There are none.
 - The tutor reads the same words once, however many players sent them. If those words are picked, all of those players win.
 - Once the winner is picked, the whole class sees every answer, its author and the tutor's remark on it.
 - The standings count only rounds that have a winner, and leave out the tutor and anyone who has been removed. Players with as many wins share a place.
+- Where a class's players are listed by name, capitals and accents are ignored, so Siân comes before Sioned.
 - A new class starts with the Welsh vowels and pairs, and can have up to 60 of each. Its tutor can rename it, and replace its code.
 - A player who is removed can't come back with the code, but the tutor can let them back in. Their answers stay, since one that vanished would tell the tutor whose it was.
 - A class is never handed over. If its tutor leaves, it stays theirs, and its rounds wait.

@@ -1,5 +1,7 @@
 // Joining, signing in, and a user's own account.
 import calls { Edit }
+import text_search
+import unicode
 import server/backend { Password, Session, User }
 import ../share/joining { anyone_may_join }
 import ./account_mail
@@ -9,6 +11,12 @@ import ./state { database, State }
 pub type UserName = state.UserName
 
 pub fn name_of(db: State, user_id: Str) -> UserName { db.names.get(user_id) else "Someone" }
+
+// A key that sorts names alphabetically. Accents only settle a tie.
+pub fn name_order(name: Str) -> (Text, Text) {
+  key = unicode.name_key(name)
+  (text_search.fold(key), key)
+}
 
 pub data Me { name: UserName, is_tutor: Bool, is_admin: Bool }
 

@@ -1,7 +1,7 @@
 // The tutor reads a closed round's answers without names, and picks the winner.
 import calls
+import text_search
 import unicode
-import extra/text_order
 import server/backend { Tx, User }
 import ../share/echo
 import ../share/letters
@@ -33,7 +33,7 @@ fn entries_of(answers: [Verse]) -> List<Entry> {
 fn alphabetical_key(answer: Str) -> (Text, List<Text>) {
   glyphs = letters.glyphs(echo.wording(answer))
   plain = glyphs.map(glyph => glyph.letter else " ").join("")
-  (text_order.sort_key(plain), glyphs.map(glyph => unicode.nfd(glyph.shown)))
+  (text_search.fold(plain), glyphs.map(glyph => unicode.nfd(glyph.shown)))
 }
 
 export mutation pick(

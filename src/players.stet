@@ -1,6 +1,5 @@
 // Joining a class, and the tutor's say over who is in it.
 import calls
-import unicode
 import server/backend { After, Tx, User }
 import ./access
 import ./account
@@ -37,7 +36,7 @@ export query register(user: User, db: State, class_id: Text) -> Register {
 
   Register {
     code: seat.class.code,
-    players: players.sorted_by(player => (player.is_removed, unicode.name_key(player.name))),
+    players: players.sorted_by(player => (player.is_removed, account.name_order(player.name))),
   }
 }
 

@@ -1,5 +1,4 @@
 // What the whole class sees once a winner has been picked.
-import unicode
 import ../share/echo
 import ./access { RoundSeat }
 import ./account
@@ -31,5 +30,5 @@ pub fn answers(db: State, seat: RoundSeat) -> List<SignedAnswer> {
     }
   })
 
-  signed.sorted_by(answer => (not answer.is_winner, unicode.name_key(answer.author)))
+  signed.sorted_by(answer => (not answer.is_winner, account.name_order(answer.author)))
 }

@@ -1,7 +1,6 @@
 // How each player has done. A round counts only once it has a winner, or the figures would show who
 // has answered one that's still secret.
 import fields
-import unicode
 import server/backend { User }
 import ./access
 import ./account
@@ -45,5 +44,5 @@ export query list(user: User, db: State, class_id: Text) -> List<Standing> {
 fn ranked(standings: [Standing]) -> List<Standing> {
   standings
     .map(own => Standing { ..own, place: 1 + standings.count(other => other.wins > own.wins) })
-    .sorted_by(standing => (standing.place, unicode.name_key(standing.name)))
+    .sorted_by(standing => (standing.place, account.name_order(standing.name)))
 }
