@@ -1,8 +1,12 @@
 // How verse is laid out on a narrow screen. These run in Chromium.
 import test_tabs { BrowserTab, css }
+import unicode
 import server/scenarios
+import ../share/round_terms { Verse }
+import ./answers { answer }
 import ./classes { monday_class }
 import ./main { play }
+import ./closing
 import ./rounds
 
 with scenarios, test_tabs
@@ -42,5 +46,83 @@ test "a long run of vowels stays on the screen in a line-up" {
     tab.resize(390, 800)
     tab.type("Answer", "bwrw eir{"a".repeat(50)}")
     expect not tab.overflows_horizontally(css("html, .line-up"))
+  })
+}
+
+// ## Any verse, on every screen that picks out its consonants
+
+fn expect_fit(tab: BrowserTab) {
+  expect not tab.overflows_horizontally(css("html, h1, .card, .line-up, .anthology, dialog"))
+  for place in ["h1 .marked", ".verse .marked", ".line-up"] {
+    if tab.count(css(place)) > 0 { expect divided_pairs(tab, place) == [] }
+  }
+}
+
+// The verse is both the half line and the answer that wins.
+fn play_round_on_phones(verse: Verse, width: Int) {
+  play(() => {
+    cast = monday_class()
+    id = cast.ann.send(Server.rounds.set(cast.id, verse, :day))
+    answer(cast.bo, id, verse)
+    (bo, tia) = (cast.bo.open_tab("/classes/{cast.id}"), cast.tia.open_tab("/rounds/{id}"))
+    bo.resize(width, 800)
+    tia.resize(width, 800)
+    expect_fit(tia)
+    bo.type("Half line", verse)
+    expect_fit(bo)
+    bo.click(css("a.round"))
+    expect_fit(bo)
+
+    tia.click("Close the round now")
+    tia.click("Close it")
+    bo.reload()
+    expect_fit(bo)
+    tia.click(css("input[type=radio]"))
+    expect_fit(tia)
+    tia.click("Announce the winner")
+    expect_fit(tia)
+    tia.click("Announce it")
+    expect tia.is_visible("The winner")
+    expect_fit(tia)
+    tia.visit("/classes/{cast.id}/anthology")
+    expect_fit(tia)
+  })
+}
+
+type PhoneWidth = Int where 320 <= it <= 430
+
+table Piece | typed: Str {
+  ch        | "ch"
+  capitals  | "NG"
+  ll        | "ll"
+  single    | "m"
+  vowel     | "w"
+  accented  | "â"
+  mark      | "!"
+  space     | " "
+}
+
+// The pieces are repeated until the verse is as long as it may be.
+test "any verse fits a phone, with each pair on one line" (pieces: List<Piece>, width: PhoneWidth) {
+  set_time_limit(2m)
+  pattern = pieces.map(piece => Text(piece.typed)).join("")
+  play_round_on_phones(unicode.first_graphemes("dd" + pattern.repeat(80), 80), width)
+}
+
+test "so does one that's all pairs, or has one consonant among vowels or punctuation" {
+  set_time_limit(2m)
+  verse = each("ch".repeat(40), "w".repeat(78) + "ll", "ll" + "W".repeat(78), "ll" + "!".repeat(78))
+  play_round_on_phones(verse, 390)
+}
+
+test "a word that fits on a line isn't broken" {
+  play(() => {
+    cast = monday_class()
+    id = cast.ann.send(Server.rounds.set(cast.id, "chwech ".repeat(11), :day))
+    tab = cast.bo.open_tab("/rounds/{id}")
+    for width in 320..=430 by 10 {
+      tab.resize(width, 800)
+      expect tab.bounding_boxes(css("h1 b")).chunks(2).all(word => word[0].y == word[1].y)
+    }
   })
 }
