@@ -41,7 +41,8 @@ aside h2 { font-size: 1.15rem }
 .verse { font-family: var(--font-verse); font-size: 1.25rem; overflow-wrap: anywhere }
 input.verse { height: auto; padding-block: 0.5rem; font-size: 1.35rem }
 .marked { font-weight: 400 }
-.marked b { color: var(--primary-text) }
+/* A word that's too long for a line is broken between its sounds, and never inside a pair. */
+.marked b { color: var(--primary-text); white-space: nowrap }
 .desk { --gap: 1.25rem }
 
 .sound-key { display: block }
@@ -63,7 +64,7 @@ input.verse { height: auto; padding-block: 0.5rem; font-size: 1.35rem }
 
 a.card { display: flex; flex-wrap: wrap; align-items: center; justify-content: space-between; gap: 0.5rem 1rem; color: inherit; text-decoration: none; transition: border-color 120ms }
 a.card:hover { border-color: var(--primary) }
-h1, .class-card h2 { overflow-wrap: anywhere }
+h1, .class-card h2, .confirm h2 { overflow-wrap: anywhere }
 .code { font: 600 1.6rem ui-monospace, "Liberation Mono", monospace; user-select: all }
 .chips-field { display: grid; gap: 0.4rem }
 .chips-field .chip { font: 1.1rem var(--font-verse) }

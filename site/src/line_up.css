@@ -8,7 +8,7 @@
 
 .column, .opening {
   display: grid;
-  grid-template: 1.7em 1.3em 1.7em / auto auto;
+  grid-template: minmax(1.7em, auto) 1.3em minmax(1.7em, auto) / auto auto;
   align-items: center;
 }
 
@@ -26,17 +26,20 @@ b {
   border-radius: 0.3em;
   background: var(--card);
   line-height: 1;
+  white-space: nowrap;
   transition: background-color 150ms, color 150ms;
 }
 
 b:empty { border-style: dashed; border-color: var(--input); background: none }
 
+/* A run of vowels that's wider than the screen wraps, and its row grows to hold it. */
 i {
   grid-column: 2;
   min-width: 0.3em;
   padding-inline: 0.12em;
   color: var(--muted-foreground);
-  white-space: pre;
+  white-space: break-spaces;
+  overflow-wrap: anywhere;
   word-spacing: 0.2em;
 }
 
