@@ -115,6 +115,22 @@ test "a round that's called off ends for good" with test_tabs {
   })
 }
 
+test "a round that has just closed or ended says so" with test_tabs {
+  play(() => {
+    cast = monday_class()
+    id = garden_round(cast)
+    answer(cast.bo, id, "gwyrdd y llwyn")
+    tab = cast.tia.open_tab("/rounds/{id}")
+    tab.click("Close the round now")
+    tab.click("Close it")
+    expect tab.texts(css(".round-heading p")) == ["Set by ann · closed just now"]
+    tab.click(css("input[type=radio]"))
+    tab.click("Announce the winner")
+    tab.click("Announce it")
+    expect tab.texts(css(".round-heading p")) == ["Set by ann · ended just now"]
+  })
+}
+
 test "the board has the five rounds that ended last, the latest first" {
   play(() => {
     cast = monday_class()
