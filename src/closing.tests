@@ -5,6 +5,7 @@ import ./answers { answer, answering }
 import ./classes { Cast, monday_class }
 import ./main { play }
 import ./rounds { garden_round }
+import ./judging
 
 with scenarios
 
@@ -128,6 +129,45 @@ test "a round that has just closed or ended says so" with test_tabs {
     tab.click("Announce the winner")
     tab.click("Announce it")
     expect tab.texts(css(".round-heading p")) == ["Set by ann · ended just now"]
+  })
+}
+
+// Moves a round that Bo has answered, unless it's to end unanswered, into `stage`.
+fn move_to(cast: Cast, id: Str, stage: Stage) {
+  match stage {
+    :open => {}
+    :judging | :unanswered => cast.tia.send(Server.closing.close(id))
+    :called_off => cast.tia.send(Server.closing.call_off(id))
+    :decided => {
+      cast.tia.send(Server.closing.close(id))
+      wait(5m)  // so that the byline has left "just now", and has to go back to it
+      cast.tia.send(Server.judging.pick(id, "gwyrdd y llwyn", []))
+    }
+  }
+}
+
+test "however a round ends, its byline says “just now” for a minute, and then counts minutes"
+    with test_tabs {
+  stage = each(Stage.judging, Stage.decided, Stage.unanswered, Stage.called_off)
+  verb = if stage is :judging { "closed" } else { "ended" }
+  play(() => {
+    cast = monday_class()
+    id = garden_round(cast)
+    if stage is not :unanswered { answer(cast.bo, id, "gwyrdd y llwyn") }
+    tabs = [cast.cy.open_tab("/rounds/{id}"), cast.cy.open_tab("/classes/{cast.id}")]
+    move_to(cast, id, stage)
+    since = cast.cy.send(Server.rounds.one(id)).card.since
+    for (age, words) in [
+      (2s, "just now"),
+      (58s, "just now"),
+      (62s, "1 minute ago"),
+      (150s, "2 minutes ago"),
+    ] {
+      wait(since + age - Clock.now())
+      for tab in tabs[..] + [cast.ann.open_tab("/rounds/{id}")] {
+        expect tab.texts(css(":has(> time)")) == ["Set by ann · {verb} {words}"]
+      }
+    }
   })
 }
 
