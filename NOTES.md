@@ -39,6 +39,7 @@ There are none.
 - Pairs are read from left to right, so "lll" is ll and then l. A pair may have one vowel in it, as "si" does, but not two.
 - A half line needs a consonant. It, and an answer, can have up to 80 characters.
 - The setter chooses how long a round is open, from ten minutes to a week. The tutor can close it sooner. One that closes with no answers ends without a winner.
+- For a minute after a round closes or ends, its byline says that it did so "just now".
 - Its setter or the tutor can take back a half line that nobody has answered. After that, only the tutor can call the round off.
 - An answer that just repeats the half line passes. Its writer and the tutor are both warned that it's a repeat.
 - Everyone in a class sees how many answers a round has, even where only one person could have answered.

@@ -1,4 +1,5 @@
 // How far a round has got, and what that means for the reader.
+import locale
 import widgets/relative_time { RelativeTime }
 import ../../src/rounds { RoundCard }
 
@@ -6,8 +7,29 @@ pub view Byline(card: RoundCard) {
   "Set by {card.setter} · "
   match card.stage {
     :open => { "closes " <RelativeTime at={card.closes_at}/> }
-    :judging => { "closed " <RelativeTime at={card.since} is_past={true}/> }
-    else => { "ended " <RelativeTime at={card.since} is_past={true}/> }
+    :judging => { "closed " <TimeAgo at={card.since}/> }
+    else => { "ended " <TimeAgo at={card.since}/> }
+  }
+}
+
+// RelativeTime calls the first minute "now", which reads badly after "closed".
+view TimeAgo(at: Moment) {
+  var now = Clock.now()
+  live is_recent = @now - at < 1m
+
+  task follow_clock {
+    run while @is_recent
+
+    loop {
+      @now = Clock.now()
+      await sleep(1s)
+    }
+  }
+
+  if @is_recent {
+    <time datetime="{at}" title={locale.date_time(at)}>"just now"</time>
+  } else {
+    <RelativeTime at={at} is_past={true}/>
   }
 }
 
