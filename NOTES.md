@@ -33,7 +33,7 @@ There are none.
 - If a round is called off, its answers stay hidden for good.
 
 ## Other rules that a user would notice
-- Capitals and accents make no difference, so Ŵ is w. Any letter that isn't listed as a vowel is a consonant. Digits and punctuation have no sound.
+- Capitals and accents make no difference to a sound, so Ŵ is w. Any letter that isn't listed as a vowel is a consonant. Digits and punctuation have no sound.
 - A space, a hyphen or an apostrophe keeps two letters from being a pair, so "Ban-gor" has n and g. A character that can't be seen doesn't.
 - Wherever verse is drawn with its consonants picked out, a pair stays on one line, and nothing runs off the screen. A word that's too long for a line is broken between its sounds.
 - Pairs are read from left to right, so "lll" is ll and then l. A pair may have one vowel in it, as "si" does, but not two.

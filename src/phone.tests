@@ -7,7 +7,6 @@ import ../share/round_terms { Verse }
 import ./answers { answer }
 import ./classes { monday_class }
 import ./main { play }
-import ./closing
 import ./rounds
 
 with scenarios, test_tabs

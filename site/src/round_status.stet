@@ -21,8 +21,8 @@ view TimeAgo(at: Moment) {
     run while @is_recent
 
     loop {
-      @now = Clock.now()
       await sleep(1s)
+      @now = Clock.now()
     }
   }
 
