@@ -5,6 +5,11 @@ import unicode
 pub data Glyph { shown: Text, letter: Text? }
 
 pub fn glyphs(typed: Str) -> List<Glyph> {
+  // So one letter can never pass for a pair.
+  claim every glyph in result {
+    if glyph.letter is some(name) { name.char_count() == 1 }
+  }
+
   var found = List<Glyph>()
   for shown in unicode.graphemes(tidy(typed)) { found.push(Glyph { shown, letter: letter(shown) }) }
   found
@@ -34,6 +39,8 @@ fn is_invisible(char: Char) -> Bool {
 
 // Some keyboards write an apostrophe as a "modifier letter", which has no sound.
 fn letter(shown: Str) -> Text? {
+  claim if result is some(name) { name.char_count() == 1 }
+
   for base in unicode.nfd(shown).chars {
     is_letter = unicode.is_letter(base) and unicode.category(base) is not :modifier_letter
     return if is_letter { "{unicode.lower_char(base)}" } else { none }

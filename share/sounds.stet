@@ -1,4 +1,6 @@
 // Splits a piece of verse into its sounds.
+part whole_pairs
+
 import ./alphabet { Alphabet, Pair }
 import ./letters { Glyph }
 
@@ -14,6 +16,8 @@ pub fn read(typed: Str, alphabet: Alphabet) -> List<Sound> {
 }
 
 pub fn consonants(typed: Str, alphabet: Alphabet) -> List<Text> {
+  claim result == consonants_in(letters.glyphs(typed), alphabet)
+
   read(typed, alphabet).filter(sound => sound.kind is :consonant).map(sound => sound.name)
 }
 
@@ -21,6 +25,7 @@ pub fn split(glyphs: [Glyph], alphabet: Alphabet) -> List<Sound> {
   // Every glyph is in exactly one sound, in order.
   claim covers(result, glyphs.size)
   claim every sound in result { is_read_rightly(sound, glyphs, alphabet) }
+  claim consonant_names(result) == consonants_in(glyphs, alphabet)
 
   // Two letters that make a pair are only ever apart if the first is the end of an earlier pair, as
   // in "lll".
@@ -30,6 +35,9 @@ pub fn split(glyphs: [Glyph], alphabet: Alphabet) -> List<Sound> {
 
   var sounds = List<Sound>(), at = 0
   while at < glyphs.size {
+    invariant consonant_names(sounds) + consonants_in(glyphs[at..], alphabet)
+      == consonants_in(glyphs, alphabet)
+
     sound = pair_at(glyphs, at, alphabet) else single_at(glyphs, at, alphabet)
     at = sound.end
     sounds.push(sound)
@@ -57,6 +65,23 @@ fn single_at(glyphs: [Glyph], at: Int, alphabet: Alphabet) -> Sound {
 }
 
 // ## What the claims mean
+
+// From left to right, a pair is one consonant, and so is any other letter that isn't a vowel.
+pub spec fn consonants_in(glyphs: [Glyph], alphabet: Alphabet) -> [Text] {
+  glyph = glyphs.first() else return []
+  letter = glyph.letter else return consonants_in(glyphs[1..], alphabet)
+  if is_pair_at(glyphs, 0, alphabet) {
+    [letter + (glyphs[1].letter else "")] + consonants_in(glyphs[2..], alphabet)
+  } else if alphabet.vowels.has(letter) {
+    consonants_in(glyphs[1..], alphabet)
+  } else {
+    [letter] + consonants_in(glyphs[1..], alphabet)
+  }
+}
+
+spec fn consonant_names(sounds: [Sound]) -> [Text] {
+  sounds.filter(sound => sound.kind is :consonant).map(sound => sound.name)
+}
 
 spec fn covers(sounds: [Sound], size: Int) -> Bool {
   (sounds.first()?.start else 0) == 0
