@@ -11,9 +11,21 @@ pub fn glyphs(typed: Str) -> List<Glyph> {
   }
 
   var found = List<Glyph>()
-  for shown in unicode.graphemes(tidy(typed)) { found.push(Glyph { shown, letter: letter(shown) }) }
+  for cluster in unicode.graphemes(tidy(typed)) {
+    // Unicode joins a few signs to the letter after them, which would hide it or split its pair.
+    var shown = ""
+    for char in cluster.chars {
+      if not shown.is_empty() and is_letter(char) { found.push(glyph_of(replace(edit shown, ""))) }
+      shown.push_char(char)
+    }
+
+    found.push(glyph_of(shown))
+  }
+
   found
 }
+
+fn glyph_of(take shown: Text) -> Glyph { Glyph { letter: letter(shown), shown } }
 
 // The words in lower case, with their accents but no punctuation.
 pub fn words(typed: Str) -> List<Text> {
@@ -37,16 +49,19 @@ fn is_invisible(char: Char) -> Bool {
   unicode.is_default_ignorable(char) or (unicode.category(char) is :control and not char.is_space())
 }
 
-// Some keyboards write an apostrophe as a "modifier letter", which has no sound.
 fn letter(shown: Str) -> Text? {
   claim if result is some(name) { name.char_count() == 1 }
 
   for base in unicode.nfd(shown).chars {
-    is_letter = unicode.is_letter(base) and unicode.category(base) is not :modifier_letter
-    return if is_letter { "{unicode.lower_char(base)}" } else { none }
+    return if is_letter(base) { "{unicode.lower_char(base)}" } else { none }
   }
 
   none
+}
+
+// Some keyboards write an apostrophe as a "modifier letter", which has no sound.
+fn is_letter(char: Char) -> Bool {
+  unicode.is_letter(char) and unicode.category(char) is not :modifier_letter
 }
 
 expect words("  Dŵr-oer,  a’r TÂN! 42") == ["dŵr", "oer", "a", "r", "tân"]

@@ -1,3 +1,4 @@
+import unicode
 import ./alphabet { welsh }
 
 fn heard(typed: Str, alphabet: Alphabet = welsh) -> Text { consonants(typed, alphabet).join(" ") }
@@ -59,4 +60,78 @@ test "the consonants are those that a plain model finds" (picks: List<u8>) {
   }
 
   expect consonants(typed, welsh) == expected
+}
+
+// Unicode joins a few signs, such as this Arabic one for a number, to the letter that follows them.
+test "a sign doesn't swallow the letter after it" { expect heard("\u{600}ll a \u{600}b") == "ll b" }
+
+// The planes that these leave out have only ideographs, and characters that are private or unused.
+test "no character on either side of a pair splits it" {
+  set_time_limit(2m)
+  for plane in [0, 1, 14] {
+    for number in plane << 16..(plane + 1) << 16 {
+      char = Char.of(number) else continue
+      expect consonants("{char}dd dd{char}", welsh).count(name => name == "dd") == 2
+    }
+  }
+}
+
+// ## Typing, against a model that never reads text
+
+type Key = a | w | d | l | s | i | space | hyphen | apostrophe | digit
+
+table Accent | mark: Str {
+  plain      | ""
+  circumflex | "\u{302}"
+  two_marks  | "\u{323}\u{301}"
+}
+
+table Unseen  | typed: Str {
+  nothing     | ""
+  zero_width  | "\u{200b}"
+  joiner      | "\u{200d}"
+  soft_hyphen | "\u{ad}"
+  control     | "\u{7}"
+}
+
+data Keystroke { key: Key, is_capital: Bool, accent: Accent, is_composed: Bool, after: Unseen }
+
+table Key.gap(self) -> Str? {
+  :space      => " "
+  :hyphen     => "-"
+  :apostrophe => "’"
+  :digit      => "7"
+  else        => none
+}
+
+fn Keystroke.typed(self) -> Text {
+  if @key.gap() is some(gap) { return gap + @after.typed }
+  letter = (if @is_capital { @key.name.upper_ascii() } else { Text(@key.name) }) + @accent.mark
+  (if @is_composed { unicode.nfc(letter) } else { letter }) + @after.typed
+}
+
+test "capitals, accents and what can't be seen never change a consonant, in any alphabet" (
+  keystrokes: List<Keystroke>,
+  vowels: List<Key>,
+  pairs: List<(Key, Key)>,
+) {
+  keys = keystrokes.map(stroke => stroke.key)
+  var expected = List<Text>(), is_in_pair = false
+  for at, key in keys {
+    if is_in_pair or key.gap() is not none {
+      is_in_pair = false
+    } else if keys.get(at + 1) is some(next) and next.gap() is none and pairs.has((key, next)) {
+      expected.push(key.name + next.name)
+      is_in_pair = true
+    } else if not vowels.has(key) {
+      expected.push(key.name)
+    }
+  }
+
+  alphabet = Alphabet {
+    vowels: vowels.map(key => Text(key.name)),
+    pairs: pairs.map(((first, second)) => Pair { first: first.name, second: second.name }),
+  }
+
+  expect consonants(keystrokes.map(stroke => stroke.typed()).join(""), alphabet) == expected
 }
