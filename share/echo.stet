@@ -18,6 +18,7 @@ pub fn check(half_line: Str, answer: Str, alphabet: Alphabet) -> Mismatch? {
   spec found = sounds.consonants(answer, alphabet)
   claim (result is none) == (wanted == found)
   claim if result is some(mismatch) { is_first(mismatch, wanted, found) }
+  claim if result is some(mismatch) { points_to_first(mismatch.explain(), wanted, found) }
 
   compare(sounds.consonants(half_line, alphabet), sounds.consonants(answer, alphabet))
 }
@@ -44,6 +45,22 @@ spec fn is_first(mismatch: Mismatch, wanted: [Text], found: [Text]) -> Bool {
       :missing(a) => wanted.get(at) == a and found.size == at
       :extra(b) => wanted.size == at and found.get(at) == b
     }
+}
+
+// The sentence counts from 1 to the first place where the halves differ, and names what's there.
+pub spec fn points_to_first(sentence: Str, wanted: [Text], found: [Text]) -> Bool {
+  any at in 0..=min(wanted.size, found.size) {
+    (every i in 0..at { wanted[i] == found[i] })
+      and wanted.get(at) != found.get(at)
+      and match (wanted.get(at), found.get(at)) {
+        (some(a), some(b)) =>
+          sentence == "Consonant {at + 1} should be “{a}”, but the answer has “{b}”."
+        (some(a), none) => sentence == "Consonant {at + 1}, “{a}”, hasn't been answered yet."
+        (none, some(b)) =>
+          sentence == "Consonant {at + 1}, “{b}”, is one more than the half line has."
+        (none, none) => false
+      }
+  }
 }
 
 // The page shows this while someone types, and the server sends it when it rejects an answer.

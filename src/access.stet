@@ -21,7 +21,9 @@ pub fn Seat.is_tutor(self) -> Bool { @class.tutor_id == @user_id }
 pub fn seat(db: State, user: User, class_id: Str) -> Seat {
   claim succeeds == is_in_class(db, user.id, class_id)
   claim if succeeds {
-    result.user_id == user.id and db.classes.row(class_id) == result.class
+    result.user_id == user.id
+      and result.class_id == class_id
+      and db.classes.row(class_id) == result.class
   }
 
   class = db.classes.get(class_id) else fail not_found()
@@ -33,12 +35,14 @@ pub fn seat(db: State, user: User, class_id: Str) -> Seat {
   Seat { user_id: user.id, class_id, class }
 }
 
-spec fn is_in_class(db: State, user_id: Str, class_id: Str) -> Bool {
+pub spec fn is_in_class(db: State, user_id: Str, class_id: Str) -> Bool {
   db.classes.row(class_id) is some(class)
     and (class.tutor_id == user_id or db.players.row((class_id, user_id))?.is_removed == false)
 }
 
 pub fn tutors_seat(db: State, user: User, class_id: Str) -> Seat {
+  claim succeeds == (db.classes.row(class_id)?.tutor_id == user.id)
+
   found = seat(db, user, class_id)
   if not found.is_tutor() { fail calls.forbidden(only_tutor) }
   found
@@ -103,6 +107,8 @@ pub fn decided_round_page(db: State, seat: Seat, cursor: Str, limit: Size) -> st
 }
 
 pub fn round(db: State, user: User, round_id: Str) -> RoundSeat {
+  claim succeeds
+    == (db.rounds.row(round_id) is some(asked) and is_in_class(db, user.id, asked.class_id))
   claim if succeeds {
     result.user_id == user.id
       and result.round_id == round_id
@@ -120,6 +126,8 @@ pub type Action = answer | take_back | close | pick | call_off
 
 // Returns the seat if the user may do `action` in this round. Otherwise they're told why not.
 pub fn round_for(db: State, user: User, round_id: Str, action: Action) -> RoundSeat {
+  claim succeeds == may(db, user.id, round_id, action)
+
   found = round(db, user, round_id)
   is_answered = db.answer_count(round_id) > 0
   if round_rules(action, found.part(), found.round.stage, is_answered) is some(reason) {
@@ -127,6 +135,19 @@ pub fn round_for(db: State, user: User, round_id: Str, action: Action) -> RoundS
   }
 
   found
+}
+
+// Who may do what in a round, in NOTES.md's terms and not the table's.
+pub spec fn may(db: State, user_id: Str, round_id: Str, action: Action) -> Bool {
+  Round { class_id, setter_id, stage, .. } = db.rounds.row(round_id) else return false
+  is_tutor = db.classes.row(class_id)?.tutor_id == user_id
+  is_in_class(db, user_id, class_id) and match action {
+    :answer => not is_tutor and user_id != setter_id and stage is :open
+    :take_back => (is_tutor or user_id == setter_id) and db.answer_count(round_id) == 0
+    :close => is_tutor and stage is :open
+    :pick => is_tutor and stage is :judging
+    :call_off => is_tutor and stage is :open | :judging
+  }
 }
 
 // The page offers only these, so it never offers what the server would refuse.

@@ -3,6 +3,7 @@ import calls { Edit, Seen }
 import server/backend { Tx, User }
 import ../share/echo
 import ../share/round_terms { Verse }
+import ../share/sounds
 import ./access { RoundSeat }
 import ./state { State }
 
@@ -15,6 +16,26 @@ export mutation send(
   round_id: Text,
   answer: Edit<Verse>,
 ) -> Verse {
+  claim if succeeds {
+    is_in_time(old db, user, old tx, round_id) and db.answer_by(round_id, user.id) == result
+  }
+
+  // From a rival who is in time, and whose screen is up to date, an answer is taken just when it
+  // has the half line's consonants. Otherwise the reply points to the first unmatched sound.
+  claim if is_in_time(old db, user, old tx, round_id)
+      and (old db).rounds.row(round_id) is some(round) {
+    if answer.over((old db).answer_by(round_id, user.id) else "") returns sent {
+      wanted = sounds.consonants(round.half_line, round.alphabet)
+      found = sounds.consonants(sent, round.alphabet)
+      if found == wanted {
+        succeeds and result == sent
+      } else {
+        fails calls.CallError { kind: :invalid, message, .. }
+          and echo.points_to_first(message, wanted, found)
+      }
+    }
+  }
+
   seat = seat_in_time(db, user, tx, round_id)
   typed = answer.over(db.own_answer(seat) else "")
   if echo.check(seat.round.half_line, typed, seat.round.alphabet) is some(mismatch) {
@@ -32,6 +53,12 @@ export mutation withdraw(
   round_id: Text,
   seen: Seen<Verse>,
 ) {
+  claim if succeeds { db.answer_by(round_id, user.id) is none }
+  claim if is_in_time(old db, user, old tx, round_id)
+      and (old db).answer_by(round_id, user.id) is some(sent) {
+    if seen.check_unchanged(sent) succeeds { succeeds }
+  }
+
   seat = seat_in_time(db, user, tx, round_id)
   saved = db.own_answer(seat) else return
   seen.check_unchanged(saved)
@@ -42,4 +69,10 @@ fn seat_in_time(db: State, user: User, tx: Tx, round_id: Str) -> RoundSeat {
   seat = access.round_for(db, user, round_id, :answer)
   if tx.now >= seat.round.closes_at { fail calls.forbidden(access.too_late) }
   seat
+}
+
+spec fn is_in_time(db: State, user: User, tx: Tx, round_id: Str) -> Bool {
+  access.may(db, user.id, round_id, :answer)
+    and db.rounds.row(round_id) is some(round)
+    and tx.now < round.closes_at
 }

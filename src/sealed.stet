@@ -5,6 +5,11 @@ part of state
 // The count is no secret within a class.
 pub fn State.answer_count(self, round_id: Str) -> Int { @answers.count_under(round_id) }
 
+// For claims, which never run.
+pub spec fn State.answer_by(self, round_id: Str, author_id: Str) -> Verse? {
+  @answers.row((round_id, author_id))
+}
+
 pub fn State.own_answer(self, seat: RoundSeat) -> Verse? {
   @answers.get((seat.round_id, seat.user_id))
 }
