@@ -33,11 +33,23 @@ pub State is saved_state.Stored {
     )
     proved require kept_terms
 
+    kept_consonants = tx.keeps_rule(
+      "a half line has a consonant",
+      rounds.all_changes(before.rounds, (_, was, now) => was is not none or has_consonant(now)),
+    )
+    proved require kept_consonants
+
     kept_stages = tx.keeps_rule(
       "a round only moves forward, by its tutor or by the clock",
       rounds.all_changes(before.rounds, (_, was, now) => before.may_advance(tx, was, now)),
     )
     proved require kept_stages
+
+    kept_closings = tx.keeps_rule(
+      "a round closes as unanswered just when it has no answers",
+      rounds.all_changes(before.rounds, (id, _, now) => after.closes_rightly(id, now)),
+    )
+    proved require kept_closings
 
     kept_winners = tx.keeps_rule(
       "the winner is one of the round's answers",
@@ -99,6 +111,11 @@ fn State.may_set(self, tx: saved_state.Tx, round: Round) -> Bool {
     and @classes.get(round.class_id)?.alphabet == round.alphabet
 }
 
+fn has_consonant(now: Round?) -> Bool {
+  round = now else return true
+  not sounds.consonants(round.half_line, round.alphabet).is_empty()
+}
+
 fn State.may_advance(self, tx: saved_state.Tx, was: Round?, now: Round?) -> Bool {
   (some(round), some(later)) = (was, now) else return true
   is_tutor = @is_tutor_of(round.class_id, tx.user_id)
@@ -106,6 +123,14 @@ fn State.may_advance(self, tx: saved_state.Tx, was: Round?, now: Round?) -> Bool
     (:open, :judging | :unanswered) => is_tutor or tx.now >= round.closes_at
     (:judging, :decided) | (:open | :judging, :called_off) => is_tutor
     else => false
+  }
+}
+
+fn State.closes_rightly(self, round_id: Str, now: Round?) -> Bool {
+  match now?.stage {
+    some(:unanswered) => @answers.count_under(round_id) == 0
+    some(:judging) => @answers.count_under(round_id) > 0
+    else => true
   }
 }
 

@@ -92,6 +92,16 @@ test "a half line is set by someone in the class, in their own name and with its
   expect not is_allowed("bo", db => db.rounds.put("new", no_pairs))
 }
 
+test "a half line has a consonant" {
+  expect is_allowed("bo", db => db.rounds.put("new", Round {
+    ..round_by("bo"),
+    half_line: "a'i lw",
+  }))
+
+  half_line: Verse = each("", "a ŵy", "12!")
+  expect not is_allowed("bo", db => db.rounds.put("new", Round { ..round_by("bo"), half_line }))
+}
+
 test "a round's terms never change" {
   round = round_by("ann")
   changed = each(
@@ -159,8 +169,16 @@ test "a round only moves forward, by its tutor or by the clock" {
   expect not is_allowed("tia", db => move_to(edit db, "closed", :open))
   expect not is_allowed("bo", db => db.rounds.put("new", Round {
     ..round_by("bo"),
-    stage: :judging,
+    stage: each(Stage.judging, Stage.unanswered, Stage.called_off),
   }))
+}
+
+test "a round closes as unanswered just when it has no answers" {
+  closer = each("tia", "")
+  expect is_allowed(closer, after_wait: 1h, db => move_to(edit db, "open", :unanswered))
+  expect not is_allowed(closer, after_wait: 1h, db => move_to(edit db, "open", :judging))
+  expect is_allowed(closer, after_wait: 1h, db => move_to(edit db, "answered", :judging))
+  expect not is_allowed(closer, after_wait: 1h, db => move_to(edit db, "answered", :unanswered))
 }
 
 fn decide(edit db: State, round_id: Str, winner: Verse) {
