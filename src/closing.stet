@@ -5,12 +5,20 @@ import ./access
 import ./state { database, Round, Stage, State }
 
 export mutation close(user: User, edit db: State, edit tx: Tx, round_id: Text) {
+  claim succeeds == access.may(old db, user.id, round_id, :close)
+  claim if succeeds {
+    db.rounds.row(round_id)?.stage is some(:judging | :unanswered)
+  }
+
   seat = access.round_for(db, user, round_id, :close)
   db.rounds.put(round_id, closed(db, round_id, seat.round, tx.now))
 }
 
 // The round ends with no winner, so its answers are never shown.
 export mutation call_off(user: User, edit db: State, edit tx: Tx, round_id: Text) {
+  claim succeeds == access.may(old db, user.id, round_id, :call_off)
+  claim if succeeds { db.rounds.row(round_id)?.stage is some(:called_off) }
+
   seat = access.round_for(db, user, round_id, :call_off)
   db.rounds.put(round_id, Round { ..seat.round, stage: :called_off, since: tx.now })
 }
@@ -21,6 +29,8 @@ pub fn close_rounds_on_time() {
 }
 
 fn close_if_due(edit db: State, edit tx: Tx, round_id: Str) {
+  claim if db.rounds.row(round_id) is some(left) and left.stage is :open { tx.now < left.closes_at }
+
   round = db.rounds.get(round_id) else return
   if round.stage is :open and tx.now >= round.closes_at {
     db.rounds.put(round_id, closed(db, round_id, round, tx.now))

@@ -44,6 +44,11 @@ export mutation pick(
   winner: Verse,
   remarks: List<Remark>,
 ) {
+  claim succeeds
+    == (access.may(old db, user.id, round_id, :pick)
+      and any author_id: Text { (old db).answer_by(round_id, author_id) == winner })
+  claim if succeeds { db.rounds.row(round_id)?.verdict?.winner == winner }
+
   seat = access.round_for(db, user, round_id, :pick)
   if not db.has_answer(seat, winner) { fail calls.invalid("Pick one of this round's answers.") }
   verdict = Verdict { winner, remarks: one_for_each(entries(db, seat), remarks) }

@@ -15,6 +15,21 @@ pub data SignedAnswer {
 
 // The winners come first. This is empty until there is one.
 pub fn answers(db: State, seat: RoundSeat) -> List<SignedAnswer> {
+  // Each answer is shown under its own author, and wins just when it has the words that were
+  // picked.
+  claim every answer in result {
+    db.answer_by(seat.round_id, answer.author_id) == answer.text
+      and seat.round.verdict is some(picked)
+      and answer.is_winner == (echo.wording(answer.text) == echo.wording(picked.winner))
+  }
+
+  // Nobody's is left out.
+  claim every author_id: Text {
+    if seat.round.stage is :decided and db.answer_by(seat.round_id, author_id) is not none {
+      result.any(answer => answer.author_id == author_id)
+    }
+  }
+
   verdict = seat.round.verdict else return []
   winning = echo.wording(verdict.winner)
   remarks = Map.of(verdict.remarks, remark => (echo.wording(remark.answer), remark.note))

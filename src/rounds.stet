@@ -93,6 +93,17 @@ export mutation set(
   half_line: Verse,
   span: Span,
 ) -> Text {
+  claim succeeds
+    == (access.is_in_class(old db, user.id, class_id)
+      and (old db).classes.row(class_id) is some(class)
+      and not sounds.consonants(half_line, class.alphabet).is_empty())
+  claim if succeeds {
+    db.rounds.row(result) is some(round)
+      and round.class_id == class_id
+      and round.half_line == half_line
+      and round.closes_at == tx.now + span.length
+  }
+
   alphabet = access.seat(db, user, class_id).class.alphabet
   if sounds.consonants(half_line, alphabet).is_empty() {
     fail calls.invalid("A half line needs at least one consonant to answer.", field: "half_line")
@@ -114,6 +125,9 @@ export mutation set(
 
 // A half line never changes, so this is how a slip of the pen is put right.
 export mutation take_back(user: User, edit db: State, id: Text) {
+  claim succeeds == access.may(old db, user.id, id, :take_back)
+  claim if succeeds { db.rounds.row(id) is none }
+
   _ = access.round_for(db, user, id, :take_back)
   db.rounds.remove(id)
 }
