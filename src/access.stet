@@ -110,16 +110,28 @@ pub fn round(db: State, user: User, round_id: Str) -> RoundSeat {
   claim succeeds
     == (db.rounds.row(round_id) is some(asked) and is_in_class(db, user.id, asked.class_id))
   claim if succeeds {
-    result.user_id == user.id
-      and result.round_id == round_id
-      and db.rounds.row(round_id) == result.round
-      and db.classes.row(result.round.class_id) == result.class
-      and is_in_class(db, user.id, result.round.class_id)
+    result.round_id == round_id and result.belongs_to(user.id, db)
   }
 
   saved = db.rounds.get(round_id) else fail not_found()
   class = seat(db, user, saved.class_id).class
   RoundSeat { user_id: user.id, round_id, round: saved, class }
+}
+
+pub fn rounds(db: State, user: User, round_ids: [Text]) -> List<RoundSeat> {
+  claim if succeeds {
+    every seat in result { seat.belongs_to(user.id, db) }
+  }
+
+  round_ids.map(id => round(db, user, id))
+}
+
+// The seat is this user's, in a class of theirs, and has the rows as they're saved.
+pub spec fn RoundSeat.belongs_to(self, user_id: Str, db: State) -> Bool {
+  @user_id == user_id
+    and db.rounds.row(@round_id) == @round
+    and db.classes.row(@round.class_id) == @class
+    and is_in_class(db, user_id, @round.class_id)
 }
 
 pub type Action = answer | take_back | close | pick | call_off

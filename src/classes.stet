@@ -24,16 +24,25 @@ pub data ClassInfo {
 pub data ClassCard { info: ClassInfo, waiting: Int }
 
 export query mine(user: User, db: State) -> List<ClassCard> {
+  with_unfinished_rounds(db, user)
+    .map(((info, seats)) => ClassCard { info, waiting: seats.count(seat => is_waiting(db, seat)) })
+}
+
+// Finding the rounds is kept apart from reading their answers, so that no_leaks.stet can follow it.
+fn with_unfinished_rounds(db: State, user: User) -> List<(ClassInfo, List<RoundSeat>)> {
+  claim if succeeds {
+    every (_, seats) in result {
+      every seat in seats { seat.belongs_to(user.id, db) }
+    }
+  }
+
   access.class_ids(db, user).map(id => {
     seat = access.seat(db, user, id)
-    waiting = access.unfinished_round_ids(db, seat)
-      .count(round_id => { is_waiting(db, access.round(db, user, round_id)) })
-
-    ClassCard { info: describe(db, seat), waiting }
+    (describe(db, seat), access.rounds(db, user, access.unfinished_round_ids(db, seat)))
   })
 }
 
-fn is_waiting(db: State, seat: RoundSeat) -> Bool {
+pub fn is_waiting(db: State, seat: RoundSeat) -> Bool {
   seat.is_judging() or (access.allowed(db, seat).has(:answer) and db.own_answer(seat) is none)
 }
 

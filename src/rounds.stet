@@ -25,7 +25,7 @@ pub data RoundCard {
   winners: List<SignedAnswer>,
 }
 
-fn card(db: State, seat: RoundSeat) -> RoundCard {
+pub fn card(db: State, seat: RoundSeat) -> RoundCard {
   RoundCard {
     id: seat.round_id,
     half_line: seat.round.half_line,
@@ -58,7 +58,7 @@ export query board(user: User, db: State, class_id: Text) -> Board {
 }
 
 pub fn cards(db: State, user: User, ids: [Text]) -> List<RoundCard> {
-  ids.map(id => card(db, access.round(db, user, id)))
+  access.rounds(db, user, ids).map(seat => card(db, seat))
 }
 
 pub data RoundPage {

@@ -21,6 +21,7 @@ pub fn State.unsigned_answers(self, seat: RoundSeat) -> List<Verse> {
   }
 
   claim every i in 1..result.size { result[i - 1] <= result[i] }
+  claim if seat.is_judging() { is_permutation(result, @texts_in(seat.round_id)) }
 
   if not seat.is_judging() { return [] }
   @answers_in(seat.round_id).map(((_, text)) => text).sorted()
@@ -81,4 +82,8 @@ fn State.answers_in(self, round_id: Str) -> List<(Text, Verse)> {
 
 spec fn State.saved_in(self, round_id: Str) -> [(Text, Verse)] {
   @answers.entries().filter(row => row.0.0 == round_id).map(row => (row.0.1, row.1))
+}
+
+spec fn State.texts_in(self, round_id: Str) -> [Verse] {
+  @saved_in(round_id).map(((_, text)) => text)
 }

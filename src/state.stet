@@ -4,7 +4,6 @@ part rules
 part sealed
 part secrecy
 
-import server/backend { User }
 import server/members
 import server/saved_state
 import server/store
@@ -13,7 +12,6 @@ import ../share/round_terms { Remark, Verse }
 import ../share/sounds
 import ./access { RoundSeat }
 import ./roles { Role }
-import ./rounds
 
 // A form shows the message that follows each `where`.
 pub type UserName = Text

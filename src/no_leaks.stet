@@ -1,0 +1,136 @@
+// Proofs that no reply gives away a secret about the answers. Each asks the same thing of two
+// states that look alike to the user (secrecy.stet), and compares the outcomes. Nothing calls them.
+import server/backend { User }
+import ./access { RoundSeat }
+import ./anthology
+import ./classes
+import ./judging
+import ./results
+import ./rounds
+import ./standings
+import ./state { State, sealed_reads_agree }
+
+// A refusal could give a secret away too, so it's compared as well.
+type Outcome<T, E> = replied(T) | refused(E)
+
+fn outcome<T, E>(ask: fn() -> T fails E) -> Outcome<T, E> {
+  :replied(ask() catch failure { return :refused(failure) })
+}
+
+// ## Queries
+
+pub fn round_page(db: State, other: State, user: User, id: Text) -> ProofOnly<Bool> fails nothing {
+  proved require db.looks_like(other, user.id)
+  claim result
+
+  proof {
+    if access.round(db, user, id) returns seat {
+      sealed_reads_agree(db, other, seat)
+      readings_agree(db, other, seat)
+    }
+  }
+
+  here = outcome(() => rounds.one(user, db, id))
+  there = outcome(() => rounds.one(user, other, id))
+  proof_only(identical(here, there))
+}
+
+pub fn board(db: State, other: State, user: User, class_id: Text) -> ProofOnly<Bool> fails nothing {
+  proved require db.looks_like(other, user.id)
+  claim result
+
+  proof cards_agree(db, other, user)
+  here = outcome(() => rounds.board(user, db, class_id))
+  there = outcome(() => rounds.board(user, other, class_id))
+  proof_only(identical(here, there))
+}
+
+pub fn anthology_page(
+  db: State,
+  other: State,
+  user: User,
+  class_id: Text,
+  before: Text?,
+) -> ProofOnly<Bool> fails nothing {
+  proved require db.looks_like(other, user.id)
+  claim result
+
+  proof cards_agree(db, other, user)
+  here = outcome(() => anthology.lines(user, db, class_id, before))
+  there = outcome(() => anthology.lines(user, other, class_id, before))
+  proof_only(identical(here, there))
+}
+
+pub fn first_screen(db: State, other: State, user: User) -> ProofOnly<Bool> fails nothing {
+  proved require db.looks_like(other, user.id)
+  claim result
+
+  proof waiting_agrees(db, other, user)
+  here = outcome(() => classes.mine(user, db))
+  there = outcome(() => classes.mine(user, other))
+  proof_only(identical(here, there))
+}
+
+pub fn standings_table(db: State, other: State, user: User, class_id: Text) -> ProofOnly<Bool>
+    fails nothing {
+  proved require db.looks_like(other, user.id)
+  claim result
+
+  proof results_agree(db, other, user)
+  here = outcome(() => standings.list(user, db, class_id))
+  there = outcome(() => standings.list(user, other, class_id))
+  proof_only(identical(here, there))
+}
+
+// ## Lemmas
+
+proof fn readings_agree(db: State, other: State, seat: RoundSeat) {
+  require db.looks_like(other, seat.user_id), seat.belongs_to(seat.user_id, db)
+  claim identical(judging.entries(db, seat), judging.entries(other, seat))
+  claim identical(results.answers(db, seat), results.answers(other, seat))
+  claim identical(access.allowed(db, seat), access.allowed(other, seat))
+
+  sealed_reads_agree(db, other, seat)
+}
+
+proof fn cards_agree(db: State, other: State, user: User) {
+  require db.looks_like(other, user.id)
+  claim every seat: RoundSeat {
+    if seat.belongs_to(user.id, db)
+        and rounds.card(db, seat) returns here
+        and rounds.card(other, seat) returns there {
+      identical(here, there)
+    }
+  } by {
+    sealed_reads_agree(db, other, seat)
+    readings_agree(db, other, seat)
+  }
+}
+
+proof fn waiting_agrees(db: State, other: State, user: User) {
+  require db.looks_like(other, user.id)
+  claim every seat: RoundSeat {
+    if seat.belongs_to(user.id, db)
+        and classes.is_waiting(db, seat) returns here
+        and classes.is_waiting(other, seat) returns there {
+      identical(here, there)
+    }
+  } by {
+    sealed_reads_agree(db, other, seat)
+    readings_agree(db, other, seat)
+  }
+}
+
+proof fn results_agree(db: State, other: State, user: User) {
+  require db.looks_like(other, user.id)
+  claim every seat: RoundSeat {
+    if seat.belongs_to(user.id, db)
+        and results.answers(db, seat) returns here
+        and results.answers(other, seat) returns there {
+      identical(here, there)
+    }
+  } by {
+    sealed_reads_agree(db, other, seat)
+    readings_agree(db, other, seat)
+  }
+}
