@@ -11,10 +11,51 @@ import server/config
 import server/earlier_pages
 import server/http
 import server/saved_state
+import ./answers
+import ./anthology
+import ./classes
+import ./closing
+import ./judging
 import ./no_leaks
 import ./people
+import ./rounds
 import ./routes
+import ./standings
 import ./state { database }
+
+// Only the exports that no_leaks.stet has a proof for can read the answers, along with the rules
+// and the job that closes rounds. Give a new one its proof there before you list it here.
+claim never uses state.State.answer_count except [
+  rounds.one,
+  rounds.board,
+  anthology.lines,
+  classes.mine,
+  answers.send,
+  answers.withdraw,
+  rounds.take_back,
+  closing.close,
+  closing.call_off,
+  judging.pick,
+  closing.close_if_due,
+]
+
+claim never uses state.State.own_answer except [
+  rounds.one,
+  rounds.board,
+  anthology.lines,
+  classes.mine,
+  answers.send,
+  answers.withdraw,
+]
+
+claim never uses state.State.answers_in except [
+  rounds.one,
+  rounds.board,
+  anthology.lines,
+  standings.list,
+  judging.pick,
+  state.State.rules,
+]
 
 fn main() {
   system.private_file_modes()  // so that this machine's other users can't read what it saves

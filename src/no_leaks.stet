@@ -1,9 +1,13 @@
 // Proofs that no reply gives away a secret about the answers. Each asks the same thing of two
 // states that look alike to the user (secrecy.stet), and compares the outcomes. Nothing calls them.
-import server/backend { User }
+import calls { Edit, Seen }
+import server/backend { Tx, User }
+import ../share/round_terms { Remark, Verse }
 import ./access { RoundSeat }
+import ./answers
 import ./anthology
 import ./classes
+import ./closing
 import ./judging
 import ./results
 import ./rounds
@@ -82,7 +86,121 @@ pub fn standings_table(db: State, other: State, user: User, class_id: Text) -> P
   proof_only(identical(here, there))
 }
 
+// ## Mutations
+// Each is also proved to leave the other tables the same, so it can't copy a secret into one.
+
+pub fn send(
+  edit db: State,
+  edit other: State,
+  user: User,
+  edit tx: Tx,
+  edit other_tx: Tx,
+  round_id: Text,
+  answer: Edit<Verse>,
+) -> ProofOnly<Bool> fails nothing {
+  proved require db.looks_like(other, user.id), tx.now == other_tx.now
+  claim result
+
+  proof round_agrees(db, other, user, round_id)
+  here = outcome(() => answers.send(user, edit db, edit tx, round_id, answer))
+  there = outcome(() => answers.send(user, edit other, edit other_tx, round_id, answer))
+  proof_only(identical(here, there) and db.differs_only_in_answers(other))
+}
+
+pub fn withdraw(
+  edit db: State,
+  edit other: State,
+  user: User,
+  edit tx: Tx,
+  edit other_tx: Tx,
+  round_id: Text,
+  seen: Seen<Verse>,
+) -> ProofOnly<Bool> fails nothing {
+  proved require db.looks_like(other, user.id), tx.now == other_tx.now
+  claim result
+
+  proof round_agrees(db, other, user, round_id)
+  here = outcome(() => answers.withdraw(user, edit db, edit tx, round_id, seen))
+  there = outcome(() => answers.withdraw(user, edit other, edit other_tx, round_id, seen))
+  proof_only(identical(here, there) and db.differs_only_in_answers(other))
+}
+
+pub fn take_back(edit db: State, edit other: State, user: User, round_id: Text) -> ProofOnly<Bool>
+    fails nothing {
+  proved require db.looks_like(other, user.id)
+  claim result
+
+  proof round_agrees(db, other, user, round_id)
+  here = outcome(() => rounds.take_back(user, edit db, round_id))
+  there = outcome(() => rounds.take_back(user, edit other, round_id))
+  proof_only(identical(here, there) and db.differs_only_in_answers(other))
+}
+
+pub fn close(
+  edit db: State,
+  edit other: State,
+  user: User,
+  edit tx: Tx,
+  edit other_tx: Tx,
+  round_id: Text,
+) -> ProofOnly<Bool> fails nothing {
+  proved require db.looks_like(other, user.id), tx.now == other_tx.now
+  claim result
+
+  proof round_agrees(db, other, user, round_id)
+  here = outcome(() => closing.close(user, edit db, edit tx, round_id))
+  there = outcome(() => closing.close(user, edit other, edit other_tx, round_id))
+  proof_only(identical(here, there) and db.differs_only_in_answers(other))
+}
+
+pub fn call_off(
+  edit db: State,
+  edit other: State,
+  user: User,
+  edit tx: Tx,
+  edit other_tx: Tx,
+  round_id: Text,
+) -> ProofOnly<Bool> fails nothing {
+  proved require db.looks_like(other, user.id), tx.now == other_tx.now
+  claim result
+
+  proof round_agrees(db, other, user, round_id)
+  here = outcome(() => closing.call_off(user, edit db, edit tx, round_id))
+  there = outcome(() => closing.call_off(user, edit other, edit other_tx, round_id))
+  proof_only(identical(here, there) and db.differs_only_in_answers(other))
+}
+
+pub fn pick(
+  edit db: State,
+  edit other: State,
+  user: User,
+  edit tx: Tx,
+  edit other_tx: Tx,
+  round_id: Text,
+  winner: Verse,
+  remarks: List<Remark>,
+) -> ProofOnly<Bool> fails nothing {
+  proved require db.looks_like(other, user.id), tx.now == other_tx.now
+  claim result
+
+  proof round_agrees(db, other, user, round_id)
+  here = outcome(() => judging.pick(user, edit db, edit tx, round_id, winner, remarks))
+  there = outcome(() => judging.pick(user, edit other, edit other_tx, round_id, winner, remarks))
+  proof_only(identical(here, there) and db.differs_only_in_answers(other))
+}
+
 // ## Lemmas
+
+proof fn round_agrees(db: State, other: State, user: User, round_id: Text) {
+  require db.looks_like(other, user.id)
+  claim if access.round(db, user, round_id) returns seat {
+    db.answer_count(round_id) == other.answer_count(round_id)
+      and db.own_answer(seat) == other.own_answer(seat)
+      and db.unsigned_answers(seat) == other.unsigned_answers(seat)
+  }
+
+  if access.round(db, user, round_id) returns seat { sealed_reads_agree(db, other, seat) }
+}
 
 proof fn readings_agree(db: State, other: State, seat: RoundSeat) {
   require db.looks_like(other, seat.user_id), seat.belongs_to(seat.user_id, db)

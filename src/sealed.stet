@@ -28,12 +28,13 @@ pub fn State.unsigned_answers(self, seat: RoundSeat) -> List<Verse> {
 }
 
 // For anyone but the tutor who is judging, this is false, so it can't be used to test a guess.
-pub fn State.has_answer(self, seat: RoundSeat, text: Str) -> Bool {
+pub fn State.has_answer(self, seat: RoundSeat, text: Verse) -> Bool {
   seat.is_judging() and @is_answer(seat.round_id, text)
 }
 
-fn State.is_answer(self, round_id: Str, text: Str) -> Bool {
+fn State.is_answer(self, round_id: Str, text: Verse) -> Bool {
   claim result == any author_id: Text { @answer_by(round_id, author_id) == text }
+  claim result == @texts_in(round_id).has(text)
 
   @answers_in(round_id).any(((_, answer)) => answer == text)
 }

@@ -36,8 +36,11 @@ pub proof fn sealed_reads_agree(db: State, other: State, seat: RoundSeat) {
   claim db.own_answer(seat) == other.own_answer(seat)
   claim db.unsigned_answers(seat) == other.unsigned_answers(seat)
   claim db.signed_answers(seat) == other.signed_answers(seat)
+  claim every text: Verse { db.has_answer(seat, text) == other.has_answer(seat, text) }
 
   if seat.is_judging() {
     permutation_sorted(db.unsigned_answers(seat), other.unsigned_answers(seat), (a, b) => a < b)
+    (here, there) = (db.texts_in(seat.round_id), other.texts_in(seat.round_id))
+    prove every text: Verse { here.has(text) == there.has(text) }
   }
 }
