@@ -15,25 +15,73 @@ pub data Entry { key text: Verse, count: Int = 1 }
 
 // In alphabetical order. This is empty for all but the tutor, and while the round is open.
 pub fn entries(db: State, seat: RoundSeat) -> List<Entry> {
+  claim every author_id: Text {
+    if seat.is_judging() and db.answer_by(seat.round_id, author_id) is some(text) {
+      result.any(entry => echo.wording(entry.text) == echo.wording(text))
+    }
+  }
+
   if not seat.is_judging() { return [] }
   entries_of(db.unsigned_answers(seat))
 }
 
 fn entries_of(answers: [Verse]) -> List<Entry> {
+  // Every answer's words are there just once, in order, and nothing else is.
+  claim every text in answers {
+    result.any(entry => echo.wording(entry.text) == echo.wording(text))
+  }
+
+  claim every entry in result { answers.has(entry.text) }
+  claim every j in 0..result.size {
+    every i in 0..j { echo.wording(result[i].text) != echo.wording(result[j].text) }
+  }
+
+  claim every i in 1..result.size {
+    alphabetical_key(result[i - 1].text) <= alphabetical_key(result[i].text)
+  }
+
   var by_wording = Map<Text, Entry>()
-  for text in answers.sorted_by(alphabetical_key) {
+  in_order = answers.sorted_by(alphabetical_key)
+  prove every i in 1..in_order.size {
+    alphabetical_key(in_order[i - 1]) <= alphabetical_key(in_order[i])
+  }
+
+  for at, text in in_order {
+    spec so_far = by_wording.entry_list()
+
+    invariant every wording, entry in by_wording {
+      wording == echo.wording(entry.text) and answers.has(entry.text)
+    }
+
+    invariant every i in 0..at { by_wording.has(echo.wording(in_order[i])) }
+    invariant if at < in_order.size and so_far.size > 0 {
+      alphabetical_key(so_far[so_far.size - 1].value.text) <= alphabetical_key(in_order[at])
+    }
+
+    invariant every i in 1..so_far.size {
+      alphabetical_key(so_far[i - 1].value.text) <= alphabetical_key(so_far[i].value.text)
+    }
+
     by_wording.get_or_insert(echo.wording(text), Entry { text, count: 0 }).count += 1
   }
 
+  prove every text in answers { by_wording.has(echo.wording(text)) }
   by_wording.values()
 }
 
 // The letters decide, with a space for each break, and accents only settle a tie. In NFD an accent
-// follows its letter, so a plain letter comes before an accented one.
-fn alphabetical_key(answer: Str) -> (Text, List<Text>) {
+// follows its letter, and the NUL that ends each letter is lower than any accent. So a plain letter
+// comes before an accented one.
+fn alphabetical_key(answer: Str) -> (Text, Text) {
   glyphs = letters.glyphs(echo.wording(answer))
   plain = glyphs.map(glyph => glyph.letter else " ").join("")
-  (text_search.fold(plain), glyphs.map(glyph => unicode.nfd(glyph.shown)))
+  (text_search.fold(plain), glyphs.map(glyph => unicode.nfd(glyph.shown)).join("\u{0}"))
+}
+
+// A place in the order comes from the words alone, and not from how they were typed.
+pub proof fn same_words_sort_alike(one: Str, other: Str) {
+  require echo.wording(one) == echo.wording(other)
+  claim alphabetical_key(one) == alphabetical_key(other)
 }
 
 export mutation pick(

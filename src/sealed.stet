@@ -22,6 +22,9 @@ pub fn State.unsigned_answers(self, seat: RoundSeat) -> List<Verse> {
 
   claim every i in 1..result.size { result[i - 1] <= result[i] }
   claim if seat.is_judging() { is_permutation(result, @texts_in(seat.round_id)) }
+  claim every author_id: Text {
+    if seat.is_judging() and @answer_by(seat.round_id, author_id) is some(text) { result.has(text) }
+  }
 
   if not seat.is_judging() { return [] }
   @answers_in(seat.round_id).map(((_, text)) => text).sorted()
