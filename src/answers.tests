@@ -136,17 +136,15 @@ test "an answer from one device doesn't replace or withdraw another's unseen" {
 
 test "when answers race a taking back, either all are kept or the round is gone" {
   play(() => {
-    simulate(only: [], () => {
-      cast = monday_class()
-      id = garden_round(cast)
-      statuses = tasks.map_index(3, i => match i {
-        0 => cast.ann.post_call(Server.rounds.take_back(id)).status()
-        1 => cast.bo.post_call(answering(id, "gwyrdd y llwyn")).status()
-        else => cast.cy.post_call(answering(id, "gwyrdd y llyn")).status()
-      })
+    cast = monday_class()
+    id = garden_round(cast)
+    statuses = simulate(only: [], () => tasks.map_index(3, i => match i {
+      0 => cast.ann.post_call(Server.rounds.take_back(id)).status()
+      1 => cast.bo.post_call(answering(id, "gwyrdd y llwyn")).status()
+      else => cast.cy.post_call(answering(id, "gwyrdd y llyn")).status()
+    }))
 
-      expect statuses == [403, 200, 200] or statuses == [200, 404, 404]
-    })
+    expect statuses == [403, 200, 200] or statuses == [200, 404, 404]
   })
 }
 

@@ -66,20 +66,18 @@ test "an answer that's overtaken by the tutor's closing is refused, and its auth
 
 test "when answers race the closing, the round has just those that were accepted" {
   play(() => {
-    simulate(only: [], () => {
-      cast = monday_class()
-      id = garden_round(cast)
-      statuses = tasks.map_index(3, i => match i {
-        0 => cast.bo.post_call(answering(id, "gwyrdd y llwyn")).status()
-        1 => cast.tia.post_call(Server.closing.close(id)).status()
-        else => cast.cy.post_call(answering(id, "gwyrdd y llyn")).status()
-      })
+    cast = monday_class()
+    id = garden_round(cast)
+    statuses = simulate(only: [], () => tasks.map_index(3, i => match i {
+      0 => cast.bo.post_call(answering(id, "gwyrdd y llwyn")).status()
+      1 => cast.tia.post_call(Server.closing.close(id)).status()
+      else => cast.cy.post_call(answering(id, "gwyrdd y llyn")).status()
+    }))
 
-      accepted = [statuses[0], statuses[2]].count(status => status == 200)
-      card = cast.tia.send(Server.rounds.one(id)).card
-      expect card.answer_count == accepted
-      expect card.stage == (if accepted == 0 { Stage.unanswered } else { Stage.judging })
-    })
+    accepted = [statuses[0], statuses[2]].count(status => status == 200)
+    card = cast.tia.send(Server.rounds.one(id)).card
+    expect card.answer_count == accepted
+    expect card.stage == (if accepted == 0 { Stage.unanswered } else { Stage.judging })
   })
 }
 

@@ -152,18 +152,21 @@ test "only the tutor picks, after the round has closed, and from its own answers
 
 test "of two picks at once, one stands, and it's final" {
   play(() => {
-    simulate(only: [], () => {
-      cast = monday_class()
-      id = closed_round(cast)
-      picks: List<Verse> = ["gwyrdd y llyn", "gwyrdd y llwyn"]
-      statuses =
-        tasks.map_index(2, i => cast.tia.post_call(Server.judging.pick(id, picks[i], [])).status())
-      expect statuses.sorted() == [200, 403]
-      winners = cast.ann.send(Server.rounds.one(id)).results.filter(it => it.is_winner)
-      expect winners.map(it => it.text) == [picks[statuses.find(200) else never]]
-      expect cast.tia.send(Server.closing.call_off(id)) fails e
-        and e.message == "This round has already ended."
-    })
+    cast = monday_class()
+    id = closed_round(cast)
+    picks: List<Verse> = ["gwyrdd y llyn", "gwyrdd y llwyn"]
+    statuses = simulate(
+      only: [],
+      () => tasks.map_index(
+        2,
+        i => cast.tia.post_call(Server.judging.pick(id, picks[i], [])).status(),
+      ),
+    )
+    expect statuses.sorted() == [200, 403]
+    winners = cast.ann.send(Server.rounds.one(id)).results.filter(it => it.is_winner)
+    expect winners.map(it => it.text) == [picks[statuses.find(200) else never]]
+    expect cast.tia.send(Server.closing.call_off(id)) fails e
+      and e.message == "This round has already ended."
   })
 }
 
