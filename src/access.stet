@@ -164,6 +164,12 @@ pub spec fn may(db: State, user_id: Str, round_id: Str, action: Action) -> Bool 
 
 // The page offers only these, so it never offers what the server would refuse.
 pub fn allowed(db: State, seat: RoundSeat) -> List<Action> {
+  claim every action: Action {
+    if seat.belongs_to(seat.user_id, db) {
+      result.has(action) == may(db, seat.user_id, seat.round_id, action)
+    }
+  }
+
   allowed_for(seat.part(), seat.round.stage, is_answered: db.answer_count(seat.round_id) > 0)
 }
 

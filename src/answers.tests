@@ -1,4 +1,5 @@
 import calls { ExportCall }
+import json
 import tasks
 import test_tabs { css }
 import server/scenarios { TestClient, becomes_true, kill, start, wait }
@@ -174,5 +175,20 @@ test "after the closing time, an answer can't be sent, changed or withdrawn" {
       and e.message == access.too_late
     expect cast.bo.send(Server.answers.withdraw(id, Seen.of("gwyrdd y llwyn"))) fails e
       and e.message == access.too_late
+  })
+}
+
+test "an answer can have 80 characters, and a longer one is told that and not its sounds" {
+  play(() => {
+    cast = monday_class()
+    id = garden_round(cast)
+    longest: Verse = "gwyrdd y llyn".pad_end(79, '!') + "ŵ"
+    answer(cast.bo, id, longest)
+
+    // A page can't build this call, so it's written out. Its last consonant is wrong as well.
+    body = json.fill(`{"round_id": ?, "answer": {"was": "", "now": ?}}`, id, "{longest}b")
+    reply = cast.cy.post("/_calls/answers/send", body)
+    expect reply.text_at("message") == "Keep it to 80 characters."
+    expect saved_answer(cast.cy, id) is none
   })
 }

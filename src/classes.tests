@@ -7,6 +7,7 @@ import ./judging { closed_round }
 import ./main { play }
 import ./people { invited }
 import ./players
+import ./roles { Role }
 import ./rounds { garden_round }
 
 with scenarios
@@ -38,6 +39,15 @@ pub fn Cast.remove(self, name: Str) {
 pub fn Cast.set_pairs(self, pairs: Entries) {
   was = lists_of(@tia.send(Server.classes.info(@id)).alphabet)
   _ = @tia.send(Server.classes.set_sounds(@id, Edit.of(was, SoundLists { ..was, pairs })))
+}
+
+// two_worlds can't make up these edits, so a scene has each of its outsiders send them.
+pub fn Cast.try_editing_class(self) {
+  lists = Edit.of(lists_of(welsh), SoundLists { vowels: ["a"], pairs: ["ll"] })
+  for person in [copy @ann, copy @cy, copy @tia] {
+    _ = person.post_call(Server.classes.set_sounds(@id, lists))
+    _ = person.post_call(Server.classes.rename(@id, Edit.of("Monday night", "Nos Lun")))
+  }
 }
 
 test "a tutor opens a class, which nobody else is in" with test_tabs {
@@ -142,5 +152,30 @@ test "a tutor changes their own name and the class's, and a player can't rename 
     expect not ann.is_visible("Rename")
     expect cast.ann.send(Server.classes.rename(cast.id, Edit.of("Nos Lun", "Mine"))) fails e
       and e.kind is :forbidden
+  })
+}
+
+test "in someone else's class, a tutor or an admin is a player like any other" {
+  play(() => {
+    cast = monday_class()
+    tom = invited("tom", each(Role.tutor, Role.admin)).0
+    _ = tom.send(Server.players.join(cast.code()))
+    (open, closed) = (garden_round(cast), closed_round(cast))
+    answer(tom, open, "gwyrdd y llyn")
+    expect tom.send(Server.rounds.one(open)).allowed == [:answer]
+    expect tom.send(Server.rounds.one(closed)).entries.is_empty()
+    expect tom.send(Server.judging.pick(closed, "gwyrdd y llyn", [])) fails e
+      and e.kind is :forbidden
+    expect tom.send(Server.players.register(cast.id)) fails e and e.kind is :forbidden
+  })
+}
+
+test "a tutor who is made a player again keeps their class, but can't open another" {
+  play(() => {
+    (tia, tia_id) = invited("tia", :tutor)
+    id = tia.send(Server.classes.open("Monday night"))
+    account.signed_in("admin").send(Server.people.set_role(tia_id, :player))
+    expect tia.send(Server.classes.rename(id, Edit.of("Monday night", "Nos Lun"))) == "Nos Lun"
+    expect tia.send(Server.classes.open("Tuesday")) fails e and e.kind is :forbidden
   })
 }

@@ -289,3 +289,18 @@ test "any answers are read by their letters and then their accents, in whatever 
     expect found.flat_map(entry => List.filled(entry.count, places[entry.text])) == expected
   }
 }
+
+test "a remark that's blank, or isn't about an answer, is left out" {
+  play(() => {
+    cast = monday_class()
+    id = closed_round(cast)
+    remarks = [
+      Remark { answer: "gwyrdd y llyn", note: " " },
+      Remark { answer: "Gwyrdd y llyn!", note: "Nobody sent this." },
+      Remark { answer: "gwyrdd y llwyn", note: "Da iawn." },
+    ]
+    cast.tia.send(Server.judging.pick(id, "gwyrdd y llyn", remarks))
+    expect cast.ann.send(Server.rounds.one(id)).results.map(it => it.remark)
+      == [none, some("Da iawn.")]
+  })
+}

@@ -58,3 +58,17 @@ test "an admin can disable another, even the first, but not themselves" with sce
     expect ann.send(Server.people.set_disabled(ann_id, true)) fails e and e.kind is :forbidden
   })
 }
+
+test "an invitation that's withdrawn stops working, and one that was accepted can't be"
+    with scenarios {
+  play(() => {
+    ((tia, _), (_, bo_id), since) = (invited("tia", :tutor), invited("bo"), checkpoint())
+    tia.send(Server.people.invite("ann", "ann@example.com", :player))
+    link = mailed_code("ann", since)
+    tia.send(Server.people.withdraw(id_of(tia, "ann")))
+    expect anonymous().send(Server.reset.set_password(link, "a-password")) fails e
+      and e.kind is :invalid
+    expect tia.send(Server.people.withdraw(bo_id)) fails e and e.kind is :invalid
+    expect tia.send(Server.people.list()).map(it => it.name).sorted() == ["Admin", "bo", "tia"]
+  })
+}

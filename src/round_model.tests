@@ -9,7 +9,6 @@ import ./state { Stage }
 import ./closing
 import ./judging
 import ./players
-import ../share/round_terms { Verse }
 
 with scenarios
 

@@ -77,3 +77,15 @@ test "a stranger can't see a round, or set one" {
     expect mal.send(Server.rounds.set(cast.id, "Bore oer", :day)) fails e and e.kind is :not_found
   })
 }
+
+test "a round is open for as long as its setter chose" {
+  play(() => {
+    cast = monday_class()
+    lengths = Span.all.map(span => {
+      card = cast.bo.send(Server.rounds.one(garden_round(cast, span))).card
+      card.closes_at - card.since
+    })
+
+    expect lengths == [10m, 1h, 24h, 72h, 168h]
+  })
+}

@@ -29,6 +29,7 @@ test "while a round is open, nobody else can tell what Bo answered" {
     // Neither the same answer nor a guess at the winner is refused any differently.
     answer(cast.cy, id, lake)
     _ = cast.tia.post_call(Server.judging.pick(id, lake, []))
+    cast.try_editing_class()
   })
 }
 
@@ -50,6 +51,7 @@ test "once it has closed or been called off, his rivals still can't" {
       if is_called_off { Server.closing.call_off(id) } else { Server.closing.close(id) }
     )
     _ = cast.cy.post_call(Server.judging.pick(id, grove, []))
+    cast.try_editing_class()
   })
 }
 

@@ -2,6 +2,7 @@ import calls { Edit }
 import test_tabs { BrowserTab, css }
 import server/scenarios
 import ./answers { answer }
+import ./anthology
 import ./classes { enrolled, monday_class }
 import ./judging { closed_round }
 import ./main { play }
@@ -71,5 +72,21 @@ test "a class with no players says so" with test_tabs {
     tia = monday_class().tia
     id = tia.send(Server.classes.open("Tuesday"))
     expect tia.open_tab("/classes/{id}/standings").is_visible("Nobody has joined yet.")
+  })
+}
+
+test "someone who is in two classes has each one's rounds and wins kept apart" {
+  play(() => {
+    cast = monday_class()
+    other = cast.tia.send(Server.classes.open("Tuesday"))
+    _ = cast.bo.send(Server.players.join(cast.tia.send(Server.players.register(other)).code))
+    cast.tia.send(Server.judging.pick(closed_round(cast), "gwyrdd y llyn", []))
+    _ = (garden_round(cast), closed_round(cast))
+
+    board = cast.bo.send(Server.rounds.board(other))
+    expect (board.open + board.judging + board.finished).is_empty()
+    expect cast.bo.send(Server.anthology.lines(other, none)).lines.is_empty()
+    expect cast.bo.send(Server.standings.list(other)).map(it => (it.wins, it.answers)) == [(0, 0)]
+    expect cast.bo.send(Server.classes.mine()).map(it => it.waiting) == [1, 0]
   })
 }
