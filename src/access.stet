@@ -119,6 +119,7 @@ pub fn round(db: State, user: User, round_id: Str) -> RoundSeat {
 }
 
 pub fn rounds(db: State, user: User, round_ids: [Text]) -> List<RoundSeat> {
+  claim if succeeds { result.map(seat => seat.round_id) == round_ids }
   claim if succeeds {
     every seat in result { seat.belongs_to(user.id, db) }
   }

@@ -87,7 +87,7 @@ pub fn standings_table(db: State, other: State, user: User, class_id: Text) -> P
 }
 
 // ## Mutations
-// Each is also proved to leave the other tables the same, so it can't copy a secret into one.
+// What each one saves in the other tables is compared too.
 
 pub fn send(
   edit db: State,

@@ -73,6 +73,8 @@ fn State.answers_in(self, round_id: Str) -> List<(Text, Verse)> {
   }
 
   rows = @answers.all().under(round_id).to_list()
+
+  // The walk and the filter have the same rows, and both are in the order of their keys.
   spec saved = @answers.entries().filter(row => row.0.0 == round_id)
   prove every row in rows { row.0.0 == round_id and @answers.row(row.0) == row.1 }
   prove every row in saved { row.0.0 == round_id and @answers.row(row.0) == row.1 }
@@ -81,6 +83,7 @@ fn State.answers_in(self, round_id: Str) -> List<(Text, Verse)> {
   prove every i in 1..rows.size { rows[i - 1].0 < rows[i].0 }
   prove every i in 1..saved.size { saved[i - 1].0 < saved[i].0 }
   proof same_members_sorted(rows, saved, (a, b) => a.0 < b.0)
+
   rows.map(((key, text)) => (key.1, text))
 }
 

@@ -8,10 +8,12 @@ pub spec fn State.looks_like(self, other: State, user_id: Str) -> Bool {
 }
 
 pub spec fn State.differs_only_in_answers(self, other: State) -> Bool {
-  identical(other.names, @names)
-    and identical(other.classes, @classes)
-    and identical(other.players, @players)
-    and identical(other.rounds, @rounds)
+  // A new table won't compile until it's listed here.
+  State { names, classes, players, rounds, answers: _ } = other
+  identical(names, @names)
+    and identical(classes, @classes)
+    and identical(players, @players)
+    and identical(rounds, @rounds)
 }
 
 // An outsider knows nothing. The class knows how many answers there are, and each player their own.
@@ -104,6 +106,8 @@ pub fn author_is_secret(
   prove is_permutation((old db).texts_in(round_id), db.texts_in(round_id))
   proof_only((old db).looks_like(db, user_id))
 }
+
+// ## Lemmas
 
 proof fn other_rounds_agree(db: State, other: State, changed_id: Str) {
   require every key: (Text, Text) {
