@@ -21,24 +21,20 @@ pub fn entries(db: State, seat: RoundSeat) -> List<Entry> {
     }
   }
 
+  claim is_in_order(result)
+
   if not seat.is_judging() { return [] }
   entries_of(db.unsigned_answers(seat))
 }
 
 fn entries_of(answers: [Verse]) -> List<Entry> {
-  // Every answer's words are there just once, in order, and nothing else is.
+  // Every answer's words are there, and nothing else is.
   claim every text in answers {
     result.any(entry => echo.wording(entry.text) == echo.wording(text))
   }
 
   claim every entry in result { answers.has(entry.text) }
-  claim every j in 0..result.size {
-    every i in 0..j { echo.wording(result[i].text) != echo.wording(result[j].text) }
-  }
-
-  claim every i in 1..result.size {
-    alphabetical_key(result[i - 1].text) <= alphabetical_key(result[i].text)
-  }
+  claim is_in_order(result)
 
   var by_wording = Map<Text, Entry>()
   in_order = answers.sorted_by(alphabetical_key)
@@ -76,6 +72,16 @@ fn alphabetical_key(answer: Str) -> (Text, Text) {
   glyphs = letters.glyphs(echo.wording(answer))
   plain = glyphs.map(glyph => glyph.letter else " ").join("")
   (text_search.fold(plain), glyphs.map(glyph => unicode.nfd(glyph.shown)).join("\u{0}"))
+}
+
+// The entries are sorted, and no two have the same words.
+spec fn is_in_order(listed: [Entry]) -> Bool {
+  (every i in 1..listed.size {
+    alphabetical_key(listed[i - 1].text) <= alphabetical_key(listed[i].text)
+  })
+    and every j in 0..listed.size {
+      every i in 0..j { echo.wording(listed[i].text) != echo.wording(listed[j].text) }
+    }
 }
 
 // A place in the order comes from the words alone, and not from how they were typed.
