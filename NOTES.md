@@ -19,11 +19,11 @@ There are none.
 - Only a class's tutor can change its sounds, and a round keeps those that it was set with.
 
 ### Rounds
-- A half line, its setter and its closing time never change.
+- A half line has a consonant. It, its setter and its closing time never change.
 - Each player has at most one answer in a round, and nobody answers their own half line.
 - Only an answer that passes is saved.
 - Only its author can change or withdraw an answer, and nobody can once the round has closed.
-- A round that has closed never reopens.
+- A round that closes with no answers ends without a winner, and any other goes to the tutor. It never reopens.
 - Only the class's tutor picks the winner, from that round's answers, and a pick is final.
 
 ### Secrets
@@ -37,8 +37,8 @@ There are none.
 - A space, a hyphen or an apostrophe keeps two letters from being a pair, so "Ban-gor" has n and g. A character that can't be seen doesn't.
 - Wherever verse is drawn with its consonants picked out, a pair stays on one line, and nothing runs off the screen. A word that's too long for a line is broken between its sounds.
 - Pairs are read from left to right, so "lll" is ll and then l. A pair may have one vowel in it, as "si" does, but not two.
-- A half line needs a consonant. It, and an answer, can have up to 80 characters.
-- The setter chooses how long a round is open, from ten minutes to a week. The tutor can close it sooner. One that closes with no answers ends without a winner.
+- A half line, and an answer, can have up to 80 characters.
+- The setter chooses how long a round is open, from ten minutes to a week. The tutor can close it sooner.
 - For a minute after a round closes or ends, its byline says that it did so "just now".
 - Its setter or the tutor can take back a half line that nobody has answered. After that, only the tutor can call the round off.
 - An answer that just repeats the half line passes. Its writer and the tutor are both warned that it's a repeat.
