@@ -184,6 +184,7 @@ pub fn pick(
   claim result
 
   proof round_agrees(db, other, user, round_id)
+  proof judging_agrees(db, other, user, round_id, winner)
   here = outcome(() => judging.pick(user, edit db, edit tx, round_id, winner, remarks))
   there = outcome(() => judging.pick(user, edit other, edit other_tx, round_id, winner, remarks))
   proof_only(identical(here, there) and db.differs_only_in_answers(other))
@@ -196,10 +197,22 @@ proof fn round_agrees(db: State, other: State, user: User, round_id: Text) {
   claim if access.round(db, user, round_id) returns seat {
     db.answer_count(round_id) == other.answer_count(round_id)
       and db.own_answer(seat) == other.own_answer(seat)
-      and db.unsigned_answers(seat) == other.unsigned_answers(seat)
   }
 
   if access.round(db, user, round_id) returns seat { sealed_reads_agree(db, other, seat) }
+}
+
+proof fn judging_agrees(db: State, other: State, user: User, round_id: Text, winner: Verse) {
+  require db.looks_like(other, user.id)
+  claim if access.round(db, user, round_id) returns seat {
+    db.has_answer(seat, winner) == other.has_answer(seat, winner)
+      and identical(judging.entries(db, seat), judging.entries(other, seat))
+  }
+
+  if access.round(db, user, round_id) returns seat {
+    sealed_reads_agree(db, other, seat)
+    readings_agree(db, other, seat)
+  }
 }
 
 proof fn readings_agree(db: State, other: State, seat: RoundSeat) {
