@@ -19,6 +19,11 @@ test "something that can't be seen doesn't split a pair" {
     == "ll"
 }
 
+// Text that's pasted or dictated can have these, and Unicode doesn't list them as ignorable.
+test "nor does the placeholder for a picture, or the marks around a gloss" {
+  expect heard("l{each("\u{fffc}", "\u{fff9}", "\u{fffa}", "\u{fffb}")}l") == "ll"
+}
+
 test "pairs are read from left to right" {
   expect heard("lll llll ddd") == "ll l ll ll dd d"
   expect heard("fy nghath") == "f ng h th"
