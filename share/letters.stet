@@ -46,6 +46,9 @@ pub fn tidy(typed: Str) -> Text {
 }
 
 fn is_invisible(char: Char) -> Bool {
+  // Unicode doesn't call these ignorable, but a browser draws nothing for them. They're the marks
+  // around a gloss, and the placeholder for a picture.
+  if char is '\u{fff9}'..='\u{fffc}' { return true }
   unicode.is_default_ignorable(char) or (unicode.category(char) is :control and not char.is_space())
 }
 
