@@ -8,6 +8,11 @@ test "a pair is one consonant, in capitals too" {
   expect heard("CHWECH o'r rhai phwy, ffa a thing") == "ch ch r rh ph ff th ng"
 }
 
+test "a letter with two small forms, or an accent that only its small form has, is one letter" {
+  expect heard("λόγος") == heard("ΛΟΓΟΣ")
+  expect letters.words("W\u{30a}n") == letters.words("\u{1e98}n")
+}
+
 test "letters that are written apart aren't a pair" {
   expect heard("ar hyd") == "r h d"
   expect heard("Ban-gor") == "b n g r"
