@@ -86,6 +86,25 @@ test "no character on either side of a pair splits it" {
   }
 }
 
+// The sounds of some typing, and then its words.
+fn reading(typed: Str) -> (Text, List<Text>) { (heard(typed), letters.words(typed)) }
+
+test "every letter has the same sounds, and makes the same words, as its capital" {
+  set_time_limit(2m)
+  var unlike = List<Text>()
+  for number in 0..2 << 16 {
+    char = Char.of(number) else continue
+    if not (unicode.is_letter(char) and unicode.is_lower(char)) { continue }
+
+    // Where Unicode has no accented capital, the accent follows a plain one.
+    parts = unicode.nfd("{char}").chars.list()
+    capital = "{unicode.upper_char(parts[0])}" + parts[1..].map(mark => "{mark}").join("")
+    if reading("{char}d d{char}") != reading("{capital}d d{capital}") { unlike.push("{char}") }
+  }
+
+  expect unlike.join(" ") == ""
+}
+
 // ## Typing, against a model that never reads text
 
 type Key = a | w | d | l | s | i | space | hyphen | apostrophe | digit
