@@ -30,8 +30,11 @@ fn glyph_of(take shown: Text) -> Glyph { Glyph { letter: letter(shown), shown } 
 // The words in lower case, with their accents but no punctuation.
 pub fn words(typed: Str) -> List<Text> {
   kept = glyphs(typed).map(glyph => if glyph.letter is none { " " } else { glyph.shown })
-  spelled = unicode.lower(kept.join(""))
-  unicode.words(spelled).map(word => Text(word))
+
+  // The accents are taken off and put back, since a few letters have no accented capital.
+  var spelled = ""
+  for char in unicode.nfd(kept.join("")).chars { spelled.push_char(lower(char)) }
+  unicode.words(unicode.nfc(spelled)).map(word => Text(word))
 }
 
 // Anything that can't be seen is dropped, or it could be slipped in to split a pair. NFKC opens the
@@ -56,10 +59,15 @@ fn letter(shown: Str) -> Text? {
   claim if result is some(name) { name.char_count() == 1 }
 
   for base in unicode.nfd(shown).chars {
-    return if is_letter(base) { "{unicode.lower_char(base)}" } else { none }
+    return if is_letter(base) { "{lower(base)}" } else { none }
   }
 
   none
+}
+
+// This goes by way of the capital, which small letters such as σ and ς share.
+fn lower(char: Char) -> Char {
+  if is_letter(char) { unicode.lower_char(unicode.upper_char(char)) } else { char }
 }
 
 // Some keyboards write an apostrophe as a "modifier letter", which has no sound.
