@@ -35,6 +35,17 @@ test "the anthology has each decided line with its winner, the latest first" wit
   })
 }
 
+test "of joint winners' answers, the anthology has the one that the tutor read" with test_tabs {
+  play(() => {
+    cast = monday_class()
+    id = closed_round(cast, by_bo: "~gwyrdd 666 y llyn", by_cy: "Gwyrdd y llyn")
+    expect cast.tia.send(Server.rounds.one(id)).entries.map(it => it.text) == ["Gwyrdd y llyn"]
+    cast.tia.send(Server.judging.pick(id, "Gwyrdd y llyn", []))
+    tab = cast.ann.open_tab("/classes/{cast.id}/anthology")
+    expect tab.texts(css(".anthology .verse")) == ["Gardd y llan | Gwyrdd y llyn"]
+  })
+}
+
 test "the second page starts where the first one ends" with test_tabs {
   play(() => {
     cast = monday_class()
