@@ -5,7 +5,7 @@ import ./classes { monday_class }
 import ./judging { closed_round }
 import ./main { play }
 import ./closing
-import ../share/round_terms { Remark }
+import ../share/round_terms { Remark, Verse }
 
 with scenarios
 
@@ -43,6 +43,24 @@ test "of joint winners' answers, the anthology has the one that the tutor read" 
     cast.tia.send(Server.judging.pick(id, "Gwyrdd y llyn", []))
     tab = cast.ann.open_tab("/classes/{cast.id}/anthology")
     expect tab.texts(css(".anthology .verse")) == ["Gardd y llan | Gwyrdd y llyn"]
+  })
+}
+
+const spellings: List<Verse> = [
+  "gwyrdd y llyn", "Gwyrdd-y-llyn!", "~gwyrdd 6 y llyn", "gwyrdd y llwyn",
+]
+
+test "whoever sent what, the anthology prints just what the tutor read and chose" with test_tabs {
+  (by_bo, by_cy) = (spellings[each(0..spellings.size)], spellings[each(0..spellings.size)])
+  play(() => {
+    cast = monday_class()
+    tab = cast.tia.open_tab("/rounds/{closed_round(cast, by_bo, by_cy)}")
+    chosen = tab.texts(css(".entry .verse")).last() else never
+    tab.click(css(".entry:last-of-type input"))
+    tab.click("Announce the winner")
+    tab.click("Announce it")
+    tab.visit("/classes/{cast.id}/anthology")
+    expect tab.texts(css(".anthology .verse")) == ["Gardd y llan | {chosen}"]
   })
 }
 
