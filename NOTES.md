@@ -45,7 +45,7 @@ There are none.
 - Everyone in a class sees how many answers a round has, even where only one person could have answered.
 - Answers are the same words if they have the same letters and accents, broken in the same places. Any run of spaces, punctuation or digits is one break, and capitals, or a break at either end, make no difference. So "Gwan-fyd!" is "gwan fyd", but "gwanfyd" isn't, and tân isn't tan.
 - Alphabetical order goes letter by letter from a to z, ignoring capitals and accents. A pair such as ll has no place of its own, and a break comes before any letter. Answers that differ only in accents go by the first letter that differs: plain, and then grave, acute, circumflex and diaeresis, with any others as Unicode numbers them.
-- The tutor reads the same words once, however many players sent them. If those words are picked, all of those players win.
+- The tutor reads the same words once, however many players sent them. If those words are picked, all of those players win, and the anthology prints them as the tutor read them.
 - Once the winner is picked, the whole class sees every answer, its author and the tutor's remark on it.
 - The standings count only rounds that have a winner, and leave out the tutor and anyone who has been removed. Players with as many wins share a place.
 - Where a class's players are listed by name, capitals and accents are ignored, so Siân comes before Sioned.

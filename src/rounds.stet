@@ -22,6 +22,7 @@ pub data RoundCard {
   answer_count: Int,
   part: Part,
   has_answered: Bool,
+  picked: Verse?,  // as the tutor read it, since joint winners may have typed it differently
   winners: List<SignedAnswer>,
 }
 
@@ -37,6 +38,7 @@ pub fn card(db: State, seat: RoundSeat) -> RoundCard {
     answer_count: db.answer_count(seat.round_id),
     part: seat.part(),
     has_answered: db.own_answer(seat) is not none,
+    picked: seat.round.verdict?.winner,
     winners: results.answers(db, seat).filter(answer => answer.is_winner),
   }
 }

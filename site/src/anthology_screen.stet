@@ -29,17 +29,17 @@ view AnthologyScreen(id: Text, before: Text? = none) at "/classes/{id}/anthology
 view WholeLine(card: RoundCard) {
   live authors = locale.list(card.winners.map(winner => winner.author))
 
-  winner = card.winners.first() else return
+  picked = card.picked else return
 
   <li>
     <a class="verse" href="/rounds/{card.id}">
       <MarkedVerse text={card.half_line} alphabet={card.alphabet}/>
       <span class="caesura">" | "</span>
-      <MarkedVerse text={winner.text} alphabet={card.alphabet}/>
+      <MarkedVerse text={picked} alphabet={card.alphabet}/>
     </a>
     <small class="muted">
       "Set by {card.setter}, answered by {@authors} · {locale.moment_date(card.since)}"
     </small>
-    if winner.remark is some(remark) { <blockquote class="remark">{remark}</blockquote> }
+    if card.winners.first()?.remark is some(remark) { <blockquote class="remark">{remark}</blockquote> }
   </li>
 }
