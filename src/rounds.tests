@@ -89,3 +89,14 @@ test "a round is open for as long as its setter chose" {
     expect lengths == [10m, 1h, 24h, 72h, 168h]
   })
 }
+
+test "one player can't flood the board" {
+  play(() => {
+    cast = monday_class()
+    for _ in 0..60 {
+      _ = cast.ann.post_call(Server.rounds.set(cast.id, "b", :week))
+    }
+
+    expect cast.tia.send(Server.rounds.board(cast.id)).open.size == 50
+  })
+}
