@@ -39,6 +39,12 @@ pub State is saved_state.Stored {
     )
     proved require kept_consonants
 
+    kept_shares = tx.keeps_rule(
+      "a player has at most 50 half lines under way in a class",
+      rounds.all_changes(before.rounds, (_, was, now) => was is not none or after.has_room(now)),
+    )
+    proved require kept_shares
+
     kept_stages = tx.keeps_rule(
       "a round only moves forward, by its tutor or by the clock",
       rounds.all_changes(before.rounds, (_, was, now) => before.may_advance(tx, was, now)),
@@ -114,6 +120,12 @@ fn State.may_set(self, tx: saved_state.Tx, round: Round) -> Bool {
 fn has_consonant(now: Round?) -> Bool {
   round = now else return true
   not sounds.consonants(round.half_line, round.alphabet).is_empty()
+}
+
+fn State.has_room(self, now: Round?) -> Bool {
+  Round { class_id, setter_id, .. } = now else return true
+  @is_tutor_of(class_id, setter_id)
+    or @rounds.count_by(it => it.under_way, (class_id, setter_id)) <= 50
 }
 
 fn State.may_advance(self, tx: saved_state.Tx, was: Round?, now: Round?) -> Bool {

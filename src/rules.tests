@@ -102,6 +102,18 @@ test "a half line has a consonant" {
   expect not is_allowed("bo", db => db.rounds.put("new", Round { ..round_by("bo"), half_line }))
 }
 
+fn set_many(edit db: State, setter_id: Str, count: Int) {
+  for i in 0..count { db.rounds.put("new {i}", round_by(setter_id)) }
+}
+
+test "a player has at most 50 half lines under way in a class" {
+  // Two of Ann's are open already, and one is being judged.
+  expect is_allowed("ann", db => set_many(edit db, "ann", 47))
+  expect not is_allowed("ann", db => set_many(edit db, "ann", 48))
+  expect is_allowed("bo", db => set_many(edit db, "bo", 50))
+  expect is_allowed("tia", db => set_many(edit db, "tia", 51))
+}
+
 test "a round's terms never change" {
   round = round_by("ann")
   changed = each(

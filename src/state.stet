@@ -64,6 +64,7 @@ pub data Round {
 pub data RoundIndexes {
   closes: store.Due,
   unfinished: store.Index<Text>,          // by class
+  under_way: store.Index<(Text, Text)>,   // the same, by class and setter
   finished: store.Index<(Text, Moment)>,  // by class, in the order that they ended
   decided: store.Index<(Text, Moment)>,   // the same, for those that have a winner
 }
@@ -73,6 +74,7 @@ pub RoundIndexes is store.Indexes<Text, Round> {
     if round.stage is :open { @closes.add(round.closes_at) }
     if round.stage is :open | :judging {
       @unfinished.add(round.class_id)
+      @under_way.add((round.class_id, round.setter_id))
     } else {
       @finished.add((round.class_id, round.since))
     }
