@@ -20,6 +20,7 @@ There are none.
 
 ### Rounds
 - A half line has a consonant. It, its setter and its closing time never change.
+- A player has at most 50 half lines under way in a class, whether open or waiting for the tutor. The tutor has no limit.
 - Each player has at most one answer in a round, and nobody answers their own half line.
 - Only an answer that passes is saved.
 - Only its author can change or withdraw an answer, and nobody can once the round has closed.

@@ -88,6 +88,22 @@ pub fn RoundSeat.part(self) -> Part {
 
 pub fn RoundSeat.is_judging(self) -> Bool { @part() is :tutor and @round.stage is :judging }
 
+// The board has every round that's under way, so without a limit one player could make it too large
+// to load.
+const most_under_way = 50
+
+pub fn setters_seat(db: State, user: User, class_id: Str) -> Seat {
+  found = seat(db, user, class_id)
+  under_way = db.rounds.count_by(it => it.under_way, (class_id, user.id))
+  if not found.is_tutor() and under_way >= most_under_way {
+    fail calls.forbidden(
+      "You have {most_under_way} half lines under way here. Wait for one to end, or take one back."
+    )
+  }
+
+  found
+}
+
 pub fn unfinished_round_ids(db: State, seat: Seat) -> List<Text> {
   db.rounds.all_with_key(it => it.unfinished, seat.class_id).keys()
 }

@@ -98,6 +98,8 @@ export mutation set(
   claim succeeds
     == (access.is_in_class(old db, user.id, class_id)
       and (old db).classes.row(class_id) is some(class)
+      and (class.tutor_id == user.id
+        or (old db).rounds.count_by(it => it.under_way, (class_id, user.id)) < 50)
       and not sounds.consonants(half_line, class.alphabet).is_empty())
   claim if succeeds {
     db.rounds.row(result) is some(round)
@@ -106,7 +108,7 @@ export mutation set(
       and round.closes_at == tx.now + span.length
   }
 
-  alphabet = access.seat(db, user, class_id).class.alphabet
+  alphabet = access.setters_seat(db, user, class_id).class.alphabet
   if sounds.consonants(half_line, alphabet).is_empty() {
     fail calls.invalid("A half line needs at least one consonant to answer.", field: "half_line")
   }

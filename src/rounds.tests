@@ -1,8 +1,12 @@
+import tasks
 import test_tabs { css }
 import server/scenarios
 import ./account { joined }
+import ./answers { answer }
 import ./classes { Cast, monday_class }
 import ./main { play }
+import ./closing
+import ./players
 
 with scenarios
 
@@ -98,5 +102,43 @@ test "one player can't flood the board" {
     }
 
     expect cast.tia.send(Server.rounds.board(cast.id)).open.size == 50
+  })
+}
+
+test "a player has room for 50 half lines while the tutor is away, and is told when it's full"
+    with test_tabs {
+  play(() => {
+    cast = monday_class()
+    ids = List.filled_by(50, _ => garden_round(cast, :ten_minutes))
+    for id in ids { answer(cast.bo, id, "gwyrdd y llyn") }
+    scenarios.wait(11m)
+    tab = cast.ann.open_tab("/classes/{cast.id}")
+    tab.type("Half line", "Bore oer")
+    tab.click("Set it")
+    expect tab.is_visible(
+      "You have 50 half lines under way here. Wait for one to end, or take one back."
+    )
+
+    // That doesn't hold up her rivals, or her other classes.
+    _ = cast.bo.send(Server.rounds.set(cast.id, "Bore oer", :day))
+    other = cast.tia.send(Server.classes.open("Tuesday"))
+    _ = cast.ann.send(Server.players.join(cast.tia.send(Server.players.register(other)).code))
+    _ = cast.ann.send(Server.rounds.set(other, "Bore oer", :day))
+
+    cast.tia.send(Server.closing.call_off(ids[0]))
+    scenarios.wait(2s)
+    tab.click("Set it")
+    expect tab.texts(css(".open .badge")) == ["Your turn", "Yours"]
+  })
+}
+
+test "of two half lines that race for the last place, one is set" {
+  play(() => {
+    cast = monday_class()
+    for _ in 0..49 { _ = garden_round(cast) }
+    setting = Server.rounds.set(cast.id, "Bore oer", :day)
+    statuses =
+      simulate(only: [], () => tasks.map_index(2, _ => cast.ann.post_call(setting).status()))
+    expect statuses.sorted() == [200, 403]
   })
 }
