@@ -40,6 +40,8 @@ view WholeLine(card: RoundCard) {
     <small class="muted">
       "Set by {card.setter}, answered by {@authors} · {locale.moment_date(card.since)}"
     </small>
-    if card.winners.first()?.remark is some(remark) { <blockquote class="remark">{remark}</blockquote> }
+    if card.winners.first()?.remark is some(remark) {
+      <blockquote class="remark">{remark}</blockquote>
+    }
   </li>
 }
