@@ -111,6 +111,23 @@ test "a mistake in the sounds is explained, and nothing is saved" with test_tabs
   })
 }
 
+test "a tutor who pastes too many pairs is told the limit, and can still see them" with test_tabs {
+  pairs = ["b", "m", "s"].flat_map(first => {
+    "abcdefghijklmnopqrst".chars.list().map(second => "{first}{second}")
+  })
+
+  pasted = pairs.join(each(", ", "  "))
+  play(() => {
+    cast = monday_class()
+    tab = cast.tia.open_tab("/classes/{cast.id}/sounds")
+    tab.paste("Pairs that count as one consonant", pasted)
+    tab.press("enter")
+    tab.click("Save the sounds")
+    expect tab.is_visible("List up to 60 vowels and 60 pairs.")
+    expect tab.has_text(css("form"), "bq")
+  })
+}
+
 test "only the tutor changes the sounds, and not from a screen that's out of date" {
   play(() => {
     cast = monday_class()
