@@ -1,5 +1,7 @@
 // The page. Each screen is a view with an address. To add one, write it in a file of its own and
 // import that file here.
+must only panic explicitly
+
 import calls { CallError }
 import site
 import ./layout { Shell }
