@@ -10,7 +10,7 @@ pub type Fault =
   | extra(found: Text)     // The half line has.
 
 // `at` is how many consonants match before it.
-pub data Mismatch { at: Int, fault: Fault }
+pub data Mismatch { at: Size, fault: Fault }
 
 // Returns none if the answer passes.
 pub fn check(half_line: Str, answer: Str, alphabet: Alphabet) -> Mismatch? {

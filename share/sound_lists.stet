@@ -3,10 +3,8 @@ import unicode
 import ./alphabet { Alphabet, Pair }
 import ./letters
 
-pub type Entries = List<Text>
-  where it.size <= 60 and it.all(entry => entry.size <= 200), "That's more than an alphabet needs."
-
-pub data SoundLists { vowels: Entries, pairs: Entries }
+// These hold whatever was typed, so that a form can show it while it's being put right.
+pub data SoundLists { vowels: List<Text>, pairs: List<Text> }
 
 pub data Mistake { message: Text }
 
@@ -16,6 +14,7 @@ pub fn lists_of(alphabet: Alphabet) -> SoundLists {
 
 // Capitals, accents and repeats are dropped, and an entry may hold several with spaces between.
 pub fn SoundLists.to_alphabet(self) -> Alphabet fails Mistake {
+  if is_too_long(@vowels) or is_too_long(@pairs) { fail too_many }
   var read = Alphabet { vowels: [], pairs: [] }
   for word in unicode.words(@vowels.join(" ")) {
     [vowel] = spelling(word)
@@ -29,12 +28,14 @@ pub fn SoundLists.to_alphabet(self) -> Alphabet fails Mistake {
     if not read.pairs.has(pair) { read.pairs.push(pair) }
   }
 
-  if max(read.vowels.size, read.pairs.size) > 60 {
-    fail Mistake { message: "List up to 60 vowels and 60 pairs." }
-  }
-
+  if max(read.vowels.size, read.pairs.size) > 60 { fail too_many }
   read
 }
+
+const too_many = Mistake { message: "List up to 60 vowels and 60 pairs." }
+
+// This is tested first, so that a huge list costs the server nothing.
+fn is_too_long(entries: [Text]) -> Bool { entries.size > 60 or entries.any(it => it.size > 200) }
 
 fn to_pair(word: Str, vowels: [Text]) -> Pair {
   [first, second] = spelling(word)

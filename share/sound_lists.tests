@@ -1,6 +1,6 @@
 import ./alphabet { welsh }
 
-fn mistake(vowels: Entries, pairs: Entries) -> Text {
+fn mistake(vowels: List<Text>, pairs: List<Text>) -> Text {
   _ = SoundLists { vowels, pairs }.to_alphabet() catch e { return e.message }
   "none"
 }
@@ -29,4 +29,10 @@ test "one entry can't smuggle in too many" {
   })
 
   expect mistake(["a"], pairs) == "List up to 60 vowels and 60 pairs."
+}
+
+test "a huge list is refused, even if it only repeats itself" {
+  huge: List<Text> = each(List.filled(61, "a"), ["a ".repeat(101)])
+  expect mistake(huge, []) == "List up to 60 vowels and 60 pairs."
+  expect mistake(["a"], huge) == "List up to 60 vowels and 60 pairs."
 }

@@ -47,6 +47,8 @@ pub fn split(glyphs: [Glyph], alphabet: Alphabet) -> List<Sound> {
 }
 
 fn pair_at(glyphs: [Glyph], at: Int, alphabet: Alphabet) -> Sound? {
+  require 0 <= at < glyphs.size
+
   (first, second) = (glyphs[at], try glyphs.get(at + 1))
   pair = Pair { first: try first.letter, second: try second.letter }
   if not alphabet.pairs.has(pair) { return none }
@@ -55,6 +57,8 @@ fn pair_at(glyphs: [Glyph], at: Int, alphabet: Alphabet) -> Sound? {
 }
 
 fn single_at(glyphs: [Glyph], at: Int, alphabet: Alphabet) -> Sound {
+  require 0 <= at < glyphs.size
+
   Glyph { shown, letter } = glyphs[at]
   kind: Kind = match letter {
     some(name) => if alphabet.vowels.has(name) { :vowel } else { :consonant }

@@ -1,6 +1,5 @@
 import test_tabs { css }
 import server/scenarios { TestClient, becomes_true }
-import ../share/sound_lists { Entries }
 import ./account { joined }
 import ./answers { answer }
 import ./judging { closed_round }
@@ -36,7 +35,7 @@ pub fn Cast.remove(self, name: Str) {
   @tia.send(Server.players.set_removed(@id, player.id, true))
 }
 
-pub fn Cast.set_pairs(self, pairs: Entries) {
+pub fn Cast.set_pairs(self, pairs: List<Text>) {
   was = lists_of(@tia.send(Server.classes.info(@id)).alphabet)
   _ = @tia.send(Server.classes.set_sounds(@id, Edit.of(was, SoundLists { ..was, pairs })))
 }

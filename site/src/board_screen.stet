@@ -1,7 +1,7 @@
 // A class's first screen has its rounds, and the form for setting another.
 import widgets/toasts
 import ../../share/alphabet { Alphabet }
-import ../../share/round_terms { Span }
+import ../../share/round_terms { Span, Verse }
 import ../../src/classes
 import ../../src/rounds { RoundCard }
 import ./class_frame { ClassFrame }
@@ -65,7 +65,7 @@ view RoundLink(card: RoundCard) {
 }
 
 view SetForm(class_id: Text, alphabet: Alphabet) {
-  var half_line = ""
+  var half_line: Verse = ""
   var span = Span.three_days
 
   <form

@@ -27,13 +27,17 @@ pub view JudgingForm(card: RoundCard, entries: List<Entry>) {
       </p>
     </hgroup>
     for i, entry in entries {
-      <EntryCard
-        card={card}
-        entry={entry}
-        note={edit @remarks[i].note}
-        is_chosen={@winner == entry.text}
-        on.choose={@winner = entry.text}
-      />
+      if @remarks.get(i) is some(remark) {
+        <EntryCard
+          card={card}
+          entry={entry}
+          note={edit remark.note}
+          is_chosen={@winner == entry.text}
+          on.choose={@winner = entry.text}
+        />
+      } else {
+        {panic("a closed round's entries never change")}
+      }
     }
     <button class="primary" disabled={@winner is none}>"Announce the winner"</button>
   </form>
