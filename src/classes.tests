@@ -127,6 +127,29 @@ test "a tutor who pastes too many pairs is told the limit, and can still see the
   })
 }
 
+test "sounds that the tutor hasn't saved yet outlast a reload, and a look at the rounds"
+    with test_tabs {
+  is_reloaded = each(true, false)
+  play(() => {
+    cast = monday_class()
+    tab = cast.tia.open_tab("/classes/{cast.id}/sounds")
+    tab.type("Pairs that count as one consonant", "si")
+    tab.press("enter")
+    tab.click("Remove: ph")
+    scenarios.wait(2s)
+    if is_reloaded {
+      tab.reload()
+    } else {
+      tab.click("Rounds")
+      tab.click("Sounds")
+    }
+
+    tab.click("Save the sounds")
+    expect lists_of(cast.tia.send(Server.classes.info(cast.id)).alphabet).pairs
+      == ["ch", "dd", "ff", "ng", "ll", "rh", "th", "si"]
+  })
+}
+
 test "only the tutor changes the sounds, and not from a screen that's out of date" {
   play(() => {
     cast = monday_class()
