@@ -1,4 +1,5 @@
 // A class's vowels and pairs, which its tutor can edit, with a desk to try them on.
+import drafts
 import editing { Draft }
 import widgets/combobox { MultiSelect, Option }
 import widgets/toasts
@@ -59,6 +60,7 @@ view SoundsEditor(class_id: Text, alphabet: Alphabet) {
     <p class="muted">
       "Press Enter after each one. Rounds that have been set keep the sounds that they began with."
     </p>
+    <drafts.Autosave name="sounds"/>
     <div class="row">
       <button class="primary">"Save the sounds"</button>
       <button type="button" class="ghost" on.click={@draft.set(lists_of(welsh))}>
