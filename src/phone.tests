@@ -1,11 +1,14 @@
 // How verse is laid out on a narrow screen. These run in Chromium.
+import calls { Edit }
 import random
 import test_tabs { BrowserTab, css }
 import unicode
 import server/scenarios
 import ../share/round_terms { Verse }
+import ./account { UserName }
 import ./answers { answer }
 import ./classes { monday_class }
+import ./judging { closed_round }
 import ./main { play }
 import ./rounds
 
@@ -46,6 +49,18 @@ test "a long run of vowels stays on the screen in a line-up" {
     tab.resize(390, 800)
     tab.type("Answer", "bwrw eir{"a".repeat(50)}")
     expect not tab.overflows_horizontally(css("html, .line-up"))
+  })
+}
+
+test "a winner's long name doesn't push the board off the screen" {
+  play(() => {
+    cast = monday_class()
+    name: UserName = "Myfanwy Gwenllian ap Rhisiart-Llewellyn o Lanfairfechan"
+    _ = cast.bo.send(Server.account.rename(Edit.of("bo", name)))
+    cast.tia.send(Server.judging.pick(closed_round(cast), "gwyrdd y llyn", []))
+    tab = cast.ann.open_tab("/classes/{cast.id}")
+    tab.resize(390, 800)
+    expect tab.is_visible("{name} won") and not tab.overflows_horizontally(css("html, .card"))
   })
 }
 
