@@ -4,7 +4,7 @@ import random
 import test_tabs { BrowserTab, css }
 import unicode
 import server/scenarios
-import ../share/round_terms { Verse }
+import ../share/round_terms { Remark, Verse }
 import ./account { UserName }
 import ./answers { answer }
 import ./classes { monday_class }
@@ -132,5 +132,41 @@ test "a word that fits on a line isn't broken" {
       tab.resize(width, 800)
       expect tab.bounding_boxes(css("h1 b")).chunks(2).all(word => word[0].y == word[1].y)
     }
+  })
+}
+
+// ## Everything else that people write
+
+test "the longest names and remarks fit every screen, whether or not they have spaces" {
+  set_time_limit(2m)
+  filler = each("W", "Wm ").repeat(400)
+  play(() => {
+    cast = monday_class()
+    people = [("tia", cast.tia), ("ann", cast.ann), ("bo", cast.bo), ("cy", cast.cy)]
+    for (name, person) in people {
+      _ = person.send(Server.account.rename(Edit.of(name, filler.first_bytes(100))))
+    }
+
+    _ = cast.tia.send(
+      Server.classes.rename(cast.id, Edit.of("Monday night", filler.first_bytes(60)))
+    )
+    (judged, decided) = (closed_round(cast), closed_round(cast))
+    remark = Remark { answer: "gwyrdd y llyn", note: filler.first_bytes(400) }
+    cast.tia.send(Server.judging.pick(decided, remark.answer, [remark]))
+
+    class: Text = "/classes/{cast.id}"
+    addresses: List<Text> = ["/", "/account", "/people", "/join/{cast.code()}", class]
+      + ["anthology", "standings", "sounds", "players"].map(section => "{class}/{section}")
+      + [judged, decided].map(id => "/rounds/{id}")
+    var too_wide = List<Text>()
+    for tab in [cast.tia.open_tab("/"), cast.ann.open_tab("/")] {
+      tab.resize(320, 800)
+      for address in addresses {
+        tab.visit(address)
+        if tab.overflows_horizontally(css("html, .card")) { too_wide.push(address) }
+      }
+    }
+
+    expect too_wide == []
   })
 }
