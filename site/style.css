@@ -13,6 +13,8 @@
 
 /* ## The frame */
 
+/* People's names and verse can be wider than a phone, with no space to break at. */
+main :is(h1, h2, p, small), .back, .confirm h2 { overflow-wrap: anywhere }
 h1 { font-size: 2rem }
 h2 { font-family: var(--font-verse); font-size: 1.35rem }
 .me { display: flex; align-items: center; gap: 0.5rem; color: inherit; text-decoration: none }
@@ -64,7 +66,6 @@ input.verse { height: auto; padding-block: 0.5rem; font-size: 1.35rem }
 
 a.card { display: flex; flex-wrap: wrap; align-items: center; justify-content: space-between; gap: 0.5rem 1rem; color: inherit; text-decoration: none; transition: border-color 120ms }
 a.card:hover { border-color: var(--primary) }
-h1, .class-card h2, .confirm h2 { overflow-wrap: anywhere }
 .code { font: 600 1.6rem ui-monospace, "Liberation Mono", monospace; user-select: all }
 .chips-field { display: grid; gap: 0.4rem }
 .chips-field .chip { font: 1.1rem var(--font-verse) }
@@ -78,6 +79,7 @@ h1, .class-card h2, .confirm h2 { overflow-wrap: anywhere }
 
 .board { --gap: 1.75rem }
 .shelf { display: grid; gap: 0.6rem }
+.round .badge { max-width: 100%; white-space: normal; overflow-wrap: anywhere }
 .badge.won { background: var(--warning-soft); color: var(--warning) }
 .badge.urgent { background: var(--primary); color: var(--primary-foreground) }
 a.card :is(h2, p), .tally { margin: 0 }
