@@ -57,6 +57,20 @@ claim never uses state.State.answers_in except [
   state.State.rules,
 ]
 
+// Those proofs are about the real State and the real caller. So no other file's export can call one
+// of these, as a preview might on a copy in which the round is decided.
+claim never uses rounds.one except [rounds.add_routes]
+claim never uses rounds.board except [rounds.add_routes]
+claim never uses rounds.take_back except [rounds.add_routes]
+claim never uses answers.send except [answers.add_routes]
+claim never uses answers.withdraw except [answers.add_routes]
+claim never uses closing.close except [closing.add_routes]
+claim never uses closing.call_off except [closing.add_routes]
+claim never uses anthology.lines except [anthology.add_routes]
+claim never uses classes.mine except [classes.add_routes]
+claim never uses judging.pick except [judging.add_routes]
+claim never uses standings.list except [standings.add_routes]
+
 fn main() {
   system.private_file_modes()  // so that this machine's other users can't read what it saves
   host = settings.host("HOST") else "127.0.0.1"
