@@ -15,6 +15,20 @@ export query invitation(user: User, db: State, code: Text) -> Invitation {
 
 // Returns the class's id. For someone who is already in it, that's all that happens.
 export mutation join(user: User, edit db: State, code: Text) -> Text {
+  // It takes the class's own code, and doesn't undo a removal.
+  claim if succeeds {
+    (old db).classes.row(result)?.code == class_code.normalize(code)
+      and (old db).players.row((result, user.id))?.is_removed != true
+      and access.is_in_class(db, user.id, result)
+  }
+
+  // The caller gets into no other class.
+  claim every class_id: Text {
+    if succeeds and class_id != result {
+      access.is_in_class(db, user.id, class_id) == access.is_in_class(old db, user.id, class_id)
+    }
+  }
+
   (id, class) = access.class_to_join(db, user, code)
   if class.tutor_id != user.id and not db.players.has((id, user.id)) {
     db.players.insert((id, user.id), Player {})
