@@ -1,5 +1,6 @@
 // Each of these plays a scene twice, changing only a secret. The outsiders then call every export,
 // including any that's added later, and the test fails if one of them is sent anything different.
+import test_tabs
 import server/scenarios
 import server/two_worlds
 import ./answers { answer, answering }
@@ -93,5 +94,21 @@ test "the tutor can't tell which players have answered" {
     )
 
     cast.tia.send(Server.closing.close(id))
+  })
+}
+
+// two_worlds only compares replies, and an open page is also sent what has changed.
+test "an open page is sent nothing when someone else changes their answer" with test_tabs {
+  play(() => {
+    cast = monday_class()
+    id = garden_round(cast)
+    answer(cast.bo, id, lake)
+    address: Text = each("/", "/classes/{cast.id}", "/rounds/{id}")
+    tabs = [cast.tia.open_tab(address), cast.ann.open_tab(address), cast.cy.open_tab(address)]
+    scenarios.wait(2s)
+    before = tabs.map(tab => tab.received_text())
+    _ = cast.bo.send(answering(id, grove, was: lake))
+    scenarios.wait(2s)
+    expect tabs.map(tab => tab.received_text()) == before
   })
 }
