@@ -1,7 +1,12 @@
 # Notes
 
 ## Open questions about the spec
-There are none.
+Each says what the app does until the owner decides otherwise.
+
+- **May the server's log say who has answered?** It does, with the player's id and the time, though not the round or the words. The first admin is often both a tutor and the one who runs the server. Setting `audit_before_write: false` in src/routes.stet would stop it, but would also stop recording who removed a player or changed a role. Whoever runs the server could still read its data.
+- **May a tutor narrow down who can answer?** They can remove all but one rival, or let them back in one at a time, and then the count says who has answered. If there's one answer, they know its author. Hiding the count wouldn't stop that, but having a removal apply only to later rounds would.
+- **May a tutor disable a player who isn't in their classes?** They may, even a rival in a class where that tutor only plays, who then can't answer. The alternative is to leave disabling to admins.
+- **Is 50 half lines under way enough for a player?** The spec has no limit, but without one a player could make the board too large to load. One a day lasts for seven weeks with no tutor.
 
 ## Rules that always hold
 
@@ -34,9 +39,9 @@ There are none.
 - If a round is called off, its answers stay hidden for good.
 
 ## Other rules that a user would notice
-- Capitals and accents make no difference to a sound, so Ŵ is w. Any letter that isn't listed as a vowel is a consonant. Digits and punctuation have no sound.
+- Capitals and accents make no difference to a sound, so Ŵ is w. Any letter that isn't listed as a vowel is a consonant. Digits and punctuation have no sound. A sign that stands for letters, such as ™ or the ligature ﬀ, is shown and heard as those letters.
 - A space, a hyphen or an apostrophe keeps two letters from being a pair, so "Ban-gor" has n and g. A character that can't be seen doesn't.
-- Wherever verse is drawn with its consonants picked out, a pair stays on one line, and nothing runs off the screen. A word that's too long for a line is broken between its sounds.
+- Wherever verse is drawn with its consonants picked out, a pair stays on one line, and nothing runs off the screen. A word that's too long for a line is broken between its sounds. Long names wrap too.
 - Pairs are read from left to right, so "lll" is ll and then l. A pair may have one vowel in it, as "si" does, but not two.
 - A half line, and an answer, can have up to 80 characters.
 - The setter chooses how long a round is open, from ten minutes to a week. The tutor can close it sooner.
@@ -51,6 +56,7 @@ There are none.
 - The standings count only rounds that have a winner, and leave out the tutor and anyone who has been removed. Players with as many wins share a place.
 - Where a class's players are listed by name, capitals and accents are ignored, so Siân comes before Sioned.
 - A new class starts with the Welsh vowels and pairs, and can have up to 60 of each. Its tutor can rename it, and replace its code.
+- Sounds that the tutor hasn't saved stay on their device until they save or discard them.
 - A player who is removed can't come back with the code, but the tutor can let them back in. Their answers stay, since one that vanished would tell the tutor whose it was.
 - A class is never handed over. If its tutor leaves, it stays theirs, and its rounds wait.
 - A tutor who is made a player again keeps their classes, but can't open another.
