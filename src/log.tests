@@ -1,0 +1,90 @@
+// What the server's log says, and what it never does.
+import calls { Seen }
+import server/scenarios { Checkpoint, checkpoint, wait }
+import ./account { signed_in }
+import ./answers { answer, answering }
+import ./classes { monday_class }
+import ./main { play }
+import ./people { id_of, invited }
+import ./closing
+import ./players
+import ./rounds
+import ./access
+
+with scenarios
+
+// Some lines are written a moment after their request.
+fn logged(since: Checkpoint) -> List<Text> {
+  wait(2s)
+  since.log_lines()
+}
+
+// ## Answers
+
+test "sending, changing and withdrawing answers leave nothing in the log, even if they're refused" {
+  play(() => {
+    cast = monday_class()
+    id = cast.tia.send(Server.rounds.set(cast.id, "Gardd y llan", :day))
+    wait(2s)
+    since = checkpoint()
+    answer(cast.ann, id, "gwyrdd y llwyn")
+    _ = cast.ann.send(answering(id, "gwyrdd y llyn", was: "gwyrdd y llwyn"))
+    cast.ann.send(Server.answers.withdraw(id, Seen.of("gwyrdd y llyn")))
+    expect cast.bo.send(answering(id, "gwyrdd y lôn")) fails e and e.kind is :invalid
+    answer(cast.bo, id, "gordd y llyn")
+    cast.tia.send(Server.closing.close(id))
+    expect cast.bo.send(Server.answers.withdraw(id, Seen.of("gordd y llyn"))) fails e
+      and e.message == access.too_late
+    expect cast.ann.send(answering(id, "gwyrdd y llyn")) fails e and e.message == access.too_late
+    expect logged(since) == []
+  })
+}
+
+// ## What tutors and admins do to others
+
+fn done(since: Checkpoint) -> List<Text> {
+  logged(since).filter_map(line => line.cut_text("done: ").1.map(deed => Text(deed)))
+}
+
+test "the log says who removed a player and who let them back in, and not who was refused" {
+  play(() => {
+    (cast, (dai, _)) = (monday_class(), invited("dai", :tutor))
+    _ = dai.send(Server.players.join(cast.code()))
+    (tia_id, bo_id, since) = (id_of(dai, "tia"), id_of(dai, "bo"), checkpoint())
+    cast.tia.send(Server.players.set_removed(cast.id, bo_id, true))
+    cast.tia.send(Server.players.set_removed(cast.id, bo_id, false))
+    expect dai.send(Server.players.set_removed(cast.id, bo_id, true)) fails e
+      and e.kind is :forbidden
+    expect done(since) == [
+      "{tia_id} removed {bo_id} from class {cast.id}",
+      "{tia_id} let {bo_id} back into class {cast.id}",
+    ]
+  })
+}
+
+test "the log says who changed an account or an invitation, whose it was, and how" {
+  play(() => {
+    (cast, admin) = (monday_class(), signed_in("admin"))
+    [admin_id, tia_id, ann_id, bo_id] =
+      ["admin", "tia", "ann", "bo"].map(it => id_of(admin, it)) else panic("there are four")
+    since = checkpoint()
+    admin.send(Server.people.set_role(ann_id, :tutor))
+    admin.send(Server.people.set_disabled(bo_id, true))
+    admin.send(Server.people.set_disabled(bo_id, false))
+    cast.tia.send(Server.people.invite("Eli", "eli@example.com", :player))
+    eli_id = id_of(admin, "eli")
+    cast.tia.send(Server.people.withdraw(eli_id))
+
+    expect cast.tia.send(Server.people.set_role(bo_id, :tutor)) fails _
+    expect admin.send(Server.people.set_disabled(admin_id, true)) fails _
+    expect cast.tia.send(Server.people.invite("Bo", "bo@example.com", :player)) fails _
+    expect cast.tia.send(Server.people.withdraw(bo_id)) fails _
+    expect done(since) == [
+      "{admin_id} gave {ann_id} the role tutor",
+      "{admin_id} disabled {bo_id}",
+      "{admin_id} enabled {bo_id}",
+      "{tia_id} invited {eli_id} with the role player",
+      "{tia_id} deleted the invitation of {eli_id}",
+    ]
+  })
+}
