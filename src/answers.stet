@@ -16,8 +16,10 @@ export mutation send(
   round_id: Text,
   answer: Edit<Verse>,
 ) -> Verse {
-  // An answer leaves no trace in the other tables, where a rival or the tutor could read it.
+  // An answer leaves no trace in the other tables or the log, where a rival or the tutor could read
+  // it.
   claim db.differs_only_in_answers(old db)
+  claim never uses Log
   claim if succeeds {
     is_in_time(old db, user, old tx, round_id) and db.answer_by(round_id, user.id) == result
   }
@@ -56,6 +58,7 @@ export mutation withdraw(
   seen: Seen<Verse>,
 ) {
   claim db.differs_only_in_answers(old db)
+  claim never uses Log
   claim if succeeds { db.answer_by(round_id, user.id) is none }
   claim if is_in_time(old db, user, old tx, round_id)
       and (old db).answer_by(round_id, user.id) is some(sent) {

@@ -1,19 +1,26 @@
 // What the server's log says, and what it never does.
 import calls { Seen }
-import server/scenarios { Checkpoint, checkpoint, wait }
+import server/scenarios { Call, Checkpoint, checkpoint, wait }
 import ./account { signed_in }
 import ./answers { answer, answering }
 import ./classes { monday_class }
 import ./main { play }
 import ./people { id_of, invited }
+import ./round_model { Match, Move, Opening }
 import ./closing
 import ./players
 import ./rounds
 import ./access
+import ./routes
 
 with scenarios
 
-// Some lines are written a moment after their request.
+// Some lines are written a moment after their request, so these two wait for them.
+fn settled() -> Checkpoint {
+  wait(2s)
+  checkpoint()
+}
+
 fn logged(since: Checkpoint) -> List<Text> {
   wait(2s)
   since.log_lines()
@@ -25,8 +32,7 @@ test "sending, changing and withdrawing answers leave nothing in the log, even i
   play(() => {
     cast = monday_class()
     id = cast.tia.send(Server.rounds.set(cast.id, "Gardd y llan", :day))
-    wait(2s)
-    since = checkpoint()
+    since = settled()
     answer(cast.ann, id, "gwyrdd y llwyn")
     _ = cast.ann.send(answering(id, "gwyrdd y llyn", was: "gwyrdd y llwyn"))
     cast.ann.send(Server.answers.withdraw(id, Seen.of("gwyrdd y llyn")))
@@ -37,6 +43,66 @@ test "sending, changing and withdrawing answers leave nothing in the log, even i
       and e.message == access.too_late
     expect cast.ann.send(answering(id, "gwyrdd y llyn")) fails e and e.message == access.too_late
     expect logged(since) == []
+  })
+}
+
+// The lines that have a rival's id, name or address, apart from what the tutor did to them.
+fn naming_rivals(game: Match, since: Checkpoint) -> List<Text> {
+  by_tutor: Text = "done: {id_of(game.cast.tia, "tia")} "
+  logged(since).filter(line => {
+    is_named = game.rival_ids.any(id => line.contains(id))
+      or line.words().any(word => word is "bo" | "cy" or word.contains("@"))
+    is_named and not line.contains(by_tutor)
+  })
+}
+
+type Moves = List<Move> where it.size <= 12
+
+test "whatever is done in a round, the log doesn't name a rival" (opening: Opening, moves: Moves) {
+  play(() => {
+    (game, since) = (Match(), settled())
+    for move in opening.moves() + moves { _ = game.make(move) }
+    expect naming_rivals(game, since) == []
+  })
+}
+
+fn bos_calls(game: Match) -> List<Call> {
+  (bo, id) = (game.cast.bo, game.round_id)
+  [
+    bo.new_call(answering(id, "gwyrdd y llyn")),
+    bo.new_call(Server.answers.withdraw(id, Seen.of("gwyrdd y llyn"))),
+  ]
+}
+
+// The server turns most of these away itself, before any export runs.
+type Mishap = garbled | too_large | stalled | other_site | other_method
+
+fn spoiled(call: Call, mishap: Mishap) -> Call {
+  match mishap {
+    :garbled => Call { ..call, body: "\{" }
+    :too_large => Call { ..call, body: call.body.pad_end(routes.config().max_body + 1) }
+    :stalled => Call { ..call, send_duration: 10m, timeout: 20m }
+    :other_site => Call { ..call, headers: call.headers + [("sec-fetch-site", "cross-site")] }
+    :other_method => Call { ..call, method: "PUT" }
+  }
+}
+
+test "nor does it if their request is spoiled on the way" {
+  play(() => {
+    (game, since) = (Match(), settled())
+    for call in bos_calls(game) {
+      for mishap in Mishap.all { _ = spoiled(call, mishap).send() }
+    }
+
+    expect naming_rivals(game, since) == []
+  })
+}
+
+test "nor if the server or its disk fails as they answer or withdraw" {
+  play(() => {
+    (game, since) = (Match(), settled())
+    simulate(() => for call in bos_calls(game) { _ = call.send() })
+    expect naming_rivals(game, since) == []
   })
 }
 
