@@ -145,6 +145,9 @@ test "the log says who changed an account or an invitation, whose it was, and ho
     expect admin.send(Server.people.set_disabled(admin_id, true)) fails _
     expect cast.tia.send(Server.people.invite("Bo", "bo@example.com", :player)) fails _
     expect cast.tia.send(Server.people.withdraw(bo_id)) fails _
+    expect admin.send(Server.people.set_role("nobody", :tutor)) fails _
+    expect admin.send(Server.people.set_disabled("nobody", each(true, false))) fails _
+    expect admin.send(Server.people.withdraw(eli_id)) fails _
     expect done(since) == [
       "{admin_id} gave {ann_id} the role tutor",
       "{admin_id} disabled {bo_id}",

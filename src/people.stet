@@ -65,6 +65,7 @@ Invitation is backend.Change {
     member = password_reset.invite(edit tx, @email, members.as_staff(staff), database)
     members.set_role(edit tx, member.id, @role.rank(), members.as_staff(staff), database)
     db.names.put(member.id, @name)
+    tx.log_after_commit("done: {staff.id} invited {member.id} with the role {@role.name}")
   }
 }
 
@@ -72,11 +73,13 @@ Invitation is backend.Change {
 export mutation withdraw(staff: Staff, edit db: State, edit tx: Tx, id: Text) {
   members.withdraw_invitation(edit tx, id, members.as_staff(staff), database)
   db.names.remove(id)
+  tx.log_after_commit("done: {staff.id} deleted the invitation of {id}")
 }
 
 export mutation set_role(staff: Staff, edit _db: State, edit tx: Tx, id: Text, role: Role) {
   roles.check_at_least(staff.role, :admin)
   members.set_role(edit tx, id, role.rank(), members.as_staff(staff), database)
+  tx.log_after_commit("done: {staff.id} gave {id} the role {role.name}")
 }
 
 // For someone who has left. They're signed out and can't sign in, and their rows stay.
@@ -89,7 +92,9 @@ export mutation set_disabled(
 ) {
   if is_disabled {
     members.disable(edit tx, id, members.as_staff(staff), database)
+    tx.log_after_commit("done: {staff.id} disabled {id}")
   } else {
     members.enable(edit tx, id, members.as_staff(staff), database)
+    tx.log_after_commit("done: {staff.id} enabled {id}")
   }
 }

@@ -57,6 +57,7 @@ export query register(user: User, db: State, class_id: Text) -> Register {
 export mutation set_removed(
   user: User,
   edit db: State,
+  edit tx: Tx,
   class_id: Text,
   player_id: Text,
   is_removed: Bool,
@@ -67,6 +68,11 @@ export mutation set_removed(
   }
 
   db.players.put((class_id, player_id), Player { is_removed })
+  if is_removed {
+    tx.log_after_commit("done: {user.id} removed {player_id} from class {class_id}")
+  } else {
+    tx.log_after_commit("done: {user.id} let {player_id} back into class {class_id}")
+  }
 }
 
 // For when the code has got out. Those who have joined stay.
