@@ -3,7 +3,6 @@
 ## Open questions about the spec
 Each says what the app does until the owner decides otherwise.
 
-- **May the server's log say who has answered?** It does, with the player's id and the time, though not the round or the words. The first admin is often both a tutor and the one who runs the server. Setting `audit_before_write: false` in src/routes.stet would stop it, but would also stop recording who removed a player or changed a role. Whoever runs the server could still read its data.
 - **May a tutor narrow down who can answer?** They can remove all but one rival, or let them back in one at a time, and then the count says who has answered. If there's one answer, they know its author. Hiding the count wouldn't stop that, but having a removal apply only to later rounds would.
 - **May a tutor disable a player who isn't in their classes?** They may, even a rival in a class where that tutor only plays, who then can't answer. The alternative is to leave disabling to admins.
 - **Is 50 half lines under way enough for a player?** The spec has no limit, but without one a player could make the board too large to load. One a day lasts for seven weeks with no tutor.
@@ -37,6 +36,10 @@ Each says what the app does until the owner decides otherwise.
 - Until the winner is picked, the tutor isn't told who wrote an answer, or who has answered. They read the answers only once the round has closed.
 - The tutor reads the answers in alphabetical order, whatever accents they have. That order depends only on the words, and never on who sent them or when.
 - If a round is called off, its answers stay hidden for good.
+
+### The log
+- The log never says who sent, changed or withdrew an answer, whether that was taken or refused.
+- Once it's done, the log says who removed a player or let one back in, changed a role, disabled or enabled an account, invited someone or deleted an invitation, and to whom. A role's line has the new role. A refusal gets no such line.
 
 ## Other rules that a user would notice
 - Capitals and accents make no difference to a sound, so Ŵ is w. Any letter that isn't listed as a vowel is a consonant. Digits and punctuation have no sound. A sign that stands for letters, such as ™ or the ligature ﬀ, is shown and heard as those letters.

@@ -1,6 +1,6 @@
 // What the server's log says, and what it never does.
 import calls { Seen }
-import server/scenarios { Call, Checkpoint, checkpoint, wait }
+import server/scenarios { Call, Checkpoint, checkpoint, start, wait }
 import ./account { signed_in }
 import ./answers { answer, answering }
 import ./classes { monday_class }
@@ -87,11 +87,15 @@ fn spoiled(call: Call, mishap: Mishap) -> Call {
   }
 }
 
-test "nor does it if their request is spoiled on the way" {
+test "nor does it if their request is spoiled on the way, even just before a restart" {
+  is_restarted = each(false, true)
   play(() => {
     (game, since) = (Match(), settled())
     for call in bos_calls(game) {
-      for mishap in Mishap.all { _ = spoiled(call, mishap).send() }
+      for mishap in Mishap.all {
+        _ = spoiled(call, mishap).send()
+        if is_restarted { start([]) }
+      }
     }
 
     expect naming_rivals(game, since) == []
@@ -102,6 +106,23 @@ test "nor if the server or its disk fails as they answer or withdraw" {
   play(() => {
     (game, since) = (Match(), settled())
     simulate(() => for call in bos_calls(game) { _ = call.send() })
+    expect naming_rivals(game, since) == []
+  })
+}
+
+test "other refusals are logged with their caller, even in the same moment as an answer's" {
+  play(() => {
+    (game, since) = (Match(), settled())
+    (ann, ann_id) = (game.cast.ann, id_of(game.cast.tia, "ann"))
+
+    // Each of the server's cores logs by itself, so it takes several for two to meet.
+    for _ in 0..8 {
+      for call in bos_calls(game) { _ = spoiled(call, :too_large).send() }
+      expect ann.send(Server.people.set_role(ann_id, :admin)) fails _
+    }
+
+    refusal: Text = `audit: role_too_low "POST /_calls/people/set_role" status 403 caller ` + ann_id
+    expect logged(since).count(line => line.contains(refusal)) == 8
     expect naming_rivals(game, since) == []
   })
 }

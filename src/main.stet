@@ -98,6 +98,7 @@ fn main() {
           router.public_page("GET /*", page)
           router.health("/healthz", () => true)
         },
+        on_audit: routes.audit,
         order: compression.Gzipped(),
       )
     })

@@ -1,6 +1,7 @@
 // The server's routes.
 import server/backend
 import server/http
+import server/request_audit
 import ./account
 import ./account_mail
 import ./answers
@@ -18,8 +19,23 @@ import ./state { database }
 // To keep one user from filling the server, add `calls_per_tenant` (`stet doc OVERLOAD`).
 pub fn config() -> http.Config {
   http.Config {
-    logged_params: ["id"],  // The log shows each mutation's id, so it mustn't be a secret.
+    // These lines would say who has answered. The first has each mutation's caller, and the second,
+    // which `stet run` would turn on, shows who signed in just before an answer came.
+    audit_before_write: false,
+    log_requests: false,
   }
+}
+
+// The server logs the requests that it turns away, often with their caller. This leaves out those
+// for an answer. It can only pass on a whole batch, so it writes the rest of such a batch itself.
+pub fn audit(batch: request_audit.Batch) -> http.AuditSinkResult {
+  others = batch.events.filter(event => not event.route.contains("/_calls/answers/"))
+  if others.size == batch.events.size { return :log }
+  for event in others {
+    Log.line("audit: {event.outcome} {event.route} status {event.status} caller {event.caller_id}")
+  }
+
+  :sent
 }
 
 // A file's add_routes serves its queries and mutations.
