@@ -1,10 +1,14 @@
-import test_tabs { open_tab }
+import test_tabs { css, open_tab }
 import server/scenarios { TestClient, anonymous, checkpoint }
 import ./account { mailed_code, signed_in }
+import ./answers { answer }
+import ./classes { monday_class }
 import ./main { play }
 import ./people
 import ./reset
 import ./roles { Role }
+import ./players
+import ./rounds
 
 // Returns someone whom the admin has invited, and their account's id.
 pub fn invited(name: Str, role: Role = :player) -> (TestClient, Text) {
@@ -47,6 +51,41 @@ test "a tutor can't give a role, or change their equals or an admin" with scenar
     for person in ann.send(Server.people.list()) {
       expect ann.send(Server.people.set_disabled(person.id, true)) fails e and e.kind is :forbidden
     }
+  })
+}
+
+test "a tutor can't disable a player, whether their own or a rival" with scenarios, test_tabs {
+  play(() => {
+    (cast, (dai, _)) = (monday_class(), invited("dai", :tutor))
+    _ = dai.send(Server.players.join(cast.code()))
+    id = cast.tia.send(Server.rounds.set(cast.id, "Gardd y llan", :day))
+    for tutor in [copy dai, copy cast.tia] {
+      expect tutor.send(Server.people.set_disabled(id_of(tutor, "ann"), true)) fails e
+        and e.kind is :forbidden
+        and e.message == "You aren't allowed to do that."
+      expect tutor.open_tab("/people").texts(css("li button")) == []
+    }
+
+    answer(cast.ann, id, "gwyrdd y llyn")
+  })
+}
+
+test "a tutor sees who is disabled, and only an admin can enable them" with scenarios, test_tabs {
+  play(() => {
+    (cast, office) = (monday_class(), signed_in("admin").open_tab("/people"))
+    office.click("Disable bo@example.com")
+    expect cast.bo.send(Server.classes.mine()) fails e and e.kind is :signed_out
+
+    tab = cast.tia.open_tab("/people")
+    expect tab.texts(css("li small")) == ["admin", "tutor", "player", "player, disabled", "player"]
+    expect tab.texts(css("li button")) == []
+    expect cast.tia.send(Server.people.set_disabled(id_of(cast.tia, "bo"), false)) fails e
+      and e.kind is :forbidden
+    expect anonymous().send(Server.account.sign_in("bo@example.com", "a-password")) fails e
+      and e.kind is :forbidden
+
+    office.click("Enable bo@example.com")
+    expect signed_in("bo").send(Server.classes.mine()).size == 1
   })
 }
 
