@@ -60,7 +60,6 @@ test "only tutors can tell what a player's email address is" with scenarios {
 // List what a lower role may use after `except`, so that a route that's added later is refused too.
 const only_for_admins = """
   /_calls/people/* except /_calls/people/list /_calls/people/invite /_calls/people/withdraw
-  /_calls/people/set_disabled
   """
 
 // Each set-up is called for two classes, on one server.

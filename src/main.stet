@@ -10,6 +10,7 @@ import server/compression
 import server/config
 import server/earlier_pages
 import server/http
+import server/members
 import server/saved_state
 import ./answers
 import ./anthology
@@ -70,6 +71,10 @@ claim never uses anthology.lines except [anthology.add_routes]
 claim never uses classes.mine except [classes.add_routes]
 claim never uses judging.pick except [judging.add_routes]
 claim never uses standings.list except [standings.add_routes]
+
+// Only an admin disables or enables an account, as set_disabled claims.
+claim never uses members.disable except [people.set_disabled]
+claim never uses members.enable except [people.set_disabled]
 
 fn main() {
   system.private_file_modes()  // so that this machine's other users can't read what it saves

@@ -90,6 +90,9 @@ export mutation set_disabled(
   id: Text,
   is_disabled: Bool,
 ) {
+  claim before members.disable { staff.role >= Role.admin.rank() }
+  claim before members.enable { staff.role >= Role.admin.rank() }
+
   if is_disabled {
     members.disable(edit tx, id, members.as_staff(staff), database)
     tx.log_after_commit("done: {staff.id} disabled {id}")
