@@ -4,7 +4,7 @@
 Each says what the app does until the owner decides otherwise.
 
 - **May a tutor narrow down who can answer?** They can remove all but one rival, or let them back in one at a time, and then the count says who has answered. If there's one answer, they know its author. Hiding the count wouldn't stop that, but having a removal apply only to later rounds would.
-- **May a tutor disable a player who isn't in their classes?** They may, even a rival in a class where that tutor only plays, who then can't answer. The alternative is to leave disabling to admins.
+- **May a tutor delete an invitation that an admin has disabled?** They may, as they may any player's. That frees the address, so the person can be invited again or join, with a new account. An account that has ever been used can't be deleted.
 - **Is 50 half lines under way enough for a player?** The spec has no limit, but without one a player could make the board too large to load. One a day lasts for seven weeks with no tutor.
 
 ## Rules that always hold
@@ -12,8 +12,8 @@ Each says what the app does until the owner decides otherwise.
 ### Who may see and do what
 - **A visitor** can use the practice desk, and create an account.
 - **A player** joins a class with its code. There they set half lines, answer other people's, and read the results.
-- **A tutor** opens classes. In their own, they list the sounds, set half lines, close rounds, pick winners and remove players. They never answer there. In another tutor's class they're a player like any other. They can also see the list of accounts, and invite or disable players.
-- **An admin** is a tutor who also gives out roles. That shows them nothing of anyone else's class.
+- **A tutor** opens classes. In their own, they list the sounds, set half lines, close rounds, pick winners and remove players. They never answer there. In another tutor's class they're a player like any other. They can also see the list of accounts, with which are disabled, invite players, and delete players' invitations.
+- **An admin** is a tutor who also gives out roles. That shows them nothing of anyone else's class. Only an admin can disable or enable an account.
 - Nobody outside a class can see anything of it, or do anything in it.
 
 ### Sounds

@@ -1,6 +1,6 @@
-// What tutors and admins do to other people's accounts. Each can change those of a lower rank, and
-// admins can also demote or disable each other. Nobody can change their own, so an admin is always
-// left.
+// What tutors and admins do to other people's accounts. Tutors only handle players' invitations.
+// Admins also give roles and disable accounts, even each other's. Nobody can change their own, so
+// an admin is always left.
 //
 // Nothing here sets a password or an address, since whoever can do that can sign in as anyone, and
 // read what's private to them. People choose their own passwords, by a link that's mailed to them.
@@ -93,6 +93,7 @@ export mutation set_disabled(
   claim before members.disable { staff.role >= Role.admin.rank() }
   claim before members.enable { staff.role >= Role.admin.rank() }
 
+  roles.check_at_least(staff.role, :admin)
   if is_disabled {
     members.disable(edit tx, id, members.as_staff(staff), database)
     tx.log_after_commit("done: {staff.id} disabled {id}")

@@ -89,6 +89,22 @@ test "a tutor sees who is disabled, and only an admin can enable them" with scen
   })
 }
 
+test "inviting a disabled player again doesn't enable them, and a tutor can delete the invitation"
+    with scenarios, test_tabs {
+  play(() => {
+    ((tia, _), inviting) =
+      (invited("tia", :tutor), Server.people.invite("eli", "eli@example.com", :player))
+    tia.send(inviting)
+    signed_in("admin").send(Server.people.set_disabled(id_of(tia, "eli"), true))
+    expect tia.send(inviting) fails e and e.kind is :invalid
+
+    tab = tia.open_tab("/people")
+    expect tab.is_visible("player, invited, disabled") and tab.texts(css("li button")) == ["Delete"]
+    tab.click("Delete eli@example.com")
+    expect tab.texts(css("li small")) == ["admin", "tutor"]
+  })
+}
+
 test "an admin can disable another, even the first, but not themselves" with scenarios {
   play(() => {
     ((ann, ann_id), first) = (invited("ann", :admin), signed_in("admin"))

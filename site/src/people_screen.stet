@@ -52,24 +52,27 @@ view PersonRow(person: Person, is_admin: Bool) {
       <small>
         {person.role.name}
         if person.is_invited { ", invited" }
+        if person.is_disabled { ", disabled" }
       </small>
     </div>
     if person.may_change {
-      for role in Role.all.filter(it => is_admin and it != person.role) key role {
+      if is_admin {
+        for role in Role.all.filter(it => it != person.role) key role {
+          <button
+            aria-label="Make {person.email} {role.name}"
+            on.click={await Server.people.set_role(person.id, role)}
+          >
+            "Make {role.name}"
+          </button>
+        }
+        verb = if person.is_disabled { "Enable" } else { "Disable" }
         <button
-          aria-label="Make {person.email} {role.name}"
-          on.click={await Server.people.set_role(person.id, role)}
+          aria-label="{verb} {person.email}"
+          on.click={await Server.people.set_disabled(person.id, not person.is_disabled)}
         >
-          "Make {role.name}"
+          {verb}
         </button>
       }
-      verb = if person.is_disabled { "Enable" } else { "Disable" }
-      <button
-        aria-label="{verb} {person.email}"
-        on.click={await Server.people.set_disabled(person.id, not person.is_disabled)}
-      >
-        {verb}
-      </button>
       if person.is_invited {
         <button
           aria-label="Delete {person.email}"
