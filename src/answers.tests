@@ -18,7 +18,7 @@ pub fn answer(player: TestClient, round_id: Str, text: Verse) {
   _ = player.send(answering(round_id, text))
 }
 
-fn saved_answer(player: TestClient, round_id: Str) -> Text? {
+pub fn saved_answer(player: TestClient, round_id: Str) -> Text? {
   player.send(Server.rounds.one(round_id)).own_answer
 }
 
