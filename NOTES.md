@@ -28,6 +28,7 @@ Each says what the app does until the owner decides otherwise.
 - Each player has at most one answer in a round, and nobody answers their own half line.
 - Only an answer that passes is saved.
 - Only its author can change or withdraw an answer, and nobody can once the round has closed.
+- A player's answer is never replaced or withdrawn without their having seen it, whichever device sent it.
 - A round that closes with no answers ends without a winner, and any other goes to the tutor. It never reopens.
 - Only the class's tutor picks the winner, from that round's answers, and a pick is final.
 
@@ -50,6 +51,9 @@ Each says what the app does until the owner decides otherwise.
 - The setter chooses how long a round is open, from ten minutes to a week. The tutor can close it sooner.
 - For a minute after a round closes or ends, its byline says that it did so "just now".
 - Its setter or the tutor can take back a half line that nobody has answered. After that, only the tutor can call the round off.
+- After a player withdraws their answer, on any device, an edit that they hadn't sent stays in the field, and one press sends it with no question. If they hadn't edited it, the field empties.
+- An answer that hasn't been sent stays on the device until the player sends it, discards it or signs out. After a reload it's back in the field, with a line that says it hasn't been saved.
+- The page knows an answer by its exact text. So if another device sends again the very text that an edit began from, the edit replaces it with no question. Typing that text again isn't an edit, so a reload doesn't keep it.
 - An answer that just repeats the half line passes. Its writer and the tutor are both warned that it's a repeat.
 - Everyone in a class sees how many answers a round has, even where only one person could have answered.
 - Answers are the same words if they have the same letters and accents, broken in the same places. Any run of spaces, punctuation or digits is one break, and capitals, or a break at either end, make no difference. So "Gwan-fyd!" is "gwan fyd", but "gwanfyd" isn't, and tân isn't tan.

@@ -2,6 +2,7 @@
 import calls { Seen }
 import test_tabs { BrowserTab, css }
 import server/scenarios { TestClient, wait }
+import ./account { sign_in_by_form }
 import ./answers { answer, answering, saved_answer }
 import ./classes { monday_class }
 import ./main { play }
@@ -59,6 +60,21 @@ test "it doesn't replace an answer that came from his phone meanwhile, until he 
     tab.click("Keep mine")
     tab.click("Change my answer")
     expect saved_answer(cast.bo, id) == "gwyrdd y llyn"
+  })
+}
+
+test "an answer that hasn't been sent doesn't stay on the device once he signs out" {
+  play(() => {
+    cast = monday_class()
+    id = garden_round(cast)
+    tab = cast.bo.open_tab("/rounds/{id}")
+    tab.type("Your answer", "gwyrdd y llyn")
+    wait(2s)
+    if each(false, true) { tab.click("Classes") }
+    tab.click("Sign out")
+    sign_in_by_form(tab, "bo", "a-password")
+    tab.visit("/rounds/{id}")
+    expect tab.value("Your answer") == "" and not tab.screen().contains("gwyrdd")
   })
 }
 
@@ -158,7 +174,7 @@ test "the edit is sent once, by Enter or a double click, however slow the networ
   play(() => {
     cast = monday_class()
     id = garden_round(cast)
-    tab = withdrawn_with_edit(cast.bo, id, is_reloaded: false)
+    tab = withdrawn_with_edit(cast.bo, id, is_reloaded: each(false, true))
     if is_slow { tab.set_network(:late_request(2s)) }
     if is_by_key {
       tab.press_in("Your answer", "enter")

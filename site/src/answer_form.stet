@@ -1,5 +1,6 @@
 // Where a rival writes their answer, and sees it lined up as they type.
 import calls
+import drafts
 import editing { Draft }
 import icons { Icon }
 import widgets/dialog
@@ -30,11 +31,24 @@ pub view AnswerForm(card: RoundCard, saved: Verse) {
     <LineUp half_line={card.half_line} answer={@typed} alphabet={card.alphabet}/>
     <Outcome half_line={card.half_line} answer={@typed} alphabet={card.alphabet}/>
     <div class="row">
-      <button class="primary" disabled={not @passes or @typed == saved}>
+      <button
+        class="primary"
+        disabled={not @passes or @typed == saved}
+        on.click={
+          // The edit may have begun from an answer that they've since withdrawn, which the form
+          // would ask about. So it begins again from no answer. Enter clicks this too, and a reset
+          // in on.submit would keep Autosave from learning that the draft was saved.
+          if saved.is_empty() and @draft.value() is some(unsent) {
+            form.reset()
+            @draft.set(unsent)
+          }
+        }
+      >
         if saved.is_empty() { "Send my answer" } else { "Change my answer" }
       </button>
       if not saved.is_empty() { <WithdrawButton round_id={card.id} saved={saved}/> }
     </div>
+    <drafts.Autosave name="answer"/>
   </form>
   <div class="alert seal" class.success={not saved.is_empty()} role="status">
     <Icon name={icons.lock}/>

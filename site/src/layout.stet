@@ -1,5 +1,6 @@
 // What the screens share.
 import avatar { Avatar }
+import drafts
 import icons { Icon }
 import router
 import widgets/dialog
@@ -64,7 +65,7 @@ pub view Shell(children: view()) in Layout {
             class="ghost icon"
             aria-label="Sign out"
             title="Sign out"
-            on.click={Server.sign_out("/")}
+            on.click={sign_out()}
           >
             <Icon name={icons.log_out}/>
           </button>
@@ -73,6 +74,12 @@ pub view Shell(children: view()) in Layout {
     </header>
     <main class="flow">children()</main>
   </div>
+}
+
+// A draft would outlast this, and a rival may use the device next. So unsent answers are erased.
+pub fn sign_out() {
+  for draft in drafts.all.filter(it => it.path.starts_with("/rounds/")) { drafts.discard(draft) }
+  Server.sign_out("/")
 }
 
 pub view NavLink(href: Href, is_current: Bool, children: view()) {

@@ -36,7 +36,7 @@ view ChoosePassword() at "/reset" in Shell {
   if @is_set and router.fragment().is_empty() {
     <p role="status">"Your password has been set."</p>
     // Someone else may be signed in on this browser.
-    <button class="primary" autofocus on.click={Server.sign_out("/")}>"Sign in with it"</button>
+    <button class="primary" autofocus on.click={layout.sign_out()}>"Sign in with it"</button>
   } else {
     <form
       class="card slim"
