@@ -3,9 +3,7 @@
 ## Open questions about the spec
 Each says what the app does until the owner decides otherwise.
 
-- **May a tutor narrow down who can answer?** They can remove all but one rival, or let them back in one at a time, and then the count says who has answered. If there's one answer, they know its author. Hiding the count wouldn't stop that, but having a removal apply only to later rounds would.
 - **May a tutor delete an invitation that an admin has disabled?** They may, as they may any player's. That frees the address, so the person can be invited again or join, with a new account. An account that has ever been used can't be deleted.
-- **Is 50 half lines under way enough for a player?** The spec has no limit, but without one a player could make the board too large to load. One a day lasts for seven weeks with no tutor.
 
 ## Rules that always hold
 
@@ -37,6 +35,7 @@ Each says what the app does until the owner decides otherwise.
 - Until the winner is picked, the tutor isn't told who wrote an answer, or who has answered. They read the answers only once the round has closed.
 - The tutor reads the answers in alphabetical order, whatever accents they have. That order depends only on the words, and never on who sent them or when.
 - If a round is called off, its answers stay hidden for good.
+- The secret has a limit. A removal takes effect at once, since a tutor has to be able to stop a nuisance. So a tutor who leaves only one rival able to answer can work out who did.
 
 ### The log
 - The log never says who sent, changed or withdrew an answer, whether that was taken or refused.
