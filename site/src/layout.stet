@@ -61,12 +61,7 @@ pub view Shell(children: view()) in Layout {
             <Avatar name={me.name}/>
             <span class="wide-only">{me.name}</span>
           </a>
-          <button
-            class="ghost icon"
-            aria-label="Sign out"
-            title="Sign out"
-            on.click={sign_out()}
-          >
+          <button class="ghost icon" aria-label="Sign out" title="Sign out" on.click={sign_out()}>
             <Icon name={icons.log_out}/>
           </button>
         </div>
