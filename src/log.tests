@@ -121,8 +121,8 @@ test "other refusals are logged with their caller, even in the same moment as an
       expect ann.send(Server.people.set_role(ann_id, :admin)) fails _
     }
 
-    refusal: Text = `audit: role_too_low "POST /_calls/people/set_role" status 403 caller ` + ann_id
-    expect logged(since).count(line => line.contains(refusal)) == 8
+    refusals = logged(since).filter(line => line.contains("POST /_calls/people/set_role"))
+    expect refusals.count(line => line.contains("status 403 caller {ann_id} ")) == 8
     expect naming_rivals(game, since) == []
   })
 }

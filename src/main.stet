@@ -82,7 +82,7 @@ fn main() {
   port = settings.port("PORT") else 8080
   routes.config().validate(host)  // so that a bad setting stops it before it upgrades the data
   var page = built_page.load()
-  with saved_state.Store = database.open(state.store_options) {
+  with Log = routes.DiscreetLog {}, saved_state.Store = database.open(state.store_options) {
     // After a deploy, a returning visitor then downloads only what has changed in the scripts.
     earlier_pages.remember(edit page, database.upload_folder().path)
     people.add_first_admin()
@@ -103,7 +103,6 @@ fn main() {
           router.public_page("GET /*", page)
           router.health("/healthz", () => true)
         },
-        on_audit: routes.audit,
         order: compression.Gzipped(),
       )
     })

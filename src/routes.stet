@@ -1,7 +1,7 @@
 // The server's routes.
+import system
 import server/backend
 import server/http
-import server/request_audit
 import ./account
 import ./account_mail
 import ./answers
@@ -26,16 +26,30 @@ pub fn config() -> http.Config {
   }
 }
 
-// The server logs the requests that it turns away, often with their caller. This leaves out those
-// for an answer. It can only pass on a whole batch, so it writes the rest of such a batch itself.
-pub fn audit(batch: request_audit.Batch) -> http.AuditSinkResult {
-  others = batch.events.filter(event => not event.route.contains("/_calls/answers/"))
-  if others.size == batch.events.size { return :log }
-  for event in others {
-    Log.line("audit: {event.outcome} {event.route} status {event.status} caller {event.caller_id}")
+// The server also logs the requests that it turns away itself, often with their caller. This log
+// leaves out those for an answer.
+pub data DiscreetLog {}
+
+pub DiscreetLog is Log {
+  forward is_enabled
+  fn line(self, line: LogLine) { if not log_without_answers(line) { Log.line(line) } }
+  fn record(self, record: system.LogRecord) {
+    if not log_without_answers("{record}") { Log.record(record) }
+  }
+}
+
+// An audit line can have several requests, each ended by a semicolon. If any is for an answer, this
+// logs the others and returns true.
+fn log_without_answers(line: LogLine) -> Bool {
+  (text, answers_path) = (line.unquoted(), "/_calls/answers/")
+  requests = text.cut_text("audit: ").1 else return false
+  if not requests.contains(answers_path) { return false }
+  for request in requests.split(';') {
+    if request.is_blank() or request.contains(answers_path) { continue }
+    Log.line("audit: {request.trim()}")
   }
 
-  :sent
+  true
 }
 
 // A file's add_routes serves its queries and mutations.
