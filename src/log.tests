@@ -115,14 +115,17 @@ test "other refusals are logged with their caller, even in the same moment as an
     (game, since) = (Match(), settled())
     (ann, ann_id) = (game.cast.ann, id_of(game.cast.tia, "ann"))
 
-    // Each of the server's cores logs by itself, so it takes several for two to meet.
-    for _ in 0..8 {
+    // Each of the server's cores puts a moment's refusals on one line. These make long ones.
+    for _ in 0..2 {
+      for _ in 0..60 {
+        expect ann.send(Server.people.set_role(ann_id, :admin)) fails _
+      }
+
       for call in bos_calls(game) { _ = spoiled(call, :too_large).send() }
-      expect ann.send(Server.people.set_role(ann_id, :admin)) fails _
     }
 
-    refusals = logged(since).filter(line => line.contains("POST /_calls/people/set_role"))
-    expect refusals.count(line => line.contains("status 403 caller {ann_id} ")) == 8
+    refusals = logged(since).join("\n").split_text("status 403 caller {ann_id} ").list()
+    expect refusals.size - 1 == 120
     expect naming_rivals(game, since) == []
   })
 }

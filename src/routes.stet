@@ -32,7 +32,11 @@ pub data DiscreetLog {}
 
 pub DiscreetLog is Log {
   forward is_enabled
-  fn line(self, line: LogLine) { if not log_without_answers(line) { Log.line(line) } }
+
+  fn line(self, line: LogLine) {
+    if not log_without_answers(line) { Log.line(line) }
+  }
+
   fn record(self, record: system.LogRecord) {
     if not log_without_answers("{record}") { Log.record(record) }
   }
