@@ -1,27 +1,32 @@
 # Notes
 
 ## Open questions about the spec
-Each says what the app does until the owner decides otherwise.
-
-- **May a tutor delete an invitation that an admin has disabled?** They may, as they may any player's. That frees the address, so the person can be invited again or join, with a new account. An account that has ever been used can't be deleted.
+There are none.
 
 ## Rules that always hold
 
 ### Who may see and do what
 - **A visitor** can use the practice desk, and create an account.
 - **A player** joins a class with its code. There they set half lines, answer other people's, and read the results.
-- **A tutor** opens classes. In their own, they list the sounds, set half lines, close rounds, pick winners and remove players. They never answer there. In another tutor's class they're a player like any other. They can also see the list of accounts, with which are disabled, invite players, and delete players' invitations.
+- **A tutor** opens classes. In their own, they list the sounds, set half lines, close rounds, pick winners and remove players. They never answer there. In another tutor's class they're a player like any other. They can also see the list of accounts, with which are disabled, invite players, and delete players' invitations, even one that an admin has disabled.
 - **An admin** is a tutor who also gives out roles. That shows them nothing of anyone else's class. Only an admin can disable or enable an account.
 - Nobody outside a class can see anything of it, or do anything in it.
 
 ### Sounds
-- A letter pair that counts as one consonant is never split: ll doesn't answer l, or two l's that are apart.
-- An answer passes if it has the half line's consonants, in the same order, and no others.
-- Every rejection of an answer's sounds points to the first that's unmatched. One that's late or too long is told that instead.
-- Only a class's tutor can change its sounds, and a round keeps those that it was set with.
+- In every form, a letter pair that counts as one consonant is never split. So ll doesn't answer two l's that are apart, or one l unless the tutor has grouped them, and th keeps its h when h is silent.
+- In every form, a rejection of an answer's sounds points to the first that's unmatched. One that's late or too long is told that instead.
+- A class's sounds are its vowels, its pairs, its groups of consonants that answer each other, and its silent consonants. Only its tutor can change them, and a round keeps those that it was set with.
+- Whatever is grouped or silent is one consonant under the vowels and pairs that are saved with it. A group has two or more, and no consonant is in two groups, or both grouped and silent. Otherwise nothing is saved, and the message names the entry.
+
+### Forms
+- **Strict.** An answer passes if it has the half line's consonants, in the same order, and no others. Groups and silence are ignored.
+- **Croes.** Silent consonants are left out of both halves. The rest are matched in order from the start, endings included, until two differ or a half runs out, and those in one group match. The answer passes if whatever is left of each half belongs to its ending, and is otherwise rejected at that place. A half's ending is the consonants after its last vowel, and one with no vowel has none.
+- **Traws.** As Croes, but the answer may pass over any number of its opening consonants, even all of them. It's lined up from the earliest start that passes. If none does, it's rejected from the start that matches the most consonants, the latest if several tie.
+- With the same half line and sounds, an answer that passes Strict passes Croes, and one that passes Croes passes Traws.
 
 ### Rounds
-- A half line has a consonant. It, its setter and its closing time never change.
+- A half line has a consonant. In Croes and Traws, it has one that's neither silent nor in its ending.
+- A round's half line, form, sounds, setter and closing time never change.
 - A player has at most 50 half lines under way in a class, whether open or waiting for the tutor. The tutor has no limit.
 - Each player has at most one answer in a round, and nobody answers their own half line.
 - Only an answer that passes is saved.
@@ -47,6 +52,12 @@ Each says what the app does until the owner decides otherwise.
 - Wherever verse is drawn with its consonants picked out, a pair stays on one line, and nothing runs off the screen. A word that's too long for a line is broken between its sounds. Long names wrap too.
 - Pairs are read from left to right, so "lll" is ll and then l. A pair may have one vowel in it, as "si" does, but not two.
 - A half line, and an answer, can have up to 80 characters.
+- The setter chooses a round's form, which is Strict unless they choose another. Rounds from before there were forms are Strict. The preview shows the consonants that have to be answered in the chosen form.
+- The board, the round's page and the anthology name the form. The round's page explains it, and in Croes and Traws shows the groups and the silent consonants.
+- In Croes and Traws, a rejection counts from the half line's first consonant that isn't silent, and gives no number to those that are silent or passed over. It names each sound as its own half has it.
+- A line-up ties just the consonants that matched. Those that are silent, passed over or left in an ending stay in their places, and look like neither matches nor mistakes. If the first unmatched sound is in an ending, it's shown as a mistake.
+- In Croes and Traws, a passing answer is told "This passes as Croes." if it passes over nothing, and otherwise "This passes as Traws." A repeat is told that as well as being warned. In a Traws round, the tutor's list and the results mark each answer as one or the other.
+- The practice desk and "Try them out" offer all three forms. For a half line that couldn't be set in the chosen one, they say why, and line nothing up.
 - The setter chooses how long a round is open, from ten minutes to a week. The tutor can close it sooner.
 - For a minute after a round closes or ends, its byline says that it did so "just now".
 - Its setter or the tutor can take back a half line that nobody has answered. After that, only the tutor can call the round off.
@@ -62,6 +73,8 @@ Each says what the app does until the owner decides otherwise.
 - The standings count only rounds that have a winner, and leave out the tutor and anyone who has been removed. Players with as many wins share a place.
 - Where a class's players are listed by name, capitals and accents are ignored, so Siân comes before Sioned.
 - A new class starts with the Welsh vowels and pairs, and can have up to 60 of each. Its tutor can rename it, and replace its code.
+- A new class has the groups "ff ph" and "r rh", and silent h, as does "Fill in the Welsh ones". A class from before there were forms has neither until its tutor lists them.
+- A class can have up to 60 consonants in all its groups together, and up to 60 silent ones. Capitals, accents and repeats within a group or the silent list are dropped before they're counted.
 - Sounds that the tutor hasn't saved stay on their device until they save or discard them.
 - A player who is removed can't come back with the code, but the tutor can let them back in. Their answers stay, since one that vanished would tell the tutor whose it was.
 - A class is never handed over. If its tutor leaves, it stays theirs, and its rounds wait.
