@@ -1,11 +1,17 @@
-// What a tutor lists: the vowels, and the pairs of letters that count as one consonant.
+// What a tutor lists: the vowels, the pairs of letters that count as one consonant, the groups of
+// consonants that answer each other, and the silent ones.
 
 pub data Pair { first: Text, second: Text }
 
 pub fn Pair.spelling(self) -> Text { @first + @second }
 
-// Every letter that isn't a vowel is a consonant.
-pub data Alphabet { vowels: List<Text>, pairs: List<Pair> }
+// Every letter that isn't a vowel is a consonant. The Strict form ignores `groups` and `silent`.
+pub data Alphabet {
+  vowels: List<Text>,
+  pairs: List<Pair>,
+  groups: List<List<Text>> = [],
+  silent: List<Text> = [],
+}
 
 pub const welsh = Alphabet {
   vowels: ["a", "e", "i", "o", "u", "w", "y"],
@@ -19,4 +25,6 @@ pub const welsh = Alphabet {
     Pair { first: "r", second: "h" },
     Pair { first: "t", second: "h" },
   ],
+  groups: [["ff", "ph"], ["r", "rh"]],
+  silent: ["h"],
 }

@@ -3,13 +3,24 @@ import unicode
 import ./alphabet { Alphabet, Pair }
 import ./letters
 
-// These hold whatever was typed, so that a form can show it while it's being put right.
-pub data SoundLists { vowels: List<Text>, pairs: List<Text> }
+// These hold whatever was typed, so that a form can show it while it's being put right. A group is
+// one entry, with spaces between its consonants.
+pub data SoundLists {
+  vowels: List<Text>,
+  pairs: List<Text>,
+  groups: List<Text> = [],
+  silent: List<Text> = [],
+}
 
 pub data Mistake { message: Text }
 
 pub fn lists_of(alphabet: Alphabet) -> SoundLists {
-  SoundLists { vowels: alphabet.vowels, pairs: alphabet.pairs.map(pair => pair.spelling()) }
+  SoundLists {
+    vowels: alphabet.vowels,
+    pairs: alphabet.pairs.map(pair => pair.spelling()),
+    groups: alphabet.groups.map(group => group.join(" ")),
+    silent: alphabet.silent,
+  }
 }
 
 // Capitals, accents and repeats are dropped, and an entry may hold several with spaces between.
@@ -29,6 +40,8 @@ pub fn SoundLists.to_alphabet(self) -> Alphabet fails Mistake {
   }
 
   if max(read.vowels.size, read.pairs.size) > 60 { fail too_many }
+  read.groups = to_groups(@groups, read)
+  read.silent = to_silent(@silent, read)
   read
 }
 
@@ -45,6 +58,67 @@ fn to_pair(word: Str, vowels: [Text]) -> Pair {
   }
 
   Pair { first, second }
+}
+
+fn to_groups(entries: [Text], alphabet: Alphabet) -> List<List<Text>> {
+  var groups = List<List<Text>>()
+  for entry in entries {
+    group = to_consonants(entry, alphabet, place: "in the group “{entry}”")
+    if group.size < 2 {
+      fail Mistake { message: "The group “{entry}” needs two or more consonants." }
+    }
+
+    for name in group {
+      if group_with(name, groups) is some(other) {
+        fail Mistake { message: "“{name}” can't be in two groups, “{other}” and “{entry}”." }
+      }
+    }
+
+    groups.push(group)
+    if groups.sum(it => it.size) > 60 { fail too_many_consonants }
+  }
+
+  groups
+}
+
+fn to_silent(entries: [Text], alphabet: Alphabet) -> List<Text> {
+  silent = to_consonants(entries.join(" "), alphabet, place: "silent")
+  for name in silent {
+    if group_with(name, alphabet.groups) is some(group) {
+      fail Mistake { message: "“{name}” can't be both silent and in the group “{group}”." }
+    }
+  }
+
+  silent
+}
+
+const too_many_consonants = Mistake {
+  message: "List up to 60 consonants in the groups, and 60 silent ones.",
+}
+
+// `place` is where the tutor put them, as a message would say it.
+fn to_consonants(typed: Str, alphabet: Alphabet, place: Str) -> List<Text> {
+  var names = List<Text>()
+  for word in unicode.words(typed) {
+    name = to_consonant(word, alphabet)
+      else fail Mistake { message: "“{word}” isn't one consonant, so it can't be {place}." }
+    if not names.has(name) { names.push(name) }
+    if names.size > 60 { fail too_many_consonants }
+  }
+
+  names
+}
+
+fn to_consonant(word: Str, alphabet: Alphabet) -> Text? {
+  match spelling(word) {
+    [letter] if not alphabet.vowels.has(letter) => letter
+    [first, second] if alphabet.pairs.has(Pair { first, second }) => first + second
+    else => none
+  }
+}
+
+fn group_with(name: Text, groups: [List<Text>]) -> Text? {
+  groups.first_where(group => group.has(name))?.join(" ")
 }
 
 // This is empty if there's anything but letters in the word.

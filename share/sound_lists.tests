@@ -36,3 +36,49 @@ test "a huge list is refused, even if it only repeats itself" {
   expect mistake(huge, []) == "List up to 60 vowels and 60 pairs."
   expect mistake(["a"], huge) == "List up to 60 vowels and 60 pairs."
 }
+
+// ## Groups and silent consonants
+
+fn with_welsh(groups: List<Text>, silent: List<Text>) -> Alphabet {
+  SoundLists { ..lists_of(welsh), groups, silent }.to_alphabet()
+}
+
+fn refusal(groups: List<Text>, silent: List<Text>) -> Text {
+  _ = with_welsh(groups, silent) catch e { return e.message }
+  "none"
+}
+
+test "capitals, accents and repeats are dropped from a group and from the silent ones" {
+  read = with_welsh(["FF  ph ff", "Ñ m n"], ["H", "ĥ th", "h"])
+  expect read.groups == [["ff", "ph"], ["n", "m"]] and read.silent == ["h", "th"]
+}
+
+test "a group needs two different consonants, and no consonant has two places" {
+  expect refusal([], []) == "none"
+  expect refusal(["m M"], []) == "The group “m M” needs two or more consonants."
+  expect refusal(["m a"], []) == "“a” isn't one consonant, so it can't be in the group “m a”."
+  expect refusal([], ["l-l"]) == "“l-l” isn't one consonant, so it can't be silent."
+  expect refusal(["m n", "m n"], []) == "“m” can't be in two groups, “m n” and “m n”."
+  expect refusal(["m n"], ["h", "Ñ"]) == "“n” can't be both silent and in the group “m n”."
+}
+
+test "an entry is read with the vowels and pairs that are saved with it" {
+  lists = SoundLists { vowels: ["a", "i"], pairs: ["si"], groups: ["s si"], silent: ["w"] }
+  expect lists_of(lists.to_alphabet()) == lists
+}
+
+// These are Chinese characters, each of which is a letter of three bytes.
+fn many_consonants(from: Int, count: Size) -> List<Text> {
+  List.filled_by(count, i => "{Char.of(0x4e00 + from + i) else never}")
+}
+
+test "each list can have 60 consonants, however they're entered, and repeats don't count" {
+  (sixty, others) = (many_consonants(0, 60), many_consonants(100, 60))
+  groups = sixty.chunks(each(2, 60)).map(group => group.join(" ") + " " + group[0])
+  full = with_welsh(groups, others + others)
+  expect full.groups.flat_map(group => group) == sixty and full.silent == others
+
+  too_many = "List up to 60 consonants in the groups, and 60 silent ones."
+  expect refusal([groups[0] + " m"] + groups[1..], []) == too_many
+  expect refusal([], others + ["m"]) == too_many
+}

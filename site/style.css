@@ -52,10 +52,12 @@ input.verse { height: auto; padding-block: 0.5rem; font-size: 1.35rem }
 .sound-key dd { margin: 0 }
 .sound-key dd + dt { margin-top: 0.9rem }
 .card > .sound-key:only-child span { min-width: 2.6rem; font-size: 1.6rem }
-.vowels, .pairs { display: flex; flex-wrap: wrap; gap: 0.25rem }
+.vowels, .pairs, .groups, .silent-ones { display: flex; flex-wrap: wrap; gap: 0.25rem }
 .sound-key span { min-width: 1.8rem; padding: 0.1rem 0.3rem; border-radius: 0.35rem; font: 1.05rem/1.5 var(--font-verse); text-align: center }
 .vowels span { background: var(--secondary); font-style: italic }
-.pairs span { background: var(--selected); color: var(--primary-text); font-weight: 700 }
+.pairs span, .groups span { background: var(--selected); color: var(--primary-text); font-weight: 700 }
+.groups span { padding-inline: 0.5rem; word-spacing: 0.25em }
+.silent-ones span { background: var(--secondary); font-weight: 700 }
 
 .exercises { display: grid }
 .exercises button { display: flex; align-items: baseline; justify-content: space-between; gap: 0.5rem; padding: 0.35rem 0.5rem; border-radius: 0.4rem }

@@ -113,7 +113,7 @@ fn SmallClass.play_rounds(self, verse: Verse) {
     if steps >= 3 { @tutor.send(Server.judging.pick(round_id, verse, [])) }
   }
 
-  other_pairs = SoundLists { ..lists_of(welsh), pairs: ["ll", "dd", "si"] }
+  other_pairs = SoundLists { ..lists_of(welsh), pairs: ["ll", "dd", "si"], groups: ["s si"] }
   _ = @tutor.send(Server.classes.set_sounds(@id, Edit.of(lists_of(welsh), other_pairs)))
 }
 

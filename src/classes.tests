@@ -35,9 +35,15 @@ pub fn Cast.remove(self, name: Str) {
   @tia.send(Server.players.set_removed(@id, player.id, true))
 }
 
+pub fn Cast.lists(self) -> SoundLists { lists_of(@tia.send(Server.classes.info(@id)).alphabet) }
+
+pub fn Cast.set_lists(self, lists: SoundLists) {
+  _ = @tia.send(Server.classes.set_sounds(@id, Edit.of(@lists(), lists)))
+}
+
+// The Welsh groups need the Welsh pairs, so they go too.
 pub fn Cast.set_pairs(self, pairs: List<Text>) {
-  was = lists_of(@tia.send(Server.classes.info(@id)).alphabet)
-  _ = @tia.send(Server.classes.set_sounds(@id, Edit.of(was, SoundLists { ..was, pairs })))
+  @set_lists(SoundLists { ..@lists(), pairs, groups: [] })
 }
 
 // two_worlds can't make up these edits, so a scene has each of its outsiders send them.
@@ -135,7 +141,7 @@ test "sounds that the tutor hasn't saved yet outlast a reload, and a look at the
     tab = cast.tia.open_tab("/classes/{cast.id}/sounds")
     tab.type("Pairs that count as one consonant", "si")
     tab.press("enter")
-    tab.click("Remove: ph")
+    tab.click("Remove: ng")
     scenarios.wait(2s)
     if is_reloaded {
       tab.reload()
@@ -146,7 +152,7 @@ test "sounds that the tutor hasn't saved yet outlast a reload, and a look at the
 
     tab.click("Save the sounds")
     expect lists_of(cast.tia.send(Server.classes.info(cast.id)).alphabet).pairs
-      == ["ch", "dd", "ff", "ng", "ll", "rh", "th", "si"]
+      == ["ch", "dd", "ff", "ll", "ph", "rh", "th", "si"]
   })
 }
 
@@ -159,6 +165,67 @@ test "only the tutor changes the sounds, and not from a screen that's out of dat
     cast.set_pairs(["ll"])
     expect cast.tia.send(Server.classes.set_sounds(cast.id, change)) fails e
       and e.code == "changed_elsewhere"
+  })
+}
+
+test "a new class has the Welsh groups and silent h, which its tutor can change and fill in again"
+    with test_tabs {
+  play(() => {
+    cast = monday_class()
+    address: Text = "/classes/{cast.id}/sounds"
+    (tia, ann) = (cast.tia.open_tab(address), cast.ann.open_tab(address))
+    expect ann.texts(css(".groups span")) == ["ff ph", "r rh"]
+    expect ann.texts(css(".silent-ones span")) == ["h"]
+
+    tia.click("Remove: r rh")
+    tia.type("Groups of consonants that answer each other", "D t d")
+    tia.press("enter")
+    tia.type("Silent consonants", "Ñ")
+    tia.press("enter")
+    tia.click("Save the sounds")
+    expect becomes_true(5s, () => ann.texts(css(".groups span")) == ["ff ph", "d t"])
+    expect ann.texts(css(".silent-ones span")) == ["h", "n"]
+
+    tia.click("Fill in the Welsh ones")
+    tia.click("Save the sounds")
+    expect cast.lists().groups == ["ff ph", "r rh"] and cast.lists().silent == ["h"]
+  })
+}
+
+test "a wrong group or silent consonant is named, and nothing is saved" {
+  was = lists_of(welsh)
+  refused: List<(SoundLists, Text)> = [
+    (
+      SoundLists { ..was, groups: was.groups + ["n nn"] },
+      "“nn” isn't one consonant, so it can't be in the group “n nn”.",
+    ),
+    (
+      SoundLists { ..was, groups: was.groups + ["m"] },
+      "The group “m” needs two or more consonants.",
+    ),
+    (
+      SoundLists { ..was, groups: was.groups + ["f ff"] },
+      "“ff” can't be in two groups, “ff ph” and “f ff”.",
+    ),
+    (SoundLists { ..was, silent: ["h", "w"] }, "“w” isn't one consonant, so it can't be silent."),
+    (SoundLists { ..was, silent: ["h", "r"] }, "“r” can't be both silent and in the group “r rh”."),
+    (
+      SoundLists { ..was, pairs: was.pairs.filter(pair => pair != "ph") },
+      "“ph” isn't one consonant, so it can't be in the group “ff ph”.",
+    ),
+  ]
+
+  play(() => {
+    cast = monday_class()
+    for (lists, reason) in refused {
+      expect cast.set_lists(lists) fails e and e.message == reason
+      expect cast.lists() == was
+    }
+
+    change = Edit.of(was, SoundLists { ..was, groups: ["d t"], silent: [] })
+    expect cast.ann.send(Server.classes.set_sounds(cast.id, change)) fails e
+      and e.kind is :forbidden
+    expect cast.lists() == was
   })
 }
 

@@ -43,7 +43,7 @@ view PracticeScreen() at "/practice" in Shell {
         }
       </div>
       <h2>"The sounds of Welsh"</h2>
-      <SoundKey alphabet={welsh}/>
+      <SoundKey alphabet={welsh} shows_lists={true}/>
     </aside>
   </div>
 }

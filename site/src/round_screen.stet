@@ -41,7 +41,7 @@ view RoundScreen(id: Text) at "/rounds/{id}" in Shell {
       <Tally card={@card}/>
       <RoundActions round={@round}/>
       <h2>"This round's sounds"</h2>
-      <SoundKey alphabet={@card.alphabet}/>
+      <SoundKey alphabet={@card.alphabet} shows_lists={false}/>
     </aside>
   </div>
 }

@@ -1,4 +1,4 @@
-// A class's vowels and pairs, which its tutor can edit, with a desk to try them on.
+// A class's sounds, which its tutor can edit, with a desk to try them on.
 import drafts
 import editing { Draft }
 import widgets/combobox { MultiSelect, Option }
@@ -24,7 +24,7 @@ view SoundsScreen(id: Text) at "/classes/{id}/sounds" in Shell {
     </div>
     <aside class="stack">
       <h2>"The class's sounds"</h2>
-      <SoundKey alphabet={@info.alphabet}/>
+      <SoundKey alphabet={@info.alphabet} shows_lists={true}/>
       <p class="muted">
         "Every other letter is a consonant. Capitals and accents make no difference. A space or a hyphen keeps two letters from being a pair."
       </p>
@@ -57,8 +57,20 @@ view SoundsEditor(class_id: Text, alphabet: Alphabet) {
       entries={@draft.pairs.value() else []}
       on.change={@draft.pairs.set(value)}
     />
+    <ChipsField
+      id="groups"
+      label="Groups of consonants that answer each other"
+      entries={@draft.groups.value() else []}
+      on.change={@draft.groups.set(value)}
+    />
+    <ChipsField
+      id="silent"
+      label="Silent consonants"
+      entries={@draft.silent.value() else []}
+      on.change={@draft.silent.set(value)}
+    />
     <p class="muted">
-      "Press Enter after each one. Rounds that have been set keep the sounds that they began with."
+      "Press Enter after each one, and write a group with spaces, as in “ff ph”. Rounds that have been set keep the sounds that they began with."
     </p>
     <drafts.Autosave name="sounds"/>
     <div class="row">

@@ -24,7 +24,8 @@ pub view ConsonantRow(label: Str, text: Str, alphabet: Alphabet) {
   }
 }
 
-pub view SoundKey(alphabet: Alphabet) {
+// The lists are the groups and the silent consonants.
+pub view SoundKey(alphabet: Alphabet, shows_lists: Bool) {
   <dl class="sound-key">
     <dt>"Vowels, which are free"</dt>
     <dd class="vowels">
@@ -34,6 +35,18 @@ pub view SoundKey(alphabet: Alphabet) {
       <dt>"Pairs that are one consonant"</dt>
       <dd class="pairs">
         for pair in alphabet.pairs key pair.spelling() { <span>{pair.spelling()}</span> }
+      </dd>
+    }
+    if shows_lists and not alphabet.groups.is_empty() {
+      <dt>"Groups that answer each other in Croes and Traws"</dt>
+      <dd class="groups">
+        for i, group in alphabet.groups key i { <span>{group.join(" ")}</span> }
+      </dd>
+    }
+    if shows_lists and not alphabet.silent.is_empty() {
+      <dt>"Silent in Croes and Traws"</dt>
+      <dd class="silent-ones">
+        for name in alphabet.silent { <span>{name}</span> }
       </dd>
     }
   </dl>
