@@ -1,6 +1,10 @@
-// Whether an answer has the same consonants as its half line, and if not, where they part.
+// Whether an answer echoes its half line in some form, and if not, where they part.
+part form_rules
+
 import ./alphabet { Alphabet }
+import ./halves { Half }
 import ./letters
+import ./round_terms { Form }
 import ./sounds
 
 // What's wrong at the first unmatched sound.
@@ -12,55 +16,70 @@ pub type Fault =
 // `at` is how many consonants match before it.
 pub data Mismatch { at: Size, fault: Fault }
 
+// The answer passes over some consonants, and then `matched` of them echo the half line's first.
+// Silent ones are in neither count. `mismatch` is none if the answer passes.
+pub data Alignment { passed_over: Size, matched: Size, mismatch: Mismatch? }
+
 // Returns none if the answer passes.
-pub fn check(half_line: Str, answer: Str, alphabet: Alphabet) -> Mismatch? {
-  spec wanted = sounds.consonants(half_line, alphabet)
-  spec found = sounds.consonants(answer, alphabet)
-  claim (result is none) == (wanted == found)
-  claim if result is some(mismatch) { is_first(mismatch, wanted, found) }
-  claim if result is some(mismatch) { points_to_first(mismatch.explain(), wanted, found) }
-
-  compare(sounds.consonants(half_line, alphabet), sounds.consonants(answer, alphabet))
-}
-
-fn compare(wanted: [Text], found: [Text]) -> Mismatch? {
-  claim (result is none) == (wanted == found)
-  claim if result is some(mismatch) { is_first(mismatch, wanted, found) }
-
-  for at, sound in wanted {
-    heard = found.get(at) else return Mismatch { at, fault: :missing(sound) }
-    if heard != sound { return Mismatch { at, fault: :different(sound, heard) } }
+pub fn check(half_line: Str, answer: Str, alphabet: Alphabet, form: Form) -> Mismatch? {
+  claim (result is none) == passes(half_line, answer, alphabet, form)
+  claim if result is some(mismatch) {
+    points_to_first(mismatch.explain(), half_line, answer, alphabet, form)
   }
 
-  Mismatch { at: wanted.size, fault: :extra(try found.get(wanted.size)) }
+  align(half_line, answer, alphabet, form).mismatch
 }
 
-// Everything before the mismatch agrees, and it names what each half really has there.
-spec fn is_first(mismatch: Mismatch, wanted: [Text], found: [Text]) -> Bool {
-  at = mismatch.at
-  0 <= at <= min(wanted.size, found.size)
-    and (every i in 0..at { wanted[i] == found[i] })
-    and match mismatch.fault {
-      :different(a, b) => wanted.get(at) == a and found.get(at) == b and a != b
-      :missing(a) => wanted.get(at) == a and found.size == at
-      :extra(b) => wanted.size == at and found.get(at) == b
-    }
-}
-
-// The sentence counts from 1 to the first place where the halves differ, and names what's there.
-pub spec fn points_to_first(sentence: Str, wanted: [Text], found: [Text]) -> Bool {
-  any at in 0..=min(wanted.size, found.size) {
-    (every i in 0..at { wanted[i] == found[i] })
-      and wanted.get(at) != found.get(at)
-      and match (wanted.get(at), found.get(at)) {
-        (some(a), some(b)) =>
-          sentence == "Consonant {at + 1} should be “{a}”, but the answer has “{b}”."
-        (some(a), none) => sentence == "Consonant {at + 1}, “{a}”, hasn't been answered yet."
-        (none, some(b)) =>
-          sentence == "Consonant {at + 1}, “{b}”, is one more than the half line has."
-        (none, none) => false
-      }
+pub fn align(half_line: Str, answer: Str, alphabet: Alphabet, form: Form) -> Alignment {
+  (wanted, found) = (Half(half_line, alphabet, form), Half(answer, alphabet, form))
+  match form {
+    :strict => align_from(0, wanted, found, [])
+    :croes => align_from(0, wanted, found, alphabet.groups)
+    :traws => align_from_best_start(wanted, found, alphabet.groups)
   }
+}
+
+// That's the earliest that passes, or else the latest of those that match the most.
+fn align_from_best_start(wanted: Half, found: Half, groups: [List<Text>]) -> Alignment {
+  var best = align_from(0, wanted, found, groups)
+  for start in 1..=found.consonants.size {
+    if best.mismatch is none { return best }
+    tried = align_from(start, wanted, found, groups)
+    if tried.mismatch is none or tried.matched >= best.matched { best = tried }
+  }
+
+  best
+}
+
+fn align_from(start: Size, wanted: Half, found: Half, groups: [List<Text>]) -> Alignment {
+  require start <= found.consonants.size
+
+  (top, bottom) = (wanted.consonants[..], found.consonants[start..])
+  var at: Size = 0
+  while at < min(top.size, bottom.size) and echoes(top[at], bottom[at], groups) { at += 1 }
+
+  var aligned = Alignment { passed_over: start, matched: at, mismatch: none }
+  if at < wanted.ending_at or start + at < found.ending_at {
+    aligned.mismatch = Mismatch { at, fault: fault_at(at, top, bottom) }
+  }
+
+  aligned
+}
+
+fn echoes(wanted: Text, found: Text, groups: [List<Text>]) -> Bool {
+  wanted == found or groups.any(group => group.has(wanted) and group.has(found))
+}
+
+fn fault_at(at: Size, wanted: [Text], found: [Text]) -> Fault {
+  require at < max(wanted.size, found.size)
+
+  if at >= found.size { return :missing(wanted[at]) }
+  if at >= wanted.size { :extra(found[at]) } else { :different(wanted[at], found[at]) }
+}
+
+// What an answer that passes Croes or Traws passes as.
+pub fn Alignment.passes_as(self) -> Form {
+  if @passed_over == 0 { :croes } else { :traws }
 }
 
 // The page shows this while someone types, and the server sends it when it rejects an answer.

@@ -3,6 +3,13 @@
 // A half line or an answer. A blank one is refused for its lack of consonants.
 pub type Verse = Text where it.char_count() <= 80, "Keep it to 80 characters."
 
+// The rule that a round's answers have to follow. Each passes all that the one before it does.
+pub table Form | label: Str {
+  strict       | "Strict"
+  croes        | "Croes"
+  traws        | "Traws"
+}
+
 // How long a round is open.
 pub table Span | label: Str   | length: Duration {
   ten_minutes  | "10 minutes" | 10m

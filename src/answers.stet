@@ -3,7 +3,6 @@ import calls { Edit, Seen }
 import server/backend { Tx, User }
 import ../share/echo
 import ../share/round_terms { Verse }
-import ../share/sounds
 import ./access { RoundSeat }
 import ./state { State }
 
@@ -29,20 +28,18 @@ export mutation send(
   claim if is_in_time(old db, user, old tx, round_id)
       and (old db).rounds.row(round_id) is some(round) {
     if answer.over((old db).answer_by(round_id, user.id) else "") returns sent {
-      wanted = sounds.consonants(round.half_line, round.alphabet)
-      found = sounds.consonants(sent, round.alphabet)
-      if found == wanted {
+      if echo.passes(round.half_line, sent, round.alphabet, :strict) {
         succeeds and result == sent
       } else {
         fails calls.CallError { kind: :invalid, message, .. }
-          and echo.points_to_first(message, wanted, found)
+          and echo.points_to_first(message, round.half_line, sent, round.alphabet, :strict)
       }
     }
   }
 
   seat = seat_in_time(db, user, tx, round_id)
   typed = answer.over(db.own_answer(seat) else "")
-  if echo.check(seat.round.half_line, typed, seat.round.alphabet) is some(mismatch) {
+  if echo.check(seat.round.half_line, typed, seat.round.alphabet, :strict) is some(mismatch) {
     fail calls.invalid(mismatch.explain())
   }
 

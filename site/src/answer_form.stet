@@ -16,7 +16,7 @@ import ./line_up { LineUp, Outcome }
 pub view AnswerForm(card: RoundCard, saved: Verse) {
   var draft = Draft.of(saved)
   live typed = @draft.text()
-  live passes = echo.check(card.half_line, @typed, card.alphabet) is none
+  live passes = echo.check(card.half_line, @typed, card.alphabet, :strict) is none
 
   <form
     class="card"

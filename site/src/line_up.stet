@@ -37,7 +37,7 @@ fn standing(column: Int, mismatch: Mismatch?) -> Standing {
 
 pub view LineUp(half_line: Str, answer: Str, alphabet: Alphabet) {
   live (top, bottom) = (Half(half_line, alphabet), Half(answer, alphabet))
-  live mismatch = echo.check(half_line, answer, alphabet)
+  live mismatch = echo.check(half_line, answer, alphabet, :strict)
   live description = "{spelled(@top)}, over {spelled(@bottom)}"
 
   <div class="line-up" role="img" aria-label={@description}>
@@ -65,7 +65,7 @@ fn spelled(half: Half) -> Text {
 // Says in words what the line-up shows.
 pub view Outcome(half_line: Str, answer: Str, alphabet: Alphabet) {
   <div class="outcome" role="status">
-    match echo.check(half_line, answer, alphabet) {
+    match echo.check(half_line, answer, alphabet, :strict) {
       none => if echo.is_repeat(half_line, answer) {
         <p class="warning">
           <Icon name={icons.repeat}/>"This passes, but it only repeats the half line."
