@@ -28,3 +28,8 @@ pub fn to_answer(half_line: Str, alphabet: Alphabet, form: Form) -> List<Text> {
   half = Half(half_line, alphabet, form)
   half.consonants[..half.ending_at]
 }
+
+// For a half line that has consonants, but none to answer.
+pub fn all_free(form: Form) -> Text {
+  "{form.label} would leave nothing to answer, since this half line's consonants are all silent or in its ending, after its last vowel."
+}

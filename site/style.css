@@ -46,6 +46,7 @@ input.verse { height: auto; padding-block: 0.5rem; font-size: 1.35rem }
 /* A word that's too long for a line is broken between its sounds, and never inside a pair. */
 .marked b { color: var(--primary-text); white-space: nowrap }
 .desk { --gap: 1.25rem }
+.form-picker { display: grid; gap: 0.4rem }
 
 .sound-key { display: block }
 .sound-key dt { margin-bottom: 0.35rem; color: var(--muted-foreground); font-size: 0.85rem }

@@ -185,6 +185,10 @@ test "a new class has the Welsh groups and silent h, which its tutor can change 
     tia.click("Save the sounds")
     expect becomes_true(5s, () => ann.texts(css(".groups span")) == ["ff ph", "d t"])
     expect ann.texts(css(".silent-ones span")) == ["h", "n"]
+    ann.type("Form", "croes")
+    ann.type("Half line", "Dan y to")
+    ann.type("Answer", "taid i")
+    expect ann.is_visible("This passes as Croes.")
 
     tia.click("Fill in the Welsh ones")
     tia.click("Save the sounds")

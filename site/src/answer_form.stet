@@ -28,8 +28,8 @@ pub view AnswerForm(card: RoundCard, saved: Verse) {
     }
   >
     <VerseField label="Your answer" value={edit @draft} autofocus={saved.is_empty()}/>
-    <LineUp half_line={card.half_line} answer={@typed} alphabet={card.alphabet}/>
-    <Outcome half_line={card.half_line} answer={@typed} alphabet={card.alphabet}/>
+    <LineUp half_line={card.half_line} answer={@typed} alphabet={card.alphabet} form={:strict}/>
+    <Outcome half_line={card.half_line} answer={@typed} alphabet={card.alphabet} form={:strict}/>
     <div class="row">
       <button
         class="primary"

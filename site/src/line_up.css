@@ -60,5 +60,24 @@ i {
 .unmatched b { border: 2px solid var(--destructive); background: var(--destructive-soft); color: var(--destructive) }
 .unmatched .tie { color: var(--destructive) }
 
+/* A consonant that needs no echo stays among the vowels, in gray, with no box and no tie. */
+.free {
+  display: inline-block;
+  margin-inline: 0.08em;
+  padding-inline: 0.3em;
+  border-radius: 1em;
+  background: color-mix(in oklab, var(--muted-foreground) 16%, transparent);
+  color: var(--foreground);
+  font-style: normal;
+  line-height: 1.25;
+  white-space: nowrap;
+}
+
+.silent { background: none; box-shadow: inset 0 0 0 1px var(--input); color: var(--muted-foreground) }
+.line-up .silent { text-decoration: line-through }
+.passed_over { background: none; outline: 1.5px dotted var(--muted-foreground); outline-offset: -1.5px }
+.legend { display: flex; flex-wrap: wrap; gap: 0.35rem; font-size: 0.8rem }
+.legend .free { padding: 0.1rem 0.5rem }
+
 .outcome p { display: flex; align-items: center; gap: 0.5rem; font-weight: 500 }
 .outcome :global(svg) { flex: none }

@@ -70,7 +70,7 @@ view Onlooker(round: RoundPage) {
   if round.own_answer is some(answer) {
     <div class="card stack">
       <p>"You answered " <q class="verse">{answer}</q></p>
-      <LineUp half_line={@card.half_line} answer={answer} alphabet={@card.alphabet}/>
+      <LineUp half_line={@card.half_line} answer={answer} alphabet={@card.alphabet} form={:strict}/>
     </div>
   } else {
     <div class="card">

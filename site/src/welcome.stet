@@ -11,7 +11,7 @@ pub view Welcome() {
         "Cynghanedd is the Welsh craft of echoing consonants across a line of verse. Learn it as the poets do, in a match."
       </p>
       <figure>
-        <LineUp half_line="Gardd y llan" answer="gwyrdd y llwyn" alphabet={welsh}/>
+        <LineUp half_line="Gardd y llan" answer="gwyrdd y llwyn" alphabet={welsh} form={:strict}/>
         <figcaption>
           <span class="verse">"Gardd y llan, gwyrdd y llwyn"</span>
           <small class="muted">"The church garden, the green of the grove"</small>
