@@ -47,6 +47,8 @@ input.verse { height: auto; padding-block: 0.5rem; font-size: 1.35rem }
 .marked b { color: var(--primary-text); white-space: nowrap }
 .desk { --gap: 1.25rem }
 .form-picker { display: grid; gap: 0.4rem }
+.form-tag { padding: 0.05rem 0.45rem; border: 1px solid var(--input); border-radius: 0.35rem; color: var(--foreground); font: italic 0.95rem/1.4 var(--font-verse); white-space: nowrap }
+.form-rule { max-width: 44rem }
 
 .sound-key { display: block }
 .sound-key dt { margin-bottom: 0.35rem; color: var(--muted-foreground); font-size: 0.85rem }

@@ -24,22 +24,22 @@ export mutation send(
   }
 
   // From a rival who is in time, and whose screen is up to date, an answer is taken just when it
-  // has the half line's consonants. Otherwise the reply points to the first unmatched sound.
+  // passes in the round's form. Otherwise the reply points to the first unmatched sound.
   claim if is_in_time(old db, user, old tx, round_id)
       and (old db).rounds.row(round_id) is some(round) {
     if answer.over((old db).answer_by(round_id, user.id) else "") returns sent {
-      if echo.passes(round.half_line, sent, round.alphabet, :strict) {
+      if echo.passes(round.half_line, sent, round.alphabet, round.form) {
         succeeds and result == sent
       } else {
         fails calls.CallError { kind: :invalid, message, .. }
-          and echo.points_to_first(message, round.half_line, sent, round.alphabet, :strict)
+          and echo.points_to_first(message, round.half_line, sent, round.alphabet, round.form)
       }
     }
   }
 
   seat = seat_in_time(db, user, tx, round_id)
   typed = answer.over(db.own_answer(seat) else "")
-  if echo.check(seat.round.half_line, typed, seat.round.alphabet, :strict) is some(mismatch) {
+  if echo.check(seat.round.half_line, typed, seat.round.alphabet, seat.round.form) is some(mismatch) {
     fail calls.invalid(mismatch.explain())
   }
 

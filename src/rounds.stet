@@ -2,7 +2,8 @@
 import calls
 import server/backend { Tx, User }
 import ../share/alphabet { Alphabet }
-import ../share/round_terms { Span, Verse }
+import ../share/halves
+import ../share/round_terms { Form, Span, Verse }
 import ../share/sounds
 import ./access { Action, Part, RoundSeat }
 import ./account
@@ -15,6 +16,7 @@ pub data RoundCard {
   key id: Text,
   half_line: Text,
   alphabet: Alphabet,
+  form: Form,
   setter: Text,
   closes_at: Moment,
   stage: Stage,
@@ -31,6 +33,7 @@ pub fn card(db: State, seat: RoundSeat) -> RoundCard {
     id: seat.round_id,
     half_line: seat.round.half_line,
     alphabet: seat.round.alphabet,
+    form: seat.round.form,
     setter: account.name_of(db, seat.round.setter_id),
     closes_at: seat.round.closes_at,
     stage: seat.round.stage,
@@ -94,23 +97,29 @@ export mutation set(
   class_id: Text,
   half_line: Verse,
   span: Span,
+  form: Form = :strict,
 ) -> Text {
   claim succeeds
     == (access.is_in_class(old db, user.id, class_id)
       and (old db).classes.row(class_id) is some(class)
       and (class.tutor_id == user.id
         or (old db).rounds.count_by(it => it.under_way, (class_id, user.id)) < 50)
-      and not sounds.consonants(half_line, class.alphabet).is_empty())
+      and not halves.to_answer(half_line, class.alphabet, form).is_empty())
   claim if succeeds {
     db.rounds.row(result) is some(round)
       and round.class_id == class_id
       and round.half_line == half_line
+      and round.form == form
       and round.closes_at == tx.now + span.length
   }
 
   alphabet = access.setters_seat(db, user, class_id).class.alphabet
   if sounds.consonants(half_line, alphabet).is_empty() {
     fail calls.invalid("A half line needs at least one consonant to answer.", field: "half_line")
+  }
+
+  if halves.to_answer(half_line, alphabet, form).is_empty() {
+    fail calls.invalid(halves.all_free(form), field: "half_line")
   }
 
   id = tx.new_id()
@@ -120,6 +129,7 @@ export mutation set(
     setter_id: user.id,
     half_line,
     alphabet,
+    form,
     closes_at,
     since: tx.now,
   })

@@ -34,7 +34,7 @@ pub State is saved_state.Stored {
     proved require kept_terms
 
     kept_consonants = tx.keeps_rule(
-      "a half line has a consonant",
+      "a half line has a consonant to answer",
       rounds.all_changes(before.rounds, (_, was, now) => was is not none or has_consonant(now)),
     )
     proved require kept_consonants
@@ -119,7 +119,7 @@ fn State.may_set(self, tx: saved_state.Tx, round: Round) -> Bool {
 
 fn has_consonant(now: Round?) -> Bool {
   round = now else return true
-  not sounds.consonants(round.half_line, round.alphabet).is_empty()
+  not halves.to_answer(round.half_line, round.alphabet, round.form).is_empty()
 }
 
 fn State.has_room(self, now: Round?) -> Bool {
@@ -165,7 +165,7 @@ fn State.may_change_answer(self, tx: saved_state.Tx, key: (Text, Text)) -> Bool 
 fn State.passes(self, round_id: Str, now: Verse?) -> Bool {
   answer = now else return true
   round = @rounds.get(round_id) else return false
-  sounds.consonants(answer, round.alphabet) == sounds.consonants(round.half_line, round.alphabet)
+  echo.check(round.half_line, answer, round.alphabet, round.form) is none
 }
 
 fn State.plays_in(self, class_id: Str, user_id: Str) -> Bool {

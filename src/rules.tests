@@ -4,6 +4,7 @@ import ../share/alphabet { welsh }
 
 // Tia is the tutor of a class in which Ann, Bo and Cy play. Rob has been removed from it. Ann has
 // set four rounds, whose ids say how far they have got. Bo has answered all but the "open" one.
+// Cy has set two more, whose ids are their forms.
 fn sample_state() -> State {
   var sample = State {}
   sample.classes.insert("class", class_of("tia", "OLD"))
@@ -12,6 +13,10 @@ fn sample_state() -> State {
   }
 
   sample.rounds.insert("open", round_by("ann"))
+  for form in [Form.croes, Form.traws] {
+    sample.rounds.insert(form.name, Round { ..round_by("cy"), form })
+  }
+
   for (id, stage) in [
     ("answered", Stage.open),
     ("closed", Stage.judging),
@@ -102,6 +107,14 @@ test "a half line has a consonant" {
   expect not is_allowed("bo", db => db.rounds.put("new", Round { ..round_by("bo"), half_line }))
 }
 
+test "in Croes and Traws, it has one that's neither silent nor in its ending" {
+  (half_line, form) = (each("Haf", "Oer", "Hh"), each(Form.strict, Form.croes, Form.traws))
+  round = Round { ..round_by("bo"), form }
+  expect is_allowed("bo", db => db.rounds.put("new", round))
+  expect is_allowed("bo", db => db.rounds.put("new", Round { ..round, half_line }))
+    == (form is :strict)
+}
+
 fn set_many(edit db: State, setter_id: Str, count: Int) {
   for i in 0..count { db.rounds.put("new {i}", round_by(setter_id)) }
 }
@@ -121,6 +134,9 @@ test "a round's terms never change" {
     Round { ..round, setter_id: "bo" },
     Round { ..round, class_id: "other" },
     Round { ..round, alphabet: Alphabet { ..welsh, pairs: [] } },
+    Round { ..round, alphabet: Alphabet { ..welsh, groups: [] } },
+    Round { ..round, alphabet: Alphabet { ..welsh, silent: [] } },
+    Round { ..round, form: :croes },
     Round { ..round, closes_at: round.closes_at + 1h },
   )
 
@@ -159,6 +175,30 @@ test "only an answer that passes is saved" {
     "bo",
     db => db.answers.put((each("open", "answered"), "bo"), "gwyrdd y lôn"),
   )
+}
+
+test "an answer has to pass in its own round's form" {
+  for (round_id, text, passes) in [
+    ("answered", "gwyrdd y lle", false),
+    ("croes", "gwyrdd y lle", true),
+    ("croes", "mor wag yw'r ddau lle", false),
+    ("traws", "mor wag yw'r ddau lle", true),
+    ("traws", "gwyrdd y lôn", false),
+  ] {
+    expect is_allowed("bo", db => db.answers.put((round_id, "bo"), text)) == passes
+  }
+}
+
+test "a round's form and lists don't change as it closes" {
+  closed = Round { ..round_by("ann"), stage: :judging }
+  changed = each(
+    Round { ..closed, form: :traws },
+    Round { ..closed, alphabet: Alphabet { ..welsh, groups: [] } },
+    Round { ..closed, alphabet: Alphabet { ..welsh, silent: [] } },
+  )
+
+  expect is_allowed("tia", db => db.rounds.put("answered", closed))
+  expect not is_allowed("tia", db => db.rounds.put("answered", changed))
 }
 
 test "an answer doesn't change once the tutor has closed the round" {

@@ -8,8 +8,9 @@ import server/members
 import server/saved_state
 import server/store
 import ../share/alphabet { Alphabet }
-import ../share/round_terms { Remark, Verse }
-import ../share/sounds
+import ../share/echo
+import ../share/halves
+import ../share/round_terms { Form, Remark, Verse }
 import ./access { RoundSeat }
 import ./roles { Role }
 
@@ -55,6 +56,7 @@ pub data Round {
   setter_id: Text,
   half_line: Verse,
   alphabet: Alphabet,
+  form: Form = :strict,
   closes_at: Moment,
   stage: Stage = :open,
   since: Moment,  // when it reached that stage

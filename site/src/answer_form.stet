@@ -16,7 +16,7 @@ import ./line_up { LineUp, Outcome }
 pub view AnswerForm(card: RoundCard, saved: Verse) {
   var draft = Draft.of(saved)
   live typed = @draft.text()
-  live passes = echo.check(card.half_line, @typed, card.alphabet, :strict) is none
+  live passes = echo.check(card.half_line, @typed, card.alphabet, card.form) is none
 
   <form
     class="card"
@@ -28,8 +28,8 @@ pub view AnswerForm(card: RoundCard, saved: Verse) {
     }
   >
     <VerseField label="Your answer" value={edit @draft} autofocus={saved.is_empty()}/>
-    <LineUp half_line={card.half_line} answer={@typed} alphabet={card.alphabet} form={:strict}/>
-    <Outcome half_line={card.half_line} answer={@typed} alphabet={card.alphabet} form={:strict}/>
+    <LineUp half_line={card.half_line} answer={@typed} alphabet={card.alphabet} form={card.form}/>
+    <Outcome half_line={card.half_line} answer={@typed} alphabet={card.alphabet} form={card.form}/>
     <div class="row">
       <button
         class="primary"

@@ -1,10 +1,11 @@
 // A class's first screen has its rounds, and the form for setting another.
 import widgets/toasts
 import ../../share/alphabet { Alphabet }
-import ../../share/round_terms { Span, Verse }
+import ../../share/round_terms { Form, Span, Verse }
 import ../../src/classes
 import ../../src/rounds { RoundCard }
 import ./class_frame { ClassFrame }
+import ./forms { FormPicker, FormTag }
 import ./layout { Shell, VerseField }
 import ./round_status { Byline, StatusBadge }
 import ./verse { ConsonantRow, MarkedVerse }
@@ -58,6 +59,7 @@ view RoundLink(card: RoundCard) {
       <small class="muted"><Byline card={card}/></small>
     </div>
     <div class="row">
+      <FormTag form={card.form}/>
       <small class="muted count">{card.answer_count.with_noun("answer", "answers")}</small>
       <StatusBadge card={card}/>
     </div>
@@ -66,19 +68,21 @@ view RoundLink(card: RoundCard) {
 
 view SetForm(class_id: Text, alphabet: Alphabet) {
   var half_line: Verse = ""
+  var verse_form = Form.strict
   var span = Span.three_days
 
   <form
     class="card"
     on.submit={
-      _ = await Server.rounds.set(class_id, @half_line, @span)
+      _ = await Server.rounds.set(class_id, @half_line, @span, @verse_form)
       @half_line = ""
       toasts.show("Your half line is set.", kind: :success)
     }
   >
     <h2>"Set a half line"</h2>
     <VerseField label="Half line" id="half-line" name="half_line" value={edit @half_line} required/>
-    <ConsonantRow label="Rivals will have to answer" text={@half_line} alphabet={alphabet}/>
+    <FormPicker chosen={edit @verse_form}/>
+    <ConsonantRow label="Rivals will have to answer" text={@half_line} alphabet={alphabet} form={@verse_form}/>
     <label>
       "Open for"
       <select value={edit @span}>

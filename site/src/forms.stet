@@ -18,3 +18,5 @@ pub view FormPicker(edit chosen: Form) {
     <small class="muted">{explain(@chosen)}</small>
   </div>
 }
+
+pub view FormTag(form: Form) {<span class="form-tag">{form.label}</span>}

@@ -29,7 +29,7 @@ view AnswerCard(card: RoundCard, answer: SignedAnswer) {
         </span>
       </p>
     </div>
-    <LineUp half_line={card.half_line} answer={answer.text} alphabet={card.alphabet} form={:strict}/>
+    <LineUp half_line={card.half_line} answer={answer.text} alphabet={card.alphabet} form={card.form}/>
     if answer.remark is some(remark) { <blockquote class="remark">{remark}</blockquote> }
   </div>
 }

@@ -4,6 +4,7 @@ import locale
 import ../../share/letters
 import ../../src/rounds { RoundCard, RoundPage }
 import ./answer_form { AnswerForm }
+import ./forms { FormTag }
 import ./judging_form { JudgingForm }
 import ./layout { Shell }
 import ./line_up { LineUp }
@@ -24,6 +25,7 @@ view RoundScreen(id: Text) at "/rounds/{id}" in Shell {
   <hgroup class="round-heading">
     <h1><MarkedVerse text={@card.half_line} alphabet={@card.alphabet}/></h1>
     <p><Byline card={@card}/></p>
+    <p class="form-rule"><FormTag form={@card.form}/> " {forms.explain(@card.form)}"</p>
   </hgroup>
   <div class="with-aside">
     <div class="stack">
@@ -41,7 +43,7 @@ view RoundScreen(id: Text) at "/rounds/{id}" in Shell {
       <Tally card={@card}/>
       <RoundActions round={@round}/>
       <h2>"This round's sounds"</h2>
-      <SoundKey alphabet={@card.alphabet} shows_lists={false}/>
+      <SoundKey alphabet={@card.alphabet} shows_lists={@card.form is not :strict}/>
     </aside>
   </div>
 }
@@ -70,7 +72,7 @@ view Onlooker(round: RoundPage) {
   if round.own_answer is some(answer) {
     <div class="card stack">
       <p>"You answered " <q class="verse">{answer}</q></p>
-      <LineUp half_line={@card.half_line} answer={answer} alphabet={@card.alphabet} form={:strict}/>
+      <LineUp half_line={@card.half_line} answer={answer} alphabet={@card.alphabet} form={@card.form}/>
     </div>
   } else {
     <div class="card">
@@ -78,6 +80,7 @@ view Onlooker(round: RoundPage) {
         label="The consonants to answer"
         text={@card.half_line}
         alphabet={@card.alphabet}
+        form={@card.form}
       />
     </div>
   }

@@ -1,5 +1,7 @@
 // Small views of verse and its sounds.
 import ../../share/alphabet { Alphabet }
+import ../../share/halves
+import ../../share/round_terms { Form }
 import ../../share/sounds
 
 // Half a line as it reads, with its consonants picked out.
@@ -11,8 +13,9 @@ pub view MarkedVerse(text: Str, alphabet: Alphabet) {
   </span>
 }
 
-pub view ConsonantRow(label: Str, text: Str, alphabet: Alphabet) {
-  live consonants = sounds.consonants(text, alphabet)
+// The consonants of a half line that have to be answered.
+pub view ConsonantRow(label: Str, text: Str, alphabet: Alphabet, form: Form) {
+  live consonants = halves.to_answer(text, alphabet, form)
 
   if not @consonants.is_empty() {
     <dl class="sound-key">

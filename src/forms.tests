@@ -1,0 +1,149 @@
+// Rounds that are set in Croes or Traws.
+import test_tabs { css }
+import server/scenarios { TestClient, kill, start }
+import ../share/round_terms { Form, Verse }
+import ../share/sound_lists { SoundLists }
+import ./answers { answering }
+import ./classes { Cast, monday_class }
+import ./main { play }
+import ./rounds
+
+with scenarios
+
+fn Cast.set_in(self, form: Form, half_line: Verse) -> Text {
+  @tia.send(Server.rounds.set(@id, half_line, :day, form))
+}
+
+// What the server says to an answer, which replaces any that the player has sent.
+pub fn reply(player: TestClient, round_id: Str, text: Verse) -> Text {
+  was = answers.saved_answer(player, round_id) else ""
+  _ = player.send(answering(round_id, text, was)) catch e { return e.message }
+  "passes"
+}
+
+test "the server judges by the round's form, and the page says the same" with test_tabs {
+  cases: List<(Form, Verse, Verse, Text)> = [
+    (:croes, "Teg edrych", "tuag adref", "passes"),
+    (:croes, "Y llwybrau gynt", "lle bu'r gân", "passes"),
+    (:croes, "Dwyn ei geiniog", "dan gwynaw", "passes"),
+    (:strict, "Teg edrych", "tuag adref", "Consonant 5 should be “ch”, but the answer has “f”."),
+    (:croes, "Teg edrych", "tuag", "Consonant 3, “d”, hasn't been answered yet."),
+    (:croes, "Darn o'r haul", "draw yn rheoli", "passes"),
+    (
+      :strict,
+      "Darn o'r haul",
+      "draw yn rheoli",
+      "Consonant 4 should be “r”, but the answer has “rh”.",
+    ),
+    (:croes, "Ei phen", "a'i ffon", "passes"),
+    (:croes, "Ei phen", "ap Huw", "Consonant 1 should be “ph”, but the answer has “p”."),
+    (:croes, "Hen derfyn", "nad yw'n darfod", "Consonant 3 should be “r”, but the answer has “n”."),
+    (:traws, "Hen derfyn", "yn darfod", "passes"),
+    (:traws, "Hen derfyn", "nad yw'n dawel", "Consonant 3 should be “r”, but the answer has “l”."),
+    (:traws, "Hen derfyn", "nad yw'n dy", "Consonant 3, “r”, hasn't been answered yet."),
+    (
+      :traws,
+      "Hen derfyn",
+      "nad yw'n darfod eto",
+      "Consonant 5 should be “n”, but the answer has “d”.",
+    ),
+    (:traws, "Hen derfyn", "mae", "Consonant 1, “n”, hasn't been answered yet."),
+  ]
+
+  play(() => {
+    cast = monday_class()
+    tab = cast.bo.open_tab("/")
+    for (form, half_line, text, verdict) in cases {
+      id = cast.set_in(form, half_line)
+      expect reply(cast.ann, id, text) == verdict
+      tab.visit("/rounds/{id}")
+      tab.type("Your answer", text)
+      passes = verdict == "passes"
+      expect tab.texts(css(".outcome p"))
+        == [if passes { "This passes as Croes." } else { verdict }]
+      expect tab.is_enabled("Send my answer") == passes
+    }
+  })
+}
+
+test "the setter previews and chooses the form, which is Strict until they do" with test_tabs {
+  play(() => {
+    cast = monday_class()
+    tab = cast.ann.open_tab("/classes/{cast.id}")
+    tab.type("Half line", "Teg edrych")
+    expect tab.texts(css("form .pairs span")) == ["t", "g", "d", "r", "ch"]
+    tab.click("Set it")
+    tab.type("Half line", "Teg edrych")
+    tab.type("Form", "croes")
+    expect tab.texts(css("form .pairs span")) == ["t", "g", "d", "r"]
+    tab.click("Set it")
+    tab.type("Half line", "Hen derfyn")
+    tab.type("Form", "traws")
+    expect tab.texts(css("form .pairs span")) == ["n", "d", "r", "f"]
+    tab.click("Set it")
+    _ = cast.ann.send(Server.rounds.set(cast.id, "Bore oer", :week))
+
+    rival = cast.bo.open_tab("/classes/{cast.id}")
+    expect rival.texts(css(".round .form-tag")) == ["Strict", "Croes", "Traws", "Strict"]
+  })
+}
+
+test "Croes and Traws refuse a half line with nothing to answer, and say why" with test_tabs {
+  form = each(Form.croes, Form.traws)
+  reason = "{form.label} would leave nothing to answer, since this half line's consonants are all "
+    + "silent or in its ending, after its last vowel."
+  play(() => {
+    cast = monday_class()
+    tab = cast.ann.open_tab("/classes/{cast.id}")
+    tab.type("Form", form.name)
+    tab.type("Half line", "Haf")
+    tab.click("Set it")
+    expect tab.is_visible(reason) and tab.value("Half line") == "Haf"
+    expect cast.set_in(form, "Oer") fails e and e.message == reason
+    expect cast.set_in(form, "a wy") fails e
+      and e.message == "A half line needs at least one consonant to answer."
+    expect cast.tia.send(Server.rounds.board(cast.id)).open.is_empty()
+
+    for half_line in ["Haf", "Oer", "Y tŷ", "Pst"] { _ = cast.set_in(:strict, half_line) }
+    for half_line in ["Y tŷ", "Pst"] { _ = cast.set_in(form, half_line) }
+  })
+}
+
+test "a round's page names and explains its form, and shows the lists if they apply"
+    with test_tabs {
+  play(() => {
+    cast = monday_class()
+    tab = cast.tia.open_tab("/rounds/{cast.set_in(:strict, "Hen derfyn")}")
+    expect tab.texts(css(".form-rule"))
+      == ["Strict An answer has the half line's consonants, in the same order, and no others."]
+    expect tab.count(css(".groups, .silent-ones")) == 0
+    expect tab.texts(css(".card .pairs span")) == ["h", "n", "d", "r", "f", "n"]
+
+    for (form, words) in [(Form.croes, "has the half line's"), (Form.traws, "may open with any")] {
+      tab.visit("/rounds/{cast.set_in(form, "Hen derfyn")}")
+      expect tab.has_text(css(".form-rule"), "{form.label} An answer {words} consonants")
+      expect tab.texts(css(".groups span, .silent-ones span")) == ["ff ph", "r rh", "h"]
+      expect tab.texts(css(".card .pairs span")) == ["n", "d", "r", "f"]
+    }
+  })
+}
+
+test "a round keeps the lists that it was set with, through a restart too" with test_tabs {
+  play(() => {
+    cast = monday_class()
+    first = cast.set_in(:croes, "Tonnau")
+    was = cast.lists()
+    cast.set_lists(SoundLists { ..was, pairs: was.pairs + ["nn"], groups: was.groups + ["n nn"] })
+    second = cast.set_in(:croes, "Tonnau")
+    for _ in 0..2 {
+      expect reply(cast.ann, second, "tanau") == "passes"
+      expect reply(cast.ann, first, "tanau") == "Consonant 3, “n”, hasn't been answered yet."
+      kill()
+      start([])
+    }
+
+    expect cast.bo.open_tab("/rounds/{first}").texts(css(".groups span")) == ["ff ph", "r rh"]
+    expect cast.bo.open_tab("/rounds/{second}").texts(css(".groups span"))
+      == ["ff ph", "r rh", "n nn"]
+  })
+}
