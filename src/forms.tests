@@ -6,6 +6,8 @@ import ../share/sound_lists { SoundLists }
 import ./answers { answering }
 import ./classes { Cast, monday_class }
 import ./main { play }
+import ./closing
+import ./judging
 import ./rounds
 
 with scenarios
@@ -145,5 +147,55 @@ test "a round keeps the lists that it was set with, through a restart too" with 
     expect cast.bo.open_tab("/rounds/{first}").texts(css(".groups span")) == ["ff ph", "r rh"]
     expect cast.bo.open_tab("/rounds/{second}").texts(css(".groups span"))
       == ["ff ph", "r rh", "n nn"]
+  })
+}
+
+test "in a Traws round, the tutor's list and the results mark each answer's form" with test_tabs {
+  play(() => {
+    cast = monday_class()
+    id = cast.set_in(:traws, "Hen derfyn")
+    (ann, bo) = (cast.ann.open_tab("/rounds/{id}"), cast.bo.open_tab("/rounds/{id}"))
+    bo.type("Your answer", "yn darfod")
+    expect bo.is_visible("This passes as Croes.")
+    bo.click("Send my answer")
+    ann.type("Your answer", "nad yw'n darfod")
+    expect ann.is_visible("This passes as Traws.")
+    ann.click("Send my answer")
+    cast.tia.send(Server.closing.close(id))
+    ann.reload()
+    expect ann.texts(css(".line-up .passed_over")) == ["n", "d"]
+
+    tia = cast.tia.open_tab("/rounds/{id}")
+    marked = css(".entry :is(.verse, .form-tag, .author)")
+    expect tia.texts(marked) == ["nad yw'n darfod", "Traws", "yn darfod", "Croes"]
+    expect tia.count(css(".matched")) == 8
+    tia.click(css(".entry:first-of-type input"))
+    tia.click("Announce the winner")
+    tia.click("Announce it")
+    expect tia.texts(marked) == ["nad yw'n darfod", "Traws", "ann", "yn darfod", "Croes", "bo"]
+    expect tia.texts(css(".gold .line-up .passed_over")) == ["n", "d"]
+  })
+}
+
+test "the anthology names the round's form and not its winner's, and only Traws marks answers"
+    with test_tabs {
+  play(() => {
+    cast = monday_class()
+    tab = cast.tia.open_tab("/")
+    for form in Form.all {
+      id = cast.set_in(form, "Bore oer")
+      answers.answer(cast.ann, id, "bwrw eira")
+      cast.tia.send(Server.closing.close(id))
+      marks: List<Text> = if form is :traws { ["Croes"] } else { [] }
+      tab.visit("/rounds/{id}")
+      expect tab.texts(css(".entry .form-tag")) == marks
+      cast.tia.send(Server.judging.pick(id, "bwrw eira", []))
+      tab.reload()
+      expect tab.is_visible("The winner") and tab.texts(css(".entry .form-tag")) == marks
+      scenarios.wait(1s)
+    }
+
+    tab.visit("/classes/{cast.id}/anthology")
+    expect tab.texts(css(".anthology .form-tag")) == ["Traws", "Croes", "Strict"]
   })
 }

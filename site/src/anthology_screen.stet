@@ -4,6 +4,7 @@ import ../../src/anthology
 import ../../src/classes
 import ../../src/rounds { RoundCard }
 import ./class_frame { ClassFrame }
+import ./forms { FormTag }
 import ./layout { Shell }
 import ./verse { MarkedVerse }
 
@@ -37,6 +38,7 @@ view WholeLine(card: RoundCard) {
       <span class="caesura">" | "</span>
       <MarkedVerse text={picked} alphabet={card.alphabet}/>
     </a>
+    <FormTag form={card.form}/>
     <small class="muted">
       "Set by {card.setter}, answered by {@authors} · {locale.moment_date(card.since)}"
     </small>

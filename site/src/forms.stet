@@ -1,5 +1,7 @@
 // Choosing Strict, Croes or Traws, and saying what each means.
+import ../../share/echo
 import ../../share/round_terms { Form }
+import ../../src/rounds { RoundCard }
 
 pub table explain(form: Form) -> Str {
   :strict => "An answer has the half line's consonants, in the same order, and no others."
@@ -20,3 +22,10 @@ pub view FormPicker(edit chosen: Form) {
 }
 
 pub view FormTag(form: Form) {<span class="form-tag">{form.label}</span>}
+
+// Only in a Traws round can the answers differ in this.
+pub view PassesAs(card: RoundCard, answer: Str) {
+  if card.form is :traws {
+    <FormTag form={echo.align(card.half_line, answer, card.alphabet, card.form).passes_as()}/>
+  }
+}

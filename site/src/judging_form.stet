@@ -4,6 +4,7 @@ import ../../share/echo
 import ../../share/round_terms { Note, Remark, Verse }
 import ../../src/judging { Entry }
 import ../../src/rounds { RoundCard }
+import ./forms { PassesAs }
 import ./line_up { LineUp }
 import ./verse { MarkedVerse }
 
@@ -56,6 +57,7 @@ view EntryCard(card: RoundCard, entry: Entry, edit note: Note, is_chosen: Bool, 
         />
         <span class="verse"><MarkedVerse text={entry.text} alphabet={card.alphabet}/></span>
       </label>
+      <PassesAs card={card} answer={entry.text}/>
       if entry.count > 1 { <span class="badge">"Sent by {entry.count} players"</span> }
       if echo.is_repeat(card.half_line, entry.text) {
         <span class="badge warning">"Repeats the half line"</span>

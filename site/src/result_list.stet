@@ -3,6 +3,7 @@ import avatar { Avatar }
 import icons { Icon }
 import ../../src/results { SignedAnswer }
 import ../../src/rounds { RoundCard }
+import ./forms { PassesAs }
 import ./line_up { LineUp }
 import ./verse { MarkedVerse }
 
@@ -22,6 +23,7 @@ view AnswerCard(card: RoundCard, answer: SignedAnswer) {
   <div class="card stack entry" class.gold={answer.is_winner}>
     <div class="row">
       <p class="verse"><MarkedVerse text={answer.text} alphabet={card.alphabet}/></p>
+      <PassesAs card={card} answer={answer.text}/>
       <p class="row end">
         <Avatar name={answer.author}/>
         <span class="author">
