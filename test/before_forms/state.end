@@ -1,0 +1,2 @@
+
+4011715241 15689 30 2 4733
