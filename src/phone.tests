@@ -4,7 +4,7 @@ import random
 import test_tabs { BrowserTab, css }
 import unicode
 import server/scenarios
-import ../share/round_terms { Remark, Verse }
+import ../share/round_terms { Form, Remark, Verse }
 import ./account { UserName }
 import ./answers { answer }
 import ./classes { monday_class }
@@ -74,12 +74,12 @@ fn expect_fit(tab: BrowserTab) {
   }
 }
 
-// The verse is both the half line and the answer that wins.
-fn play_round_on_phones(verse: Verse, width: Int) {
+// Unless there's an `echo`, the verse is both the half line and the answer that wins.
+fn play_round_on_phones(verse: Verse, width: Int, form: Form = :strict, echo: Verse? = none) {
   play(() => {
     cast = monday_class()
-    id = cast.ann.send(Server.rounds.set(cast.id, verse, :day))
-    answer(cast.bo, id, verse)
+    id = cast.ann.send(Server.rounds.set(cast.id, verse, :day, form))
+    answer(cast.bo, id, echo else verse)
     (bo, tia) = (cast.bo.open_tab("/classes/{cast.id}"), cast.tia.open_tab("/rounds/{id}"))
     bo.resize(width, 800)
     tia.resize(width, 800)
@@ -121,6 +121,31 @@ test "so does one that's all pairs, or has one consonant among vowels or punctua
   set_time_limit(2m)
   verse = each("ch".repeat(40), "w".repeat(78) + "ll", "ll" + "W".repeat(78), "ll" + "!".repeat(78))
   play_round_on_phones(verse, 390)
+}
+
+test "so do long runs of consonants that are silent, passed over or left in an ending" {
+  set_time_limit(2m)
+  (half_line, echo) = each(
+    (Verse("lla" + "ch".repeat(38)), Verse("ng".repeat(38) + "lla")),
+    (
+      Verse("H".repeat(38) + "lla" + "H".repeat(39)),
+      Verse("M".repeat(38) + "lla" + "M".repeat(39)),
+    ),
+  )
+
+  play_round_on_phones(half_line, 320, :traws, echo)
+}
+
+test "a pair that's free stays on one line" {
+  play(() => {
+    tab = test_tabs.open_tab("/practice")
+    tab.resize(320, 800)
+    tab.type("Form", "traws")
+    tab.type("Half line", "Hen derfy" + "ch".repeat(35))
+    tab.type("Answer", "ll".repeat(30) + "yn darw mawr")
+    heights = tab.bounding_boxes(css(".line-up .free")).map(box => box.height)
+    expect heights.size == 1 + 35 + 30 + 1 and heights.min() == heights.max()
+  })
 }
 
 test "a word that fits on a line isn't broken" {
