@@ -110,6 +110,7 @@ fn to_consonants(typed: Str, alphabet: Alphabet, place: Str) -> List<Text> {
 }
 
 fn to_consonant(word: Str, alphabet: Alphabet) -> Text? {
+  if word.size > 200 { return none }  // Spelling out a huge word would take a lot of memory.
   match spelling(word) {
     [letter] if not alphabet.vowels.has(letter) => letter
     [first, second] if alphabet.pairs.has(Pair { first, second }) => first + second

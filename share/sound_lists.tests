@@ -82,3 +82,8 @@ test "each list can have 60 consonants, however they're entered, and repeats don
   expect refusal([groups[0] + " m"] + groups[1..], []) == too_many
   expect refusal([], others + ["m"]) == too_many
 }
+
+test "a huge word is refused without being spelled out" {
+  huge = "\u{fdfa}".repeat(600_000)  // Each of these stands for 18 characters.
+  expect refusal([], [huge]) == "“{huge}” isn't one consonant, so it can't be silent."
+}

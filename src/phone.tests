@@ -5,6 +5,7 @@ import test_tabs { BrowserTab, css }
 import unicode
 import server/scenarios
 import ../share/round_terms { Form, Remark, Verse }
+import ../share/sound_lists { SoundLists }
 import ./account { UserName }
 import ./answers { answer }
 import ./classes { monday_class }
@@ -193,5 +194,24 @@ test "the longest names and remarks fit every screen, whether or not they have s
     }
 
     expect too_wide == []
+  })
+}
+
+test "a group of 60 consonants fits the class's sounds and a round's page" {
+  pairs = ["b", "m", "s"].flat_map(first => {
+    "abcdefghijklmnopqrst".chars.list().map(second => "{first}{second}")
+  })
+
+  play(() => {
+    cast = monday_class()
+    cast.set_lists(SoundLists { ..cast.lists(), pairs, groups: [pairs.join(" ")] })
+    id = cast.ann.send(Server.rounds.set(cast.id, "Bore oer", :day, :croes))
+    tab = cast.tia.open_tab("/")
+    tab.resize(320, 800)
+    for address in ["/classes/{cast.id}/sounds", "/rounds/{id}"] {
+      tab.visit(address)
+      expect tab.texts(css(".groups span")) == [pairs.join(" ")]
+      expect not tab.overflows_horizontally(css("html, .card"))
+    }
   })
 }
