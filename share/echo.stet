@@ -31,6 +31,15 @@ pub fn check(half_line: Str, answer: Str, alphabet: Alphabet, form: Form) -> Mis
 }
 
 pub fn align(half_line: Str, answer: Str, alphabet: Alphabet, form: Form) -> Alignment {
+  claim (result.mismatch is none) == passes(half_line, answer, alphabet, form)
+  claim is_best(
+    result,
+    last_start(Half(answer, alphabet, form), form),
+    Half(half_line, alphabet, form),
+    Half(answer, alphabet, form),
+    groups_in(alphabet, form),
+  )
+
   (wanted, found) = (Half(half_line, alphabet, form), Half(answer, alphabet, form))
   match form {
     :strict => align_from(0, wanted, found, [])
@@ -41,8 +50,12 @@ pub fn align(half_line: Str, answer: Str, alphabet: Alphabet, form: Form) -> Ali
 
 // That's the earliest that passes, or else the latest of those that match the most.
 fn align_from_best_start(wanted: Half, found: Half, groups: [List<Text>]) -> Alignment {
+  claim is_best(result, found.consonants.size, wanted, found, groups)
+
   var best = align_from(0, wanted, found, groups)
   for start in 1..=found.consonants.size {
+    invariant is_best(best, start - 1, wanted, found, groups)
+
     if best.mismatch is none { return best }
     tried = align_from(start, wanted, found, groups)
     if tried.mismatch is none or tried.matched >= best.matched { best = tried }
@@ -53,6 +66,7 @@ fn align_from_best_start(wanted: Half, found: Half, groups: [List<Text>]) -> Ali
 
 fn align_from(start: Size, wanted: Half, found: Half, groups: [List<Text>]) -> Alignment {
   require start <= found.consonants.size
+  claim result.passed_over == start and is_aligned(result, wanted, found, groups)
 
   (top, bottom) = (wanted.consonants[..], found.consonants[start..])
   var at: Size = 0

@@ -7,14 +7,60 @@ import ./sounds { Sound }
 pub data Half { consonants: List<Text>, ending_at: Size } where ending_at <= consonants.size
 
 pub fn Half.new(typed: Str, alphabet: Alphabet, form: Form) -> Half {
-  all = sounds.read(typed, alphabet)
+  // The sounds are read first and then silenced, so every form has the same whole pairs.
+  spec written = sounds.consonants(typed, alphabet)
+  claim if form is :strict {
+    result.consonants == written and result.ending_at == written.size
+  } else {
+    result.consonants == written.filter(name => not alphabet.silent.has(name))
+      and has_ending(
+        sounds.read(typed, alphabet),
+        result.consonants.size - result.ending_at,
+        alphabet,
+      )
+  }
+
+  half_of(sounds.read(typed, alphabet), alphabet, form)
+}
+
+fn half_of(all: [Sound], alphabet: Alphabet, form: Form) -> Half {
+  spec written = sounds.consonant_names(all)
+  claim if form is :strict {
+    result.consonants == written and result.ending_at == written.size
+  }
+
+  claim if form is not :strict {
+    result.consonants == written.filter(name => not alphabet.silent.has(name))
+  }
+
+  claim if form is not :strict {
+    has_ending(all, result.consonants.size - result.ending_at, alphabet)
+  }
+
   last_vowel = all.find_last_where(sound => sound.kind is :vowel)
-  cut = if form is :strict { all.size } else { last_vowel else all.size }
-  before = heard(all[..cut], alphabet, form)
-  Half { ending_at: before.size, consonants: before + heard(all[cut..], alphabet, form) }
+  cut = if form is not :strict and last_vowel is some(at) { at + 1 } else { all.size }
+  ending = heard(all[cut..], alphabet, form)
+  consonants = heard(all, alphabet, form)
+  Half { ending_at: consonants.size - ending.size, consonants }
+}
+
+// `size` consonants that aren't silent follow the last vowel. With no vowel, there's no ending.
+spec fn has_ending(all: [Sound], size: Int, alphabet: Alphabet) -> Bool {
+  if every sound in all { sound.kind is not :vowel } { return size == 0 }
+  every at in 0..all.size {
+    if all[at].kind is :vowel and every i in at + 1..all.size { all[i].kind is not :vowel } {
+      size == sounds.consonant_names(all[at + 1..]).count(name => not alphabet.silent.has(name))
+    }
+  }
 }
 
 fn heard(some_sounds: [Sound], alphabet: Alphabet, form: Form) -> List<Text> {
+  spec written = sounds.consonant_names(some_sounds)
+  claim if form is not :strict {
+    result == written.filter(name => not alphabet.silent.has(name))
+      and result.size == written.count(name => not alphabet.silent.has(name))
+  }
+
   names = some_sounds.filter(sound => sound.kind is :consonant).map(sound => sound.name)
   names.filter(name => not is_silent(name, alphabet, form))
 }
@@ -25,6 +71,9 @@ pub fn is_silent(name: Text, alphabet: Alphabet, form: Form) -> Bool {
 
 // The consonants that every answer has to echo.
 pub fn to_answer(half_line: Str, alphabet: Alphabet, form: Form) -> List<Text> {
+  claim if form is :strict { result == sounds.consonants(half_line, alphabet) }
+  claim if sounds.consonants(half_line, alphabet).is_empty() { result.is_empty() }
+
   half = Half(half_line, alphabet, form)
   half.consonants[..half.ending_at]
 }

@@ -25,6 +25,10 @@ pub fn lists_of(alphabet: Alphabet) -> SoundLists {
 
 // Capitals, accents and repeats are dropped, and an entry may hold several with spaces between.
 pub fn SoundLists.to_alphabet(self) -> Alphabet fails Mistake {
+  claim if succeeds {
+    can_be_groups(result.groups, result) and can_be_silent(result.silent, result)
+  }
+
   if is_too_long(@vowels) or is_too_long(@pairs) { fail too_many }
   var read = Alphabet { vowels: [], pairs: [] }
   for word in unicode.words(@vowels.join(" ")) {
@@ -61,8 +65,12 @@ fn to_pair(word: Str, vowels: [Text]) -> Pair {
 }
 
 fn to_groups(entries: [Text], alphabet: Alphabet) -> List<List<Text>> {
+  claim if succeeds { can_be_groups(result, alphabet) }
+
   var groups = List<List<Text>>()
   for entry in entries {
+    invariant can_be_groups(groups, alphabet)
+
     group = to_consonants(entry, alphabet, place: "in the group “{entry}”")
     if group.size < 2 {
       fail Mistake { message: "The group “{entry}” needs two or more consonants." }
@@ -82,6 +90,8 @@ fn to_groups(entries: [Text], alphabet: Alphabet) -> List<List<Text>> {
 }
 
 fn to_silent(entries: [Text], alphabet: Alphabet) -> List<Text> {
+  claim if succeeds { can_be_silent(result, alphabet) }
+
   silent = to_consonants(entries.join(" "), alphabet, place: "silent")
   for name in silent {
     if group_with(name, alphabet.groups) is some(group) {
@@ -98,6 +108,8 @@ const too_many_consonants = Mistake {
 
 // `place` is where the tutor put them, as a message would say it.
 fn to_consonants(typed: Str, alphabet: Alphabet, place: Str) -> List<Text> {
+  claim if succeeds { result.size <= 60 and are_consonants(result, alphabet) }
+
   var names = List<Text>()
   for word in unicode.words(typed) {
     name = to_consonant(word, alphabet)
@@ -127,4 +139,33 @@ fn spelling(word: Str) -> List<Text> {
   glyphs = letters.glyphs(word)
   if glyphs.any(glyph => glyph.letter is none) { return [] }
   glyphs.filter_map(glyph => glyph.letter)
+}
+
+// ## What the claims mean
+
+spec fn can_be_groups(groups: [List<Text>], alphabet: Alphabet) -> Bool {
+  groups.sum(group => group.size) <= 60
+    and (every group in groups { group.size >= 2 and are_consonants(group, alphabet) })
+    and every j in 0..groups.size {
+      every i in 0..j {
+        every name in groups[j] { not groups[i].has(name) }
+      }
+    }
+}
+
+spec fn can_be_silent(names: [Text], alphabet: Alphabet) -> Bool {
+  names.size <= 60 and are_consonants(names, alphabet) and every name in names {
+    every group in alphabet.groups { not group.has(name) }
+  }
+}
+
+// Each is there once, and is a pair or else one character that isn't a vowel.
+spec fn are_consonants(names: [Text], alphabet: Alphabet) -> Bool {
+  (every j in 0..names.size {
+    every i in 0..j { names[i] != names[j] }
+  })
+    and every name in names {
+      (name.char_count() == 1 and not alphabet.vowels.has(name))
+        or any pair in alphabet.pairs { name == pair.first + pair.second }
+    }
 }

@@ -12,6 +12,8 @@ pub type Kind = consonant | vowel | gap
 pub data Sound { kind: Kind, shown: Text, name: Text, start: Int, end: Int }
 
 pub fn read(typed: Str, alphabet: Alphabet) -> List<Sound> {
+  claim consonant_names(result) == consonants_in(letters.glyphs(typed), alphabet)
+
   split(letters.glyphs(typed), alphabet)
 }
 
@@ -83,7 +85,7 @@ pub spec fn consonants_in(glyphs: [Glyph], alphabet: Alphabet) -> [Text] {
   }
 }
 
-spec fn consonant_names(sounds: [Sound]) -> [Text] {
+pub spec fn consonant_names(sounds: [Sound]) -> [Text] {
   sounds.filter(sound => sound.kind is :consonant).map(sound => sound.name)
 }
 

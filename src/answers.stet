@@ -39,7 +39,8 @@ export mutation send(
 
   seat = seat_in_time(db, user, tx, round_id)
   typed = answer.over(db.own_answer(seat) else "")
-  if echo.check(seat.round.half_line, typed, seat.round.alphabet, seat.round.form) is some(mismatch) {
+  if echo.check(seat.round.half_line, typed, seat.round.alphabet, seat.round.form)
+      is some(mismatch) {
     fail calls.invalid(mismatch.explain())
   }
 

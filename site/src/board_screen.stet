@@ -82,7 +82,12 @@ view SetForm(class_id: Text, alphabet: Alphabet) {
     <h2>"Set a half line"</h2>
     <VerseField label="Half line" id="half-line" name="half_line" value={edit @half_line} required/>
     <FormPicker chosen={edit @verse_form}/>
-    <ConsonantRow label="Rivals will have to answer" text={@half_line} alphabet={alphabet} form={@verse_form}/>
+    <ConsonantRow
+      label="Rivals will have to answer"
+      text={@half_line}
+      alphabet={alphabet}
+      form={@verse_form}
+    />
     <label>
       "Open for"
       <select value={edit @span}>

@@ -21,7 +21,7 @@ pub view FormPicker(edit chosen: Form) {
   </div>
 }
 
-pub view FormTag(form: Form) {<span class="form-tag">{form.label}</span>}
+pub view FormTag(form: Form) { <span class="form-tag">{form.label}</span> }
 
 // Only in a Traws round can the answers differ in this.
 pub view PassesAs(card: RoundCard, answer: Str) {

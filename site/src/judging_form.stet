@@ -63,7 +63,12 @@ view EntryCard(card: RoundCard, entry: Entry, edit note: Note, is_chosen: Bool, 
         <span class="badge warning">"Repeats the half line"</span>
       }
     </div>
-    <LineUp half_line={card.half_line} answer={entry.text} alphabet={card.alphabet} form={card.form}/>
+    <LineUp
+      half_line={card.half_line}
+      answer={entry.text}
+      alphabet={card.alphabet}
+      form={card.form}
+    />
     <textarea
       aria-label="Remark on {entry.text}"
       placeholder="A remark for the class, if you have one"

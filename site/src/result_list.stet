@@ -31,7 +31,12 @@ view AnswerCard(card: RoundCard, answer: SignedAnswer) {
         </span>
       </p>
     </div>
-    <LineUp half_line={card.half_line} answer={answer.text} alphabet={card.alphabet} form={card.form}/>
+    <LineUp
+      half_line={card.half_line}
+      answer={answer.text}
+      alphabet={card.alphabet}
+      form={card.form}
+    />
     if answer.remark is some(remark) { <blockquote class="remark">{remark}</blockquote> }
   </div>
 }

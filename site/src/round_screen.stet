@@ -72,7 +72,12 @@ view Onlooker(round: RoundPage) {
   if round.own_answer is some(answer) {
     <div class="card stack">
       <p>"You answered " <q class="verse">{answer}</q></p>
-      <LineUp half_line={@card.half_line} answer={answer} alphabet={@card.alphabet} form={@card.form}/>
+      <LineUp
+        half_line={@card.half_line}
+        answer={answer}
+        alphabet={@card.alphabet}
+        form={@card.form}
+      />
     </div>
   } else {
     <div class="card">
