@@ -146,14 +146,6 @@ pub proof fn no_free_pass(half_line: Str, answer: Str, alphabet: Alphabet, form:
 
   (wanted, found) = (Half(half_line, alphabet, form), Half(answer, alphabet, form))
   prove every echo in found.consonants { sounds.consonants(answer, alphabet).has(echo) }
-  prove every start in 0..=found.consonants.size {
-    if passes_from(start, wanted, found, alphabet.groups) {
-      every i in 0..wanted.ending_at {
-        are_alike(wanted.consonants[i], found.consonants[start + i], alphabet.groups)
-      }
-    }
-  }
-
   prove every i in 0..wanted.ending_at {
     any echo in found.consonants { are_alike(wanted.consonants[i], echo, alphabet.groups) }
   }

@@ -71,6 +71,10 @@ pub fn is_silent(name: Text, alphabet: Alphabet, form: Form) -> Bool {
 
 // The consonants that every answer has to echo.
 pub fn to_answer(half_line: Str, alphabet: Alphabet, form: Form) -> List<Text> {
+  claim if Half(half_line, alphabet, form) returns whole {
+    result == whole.consonants[..whole.ending_at]
+  }
+
   claim if form is :strict { result == sounds.consonants(half_line, alphabet) }
   claim if sounds.consonants(half_line, alphabet).is_empty() { result.is_empty() }
 
@@ -80,5 +84,6 @@ pub fn to_answer(half_line: Str, alphabet: Alphabet, form: Form) -> List<Text> {
 
 // For a half line that has consonants, but none to answer.
 pub fn all_free(form: Form) -> Text {
-  "{form.label} would leave nothing to answer, since this half line's consonants are all silent or in its ending, after its last vowel."
+  "{form.label} would leave nothing to answer, since this half line's consonants are all silent or "
+    + "in its ending, after its last vowel."
 }
