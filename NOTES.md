@@ -74,7 +74,7 @@ There are none.
 - Where a class's players are listed by name, capitals and accents are ignored, so Siân comes before Sioned.
 - A new class starts with the Welsh vowels and pairs, and can have up to 60 of each. Its tutor can rename it, and replace its code.
 - A new class has the groups "ff ph" and "r rh", and silent h, as does "Fill in the Welsh ones". A class from before there were forms has neither until its tutor lists them.
-- A class can have up to 60 consonants in all its groups together, and up to 60 silent ones. Capitals, accents and repeats within a group or the silent list are dropped before they're counted.
+- A class can have up to 60 consonants in all its groups together, and up to 60 silent ones. Capitals, accents and repeats within a group or the silent list are dropped before they're counted. A word of over 200 bytes is never one consonant.
 - Sounds that the tutor hasn't saved stay on their device until they save or discard them.
 - A player who is removed can't come back with the code, but the tutor can let them back in. Their answers stay, since one that vanished would tell the tutor whose it was.
 - A class is never handed over. If its tutor leaves, it stays theirs, and its rounds wait.
