@@ -25,10 +25,10 @@ view RoundScreen(id: Text) at "/rounds/{id}" in Shell {
   <hgroup class="round-heading">
     <h1><MarkedVerse text={@card.half_line} alphabet={@card.alphabet}/></h1>
     <p><Byline card={@card}/></p>
-    <p class="form-rule"><FormTag form={@card.form}/> " {forms.explain(@card.form)}"</p>
   </hgroup>
   <div class="with-aside">
     <div class="stack">
+      <p class="form-rule muted"><FormTag form={@card.form}/> " {forms.explain(@card.form)}"</p>
       if @round.allowed.has(:answer) {
         <AnswerForm card={@card} saved={@round.own_answer else ""}/>
       } else if @round.allowed.has(:pick) {
