@@ -1,7 +1,7 @@
 # Notes
 
 ## Open questions about the spec
-There are none.
+- **Is it all right that the Players screen leaves out a round that's waiting for its winner, or was called off?** The ticket on quiet players counts every answer, and every round that has closed. But that would tell the tutor who has answered, which is a secret until the winner is picked, and calling the round missed by everyone would be untrue. So the secret is kept. The cost is that a player who has just come back stays Quiet until that round's winner is picked.
 
 ## Rules that always hold
 
@@ -42,6 +42,11 @@ There are none.
 - If a round is called off, its answers stay hidden for good.
 - The secret has a limit. A removal takes effect at once, since a tutor has to be able to stop a nuisance. So a tutor who leaves only one rival able to answer can work out who did.
 
+### Who has gone quiet
+- Only the class's tutor sees what a player last answered, how many rounds they've missed, or that they're Quiet.
+- A player is never said to have missed a round that they answered or set.
+- A round counts only once its winner has been picked, or it has closed with no answers. One that's open, waiting for the tutor or called off is neither answered nor missed, for anyone.
+
 ### The log
 - The log never says who sent, changed or withdrew an answer, whether that was taken or refused.
 - Once it's done, the log says who removed a player or let one back in, changed a role, disabled or enabled an account, invited someone or deleted an invitation, and to whom. A role's line has the new role. A refusal gets no such line.
@@ -71,6 +76,9 @@ There are none.
 - The tutor reads the same words once, however many players sent them. If those words are picked, all of those players win, and the anthology prints them as the tutor read them.
 - Once the winner is picked, the whole class sees every answer, its author and the tutor's remark on it.
 - The standings count only rounds that have a winner, and leave out the tutor and anyone who has been removed. Players with as many wins share a place.
+- Under each name, the Players screen links to the last half line that the player answered in that class, whether or not they won. "Last" goes by the order in which the rounds were set, and a withdrawn answer doesn't count. With none to show, it says "No answers yet", with no count and no badge.
+- A player has missed each round that counts and was set after that one, unless they set it. The number is shown if there are any, and with three or more the player is Quiet. A round that was called off isn't missed even if it had no answers, since it never closed.
+- A removed player has no such line or badge. Once they're let back in, the rounds that they were out for count like any others.
 - Where a class's players are listed by name, capitals and accents are ignored, so Siân comes before Sioned.
 - A new class starts with the Welsh vowels and pairs, and can have up to 60 of each. Its tutor can rename it, and replace its code.
 - A new class has the groups "ff ph" and "r rh", and silent h, as does "Fill in the Welsh ones". A class from before there were forms has neither until its tutor lists them.
