@@ -19,6 +19,7 @@ import ./closing
 import ./judging
 import ./no_leaks
 import ./people
+import ./players
 import ./rounds
 import ./routes
 import ./standings
@@ -54,6 +55,7 @@ claim never uses state.State.answers_in except [
   rounds.board,
   anthology.lines,
   standings.list,
+  players.register,
   judging.pick,
   state.State.rules,
 ]
@@ -71,6 +73,7 @@ claim never uses anthology.lines except [anthology.add_routes]
 claim never uses classes.mine except [classes.add_routes]
 claim never uses judging.pick except [judging.add_routes]
 claim never uses standings.list except [standings.add_routes]
+claim never uses players.register except [players.add_routes]
 
 // Only an admin disables or enables an account, as set_disabled claims.
 claim never uses members.disable except [people.set_disabled]

@@ -6,9 +6,11 @@ import ../share/round_terms { Remark, Verse }
 import ./access { RoundSeat }
 import ./answers
 import ./anthology
+import ./attendance
 import ./classes
 import ./closing
 import ./judging
+import ./players
 import ./results
 import ./rounds
 import ./standings
@@ -83,6 +85,17 @@ pub fn standings_table(db: State, other: State, user: User, class_id: Text) -> P
   proof results_agree(db, other, user)
   here = outcome(() => standings.list(user, db, class_id))
   there = outcome(() => standings.list(user, other, class_id))
+  proof_only(identical(here, there))
+}
+
+pub fn players_screen(db: State, other: State, user: User, class_id: Text) -> ProofOnly<Bool>
+    fails nothing {
+  proved require db.looks_like(other, user.id)
+  claim result
+
+  proof turnouts_agree(db, other, user)
+  here = outcome(() => players.register(user, db, class_id))
+  there = outcome(() => players.register(user, other, class_id))
   proof_only(identical(here, there))
 }
 
@@ -263,5 +276,18 @@ proof fn results_agree(db: State, other: State, user: User) {
   } by {
     sealed_reads_agree(db, other, seat)
     readings_agree(db, other, seat)
+  }
+}
+
+proof fn turnouts_agree(db: State, other: State, user: User) {
+  require db.looks_like(other, user.id)
+  claim every seat: RoundSeat {
+    if seat.belongs_to(user.id, db)
+        and attendance.turnout(db, seat) returns here
+        and attendance.turnout(other, seat) returns there {
+      identical(here, there)
+    }
+  } by {
+    sealed_reads_agree(db, other, seat)
   }
 }

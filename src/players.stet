@@ -3,6 +3,7 @@ import calls
 import server/backend { After, Tx, User }
 import ./access
 import ./account
+import ./attendance { LastAnswer }
 import ./class_code
 import ./state { Class, Player, State }
 
@@ -37,15 +38,18 @@ export mutation join(user: User, edit db: State, code: Text) -> Text {
   id
 }
 
-pub data ListedPlayer { key id: Text, name: Text, is_removed: Bool }
+// A player who is removed has no `last_answer`.
+pub data ListedPlayer { key id: Text, name: Text, is_removed: Bool, last_answer: LastAnswer? }
 pub data Register { code: Text, players: List<ListedPlayer> }
 
 export query register(user: User, db: State, class_id: Text) -> Register {
   seat = access.tutors_seat(db, user, class_id)
-  players = db.players.all().under(class_id).map(row => ListedPlayer {
-    id: row.key().1,
-    name: account.name_of(db, row.key().1),
-    is_removed: row.value().is_removed,
+  turnouts = attendance.turnouts(db, user, seat)
+  players = db.players.all().under(class_id).to_list().map((((_, id), player)) => ListedPlayer {
+    id,
+    name: account.name_of(db, id),
+    is_removed: player.is_removed,
+    last_answer: if player.is_removed { none } else { attendance.last_answer(db, turnouts, id) },
   })
 
   Register {

@@ -5,10 +5,12 @@ import icons { Icon }
 import router
 import widgets/dialog
 import widgets/toasts
+import ../../src/attendance { LastAnswer }
 import ../../src/classes
 import ../../src/players { ListedPlayer }
 import ./class_frame { ClassFrame }
 import ./layout { Shell }
+import ./verse { MarkedVerse }
 
 view PlayersScreen(id: Text) at "/classes/{id}/players" in Shell {
   live info = await Server.classes.info(id)
@@ -19,9 +21,14 @@ view PlayersScreen(id: Text) at "/classes/{id}/players" in Shell {
     if @register.players.is_empty() {
       <p class="empty">"Players appear here as they join."</p>
     } else {
-      <ul class="list">
-        for player in @register.players { <PlayerRow class_id={id} player={player}/> }
-      </ul>
+      <div class="stack">
+        <ul class="list">
+          for player in @register.players { <PlayerRow class_id={id} player={player}/> }
+        </ul>
+        <p class="muted">
+          "A round is counted once its winner has been picked, or it has closed with no answers."
+        </p>
+      </div>
     }
     <CodeCard class_id={id} code={@register.code}/>
   </div>
@@ -30,7 +37,11 @@ view PlayersScreen(id: Text) at "/classes/{id}/players" in Shell {
 view PlayerRow(class_id: Text, player: ListedPlayer) {
   <li>
     <Avatar name={player.name}/>
-    <div class="player">{player.name}</div>
+    <div class="attendance">
+      <span class="player">{player.name}</span>
+      if player.last_answer?.is_quiet == true { " " <span class="badge warning">"Quiet"</span> }
+      if not player.is_removed { <LastAnswered last={player.last_answer}/> }
+    </div>
     if player.is_removed {
       <span class="badge">"Removed"</span>
       <button
@@ -59,6 +70,21 @@ view PlayerRow(class_id: Text, player: ListedPlayer) {
       </button>
     }
   </li>
+}
+
+view LastAnswered(last: LastAnswer?) {
+  <small>
+    if last is some(answer) {
+      "Last answered “"
+      <a href="/rounds/{answer.round_id}">
+        <MarkedVerse text={answer.half_line} alphabet={answer.alphabet}/>
+      </a>
+      "”"
+      if answer.missed_since > 0 { " · missed {answer.missed_since} since" }
+    } else {
+      "No answers yet"
+    }
+  </small>
 }
 
 view CodeCard(class_id: Text, code: Text) {

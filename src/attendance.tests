@@ -1,0 +1,165 @@
+import calls { Seen }
+import test_tabs { BrowserTab, css }
+import server/scenarios { TestClient, becomes_true, kill, start }
+import ../share/round_terms { Form, Verse }
+import ./account { signed_in }
+import ./answers { answer }
+import ./classes { Cast, monday_class }
+import ./main { play }
+import ./closing
+import ./judging
+import ./players
+import ./rounds
+
+with scenarios
+
+// Each row is a name, any "Quiet" badge, and the line under them.
+fn rows(tab: BrowserTab) -> List<Text> {
+  tab.reload()
+  tab.texts(css(".attendance"))
+}
+
+fn set_by_tia(cast: Cast, half_line: Verse, form: Form = :strict) -> Text {
+  cast.tia.send(Server.rounds.set(cast.id, half_line, :day, form))
+}
+
+pub fn close_and_pick(tutor: TestClient, round_id: Str, winner: Verse) {
+  tutor.send(Server.closing.close(round_id))
+  tutor.send(Server.judging.pick(round_id, winner, []))
+}
+
+fn close_unanswered(cast: Cast, half_line: Verse) {
+  cast.tia.send(Server.closing.close(set_by_tia(cast, half_line)))
+}
+
+test "the tutor sees what each player last answered, and who has gone quiet" with test_tabs {
+  play(() => {
+    cast = monday_class()
+    tab = cast.tia.open_tab("/classes/{cast.id}/players")
+    expect rows(tab) == ["ann No answers yet", "bo No answers yet", "cy No answers yet"]
+
+    // It makes no difference whether the answer won.
+    garden = set_by_tia(cast, "Gardd y llan")
+    answer(cast.ann, garden, "gwyrdd y llwyn")
+    answer(cast.bo, garden, "gwyrdd y llyn")
+    close_and_pick(cast.tia, garden, "gwyrdd y llwyn")
+    expect rows(tab) == [
+      "ann Last answered “Gardd y llan”",
+      "bo Last answered “Gardd y llan”",
+      "cy No answers yet",
+    ]
+
+    tab.click(css("li:first-child .attendance a"))
+    expect tab.address() == "/rounds/{garden}" and tab.texts(css("h1")) == ["Gardd y llan"]
+    tab.back()
+
+    // Bo doesn't miss his own half line.
+    fair = cast.bo.send(Server.rounds.set(cast.id, "Teg edrych", :day, :croes))
+    answer(cast.ann, fair, "tuag adref")
+    close_and_pick(cast.tia, fair, "tuag adref")
+    expect rows(tab)
+      == ["ann Last answered “Teg edrych”", "bo Last answered “Gardd y llan”", "cy No answers yet"]
+
+    // An answer that was withdrawn doesn't count.
+    border = set_by_tia(cast, "Hen derfyn", :traws)
+    answer(cast.ann, border, "nad yw'n darfod")
+    answer(cast.bo, border, "yn darfod")
+    cast.bo.send(Server.answers.withdraw(border, Seen.of(Verse("yn darfod"))))
+    close_and_pick(cast.tia, border, "nad yw'n darfod")
+    expect rows(tab) == [
+      "ann Last answered “Hen derfyn”",
+      "bo Last answered “Gardd y llan” · missed 1 since",
+      "cy No answers yet",
+    ]
+
+    // A round that nobody answered is missed, but not one that was taken back.
+    close_unanswered(cast, "Bore oer")
+    before_quiet: List<Text> = [
+      "ann Last answered “Hen derfyn” · missed 1 since",
+      "bo Last answered “Gardd y llan” · missed 2 since",
+      "cy No answers yet",
+    ]
+
+    expect rows(tab) == before_quiet
+    cast.tia.send(Server.rounds.take_back(set_by_tia(cast, "Y tŷ")))
+    expect rows(tab) == before_quiet
+    close_unanswered(cast, "Dydd o haf")
+    expect rows(tab) == [
+      "ann Last answered “Hen derfyn” · missed 2 since",
+      "bo Quiet Last answered “Gardd y llan” · missed 3 since",
+      "cy No answers yet",
+    ]
+
+    // The last is the one that was set last, though it ended first.
+    (fire, church) = (set_by_tia(cast, "Y tân"), set_by_tia(cast, "Y llan"))
+    answer(cast.bo, fire, "y tôn")
+    answer(cast.bo, church, "y llwyn")
+    close_and_pick(cast.tia, church, "y llwyn")
+    close_and_pick(cast.tia, fire, "y tôn")
+    at_last: List<Text> = [
+      "ann Quiet Last answered “Hen derfyn” · missed 4 since",
+      "bo Last answered “Y llan”",
+      "cy No answers yet",
+    ]
+
+    expect rows(tab) == at_last
+
+    // A removed player has no line until they're let back in.
+    cast.remove("ann")
+    expect rows(tab) == ["bo Last answered “Y llan”", "cy No answers yet", "ann"]
+    expect tab.texts(css(".list .badge")) == ["Removed"]
+    tab.click("Let ann back in")
+    expect rows(tab) == at_last
+
+    // Another class makes no difference, and nor does a restart.
+    other = cast.tia.send(Server.classes.open("Tuesday"))
+    _ = cast.ann.send(Server.players.join(cast.tia.send(Server.players.register(other)).code))
+    elsewhere = cast.tia.send(Server.rounds.set(other, "Bore oer", :day))
+    answer(cast.ann, elsewhere, "bwrw eira")
+    close_and_pick(cast.tia, elsewhere, "bwrw eira")
+    expect rows(tab) == at_last
+    kill()
+    start([])
+    expect rows(tab) == at_last
+
+    expect cast.ann.send(Server.players.register(cast.id)) fails e and e.kind is :forbidden
+    expect signed_in("admin").send(Server.players.register(cast.id)) fails e
+      and e.kind is :not_found
+  })
+}
+
+test "a round that's open, with the tutor or called off is neither answered nor missed"
+    with test_tabs {
+  play(() => {
+    cast = monday_class()
+    tab = cast.tia.open_tab("/classes/{cast.id}/players")
+    garden = set_by_tia(cast, "Gardd y llan")
+    answer(cast.ann, garden, "gwyrdd y llwyn")
+    answer(cast.bo, garden, "gwyrdd y llyn")
+    close_and_pick(cast.tia, garden, "gwyrdd y llwyn")
+    before = rows(tab)
+
+    ids = List.filled_by(4, _ => set_by_tia(cast, "Y tân"))
+    for id in ids {
+      answer(cast.bo, id, "y tôn")
+      answer(cast.cy, id, "y tôn")
+    }
+
+    cast.tia.send(Server.closing.close(ids[1]))
+    cast.tia.send(Server.closing.call_off(ids[2]))
+    cast.tia.send(Server.closing.close(ids[3]))
+    cast.tia.send(Server.closing.call_off(ids[3]))
+    cast.tia.send(Server.closing.call_off(set_by_tia(cast, "Bore oer")))
+    expect rows(tab) == before
+
+    // The open screen follows the pick.
+    cast.tia.send(Server.judging.pick(ids[1], "y tôn", []))
+    after: List<Text> = [
+      "ann Last answered “Gardd y llan” · missed 1 since",
+      "bo Last answered “Y tân”",
+      "cy Last answered “Y tân”",
+    ]
+
+    expect becomes_true(5s, () => tab.texts(css(".attendance")) == after)
+  })
+}
