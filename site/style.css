@@ -72,6 +72,8 @@ input.verse { height: auto; padding-block: 0.5rem; font-size: 1.35rem }
 a.card { display: flex; flex-wrap: wrap; align-items: center; justify-content: space-between; gap: 0.5rem 1rem; color: inherit; text-decoration: none; transition: border-color 120ms }
 a.card:hover { border-color: var(--primary) }
 .code { font: 600 1.6rem ui-monospace, "Liberation Mono", monospace; user-select: all }
+/* The starter's list would cut this off after one line. */
+.attendance small { white-space: normal }
 .chips-field { display: grid; gap: 0.4rem }
 .chips-field .chip { font: 1.1rem var(--font-verse) }
 

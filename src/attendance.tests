@@ -28,7 +28,7 @@ pub fn close_and_pick(tutor: TestClient, round_id: Str, winner: Verse) {
   tutor.send(Server.judging.pick(round_id, winner, []))
 }
 
-fn close_unanswered(cast: Cast, half_line: Verse) {
+pub fn close_unanswered(cast: Cast, half_line: Verse) {
   cast.tia.send(Server.closing.close(set_by_tia(cast, half_line)))
 }
 

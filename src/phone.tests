@@ -8,6 +8,7 @@ import ../share/round_terms { Form, Remark, Verse }
 import ../share/sound_lists { SoundLists }
 import ./account { UserName }
 import ./answers { answer }
+import ./attendance { close_and_pick, close_unanswered }
 import ./classes { monday_class }
 import ./judging { closed_round }
 import ./main { play }
@@ -65,12 +66,36 @@ test "a winner's long name doesn't push the board off the screen" {
   })
 }
 
+test "a player's last half line shows in full, and so do their name, count and badge" {
+  play(() => {
+    cast = monday_class()
+    long = "Llanfairpwllgwyngyllgogerychwyrndrobwllllantysiliogogogoch"
+    id = cast.tia.send(Server.rounds.set(cast.id, long, :day))
+    answer(cast.cy, id, long)
+    close_and_pick(cast.tia, id, long)
+    tab = cast.tia.open_tab("/classes/{cast.id}/players")
+    tab.resize(390, 800)
+    expect tab.texts(css(".attendance small")).last() == "Last answered “{long}”"
+    expect_fit(tab)
+
+    _ = cast.cy.send(Server.account.rename(Edit.of("cy", "W".repeat(100))))
+    for _ in 0..3 { close_unanswered(cast, "Bore oer") }
+    tab.reload()
+    expect tab.is_visible("Quiet")
+    for width in 320..=430 by 10 {
+      tab.resize(width, 800)
+      expect_fit(tab)
+    }
+  })
+}
+
 // ## Any verse, on every screen that picks out its consonants
 
 fn expect_fit(tab: BrowserTab) {
   boxes = css("html, h1, .card, .line-up, .line-up b, .anthology, dialog")
   expect not tab.overflows_horizontally(boxes)
-  for place in ["h1 .marked", ".verse .marked"] {
+  expect not tab.overflows_horizontally(css("html, .attendance, .attendance small"))
+  for place in ["h1 .marked", ".verse .marked", ".attendance .marked"] {
     if tab.count(css(place)) > 0 { expect divided_pairs(tab, place) == [] }
   }
 }
@@ -102,6 +127,8 @@ fn play_round_on_phones(verse: Verse, width: Int, form: Form = :strict, echo: Ve
     expect tia.is_visible("The winner")
     expect_fit(tia)
     tia.visit("/classes/{cast.id}/anthology")
+    expect_fit(tia)
+    tia.visit("/classes/{cast.id}/players")
     expect_fit(tia)
   })
 }
