@@ -1,13 +1,13 @@
 import calls { Seen }
 import test_tabs { BrowserTab, css }
-import server/scenarios { TestClient, becomes_true, kill, start }
+import server/scenarios { TestClient, becomes_true, kill, move_clock, start, wait }
 import ../share/round_terms { Form, Verse }
 import ./account { signed_in }
 import ./answers { answer }
 import ./classes { Cast, monday_class }
 import ./main { play }
 import ./closing
-import ./judging
+import ./judging { closed_round }
 import ./players
 import ./rounds
 
@@ -161,5 +161,106 @@ test "a round that's open, with the tutor or called off is neither answered nor 
     ]
 
     expect becomes_true(5s, () => tab.texts(css(".attendance")) == after)
+  })
+}
+
+test "a round that the clock closes is missed, even by a player who was removed at the time"
+    with test_tabs {
+  play(() => {
+    cast = monday_class()
+    cast.tia.send(Server.judging.pick(closed_round(cast), "gwyrdd y llyn", []))
+    cast.remove("bo")
+    _ = set_by_tia(cast, "Bore oer")
+    move_clock(24h)
+    wait(3s)
+
+    // The server leaves out his line, and not just the page.
+    expect cast.tia.send(Server.players.register(cast.id)).players[2].last_answer is none
+    tab = cast.tia.open_tab("/classes/{cast.id}/players")
+    tab.click("Let bo back in")
+    expect rows(tab) == [
+      "ann No answers yet",
+      "bo Last answered “Gardd y llan” · missed 1 since",
+      "cy Last answered “Gardd y llan” · missed 1 since",
+    ]
+  })
+}
+
+// ## Drawn rounds, against a model that's written from NOTES.md
+
+type Fate = left_open | closed | picked | called_off | taken_back
+
+// What one player does in a round. If none of them sets it, Tia does, and if several would, the
+// first does.
+type Deed = sits_out | sets | answers | withdraws
+
+// The rounds are all set first, and then end in the order of `turn`.
+data Plan { deeds: [Deed; 3], fate: Fate, turn: u8 }
+
+type Plans = List<Plan> where it.size <= 8
+
+fn Plan.setter(self) -> Int? { @deeds.find(:sets) }
+
+// Each player's last round, and how many they've missed since.
+fn model(plans: [Plan], player: Int) -> (Int, Int)? {
+  var last: (Int, Int)? = none
+  for number, plan in plans {
+    counts = plan.fate is :picked or (plan.fate is :closed and not plan.deeds.has(:answers))
+    if not counts or plan.setter() == player { continue }
+    if plan.deeds[player] is :answers {
+      last = (number, 0)
+    } else if last is some((answered, missed)) {
+      last = (answered, missed + 1)
+    }
+  }
+
+  last
+}
+
+fn begin(cast: Cast, plan: Plan) -> Text {
+  people = [copy cast.ann, copy cast.bo, copy cast.cy]
+  setter = if plan.setter() is some(i) { copy people[i] } else { copy cast.tia }
+  id = setter.send(Server.rounds.set(cast.id, "Y tân", :day))
+  for i, deed in plan.deeds {
+    if deed is :answers | :withdraws { answer(people[i], id, "y tôn") }
+    if deed is :withdraws {
+      people[i].send(Server.answers.withdraw(id, Seen.of(Verse("y tôn"))))
+    }
+  }
+
+  id
+}
+
+fn end(tia: TestClient, id: Str, plan: Plan) {
+  is_answered = plan.deeds.has(:answers)
+  match plan.fate {
+    :picked if is_answered => close_and_pick(tia, id, "y tôn")
+    :closed | :picked => tia.send(Server.closing.close(id))
+    :taken_back if not is_answered => tia.send(Server.rounds.take_back(id))
+    :called_off | :taken_back => tia.send(Server.closing.call_off(id))
+    :left_open => {}
+  }
+}
+
+test "every player's line is as the model says, whatever order the rounds end in" (drawn: Plans) {
+  // Bo begins with an answer and two misses, so that one more makes him Quiet.
+  opening = [Deed.answers, :sits_out, :sits_out].map(deed => Plan {
+    deeds: [:sits_out, deed, :sits_out],
+    fate: :picked,
+    turn: 128,
+  })
+
+  plans = opening + drawn
+  play(() => {
+    cast = monday_class()
+    ids = plans.map(plan => begin(cast, plan))
+    for i in List.filled_by(plans.size, i => i).sorted_by(i => plans[i].turn) {
+      end(cast.tia, ids[i], plans[i])
+    }
+
+    for i, player in cast.tia.send(Server.players.register(cast.id)).players {
+      expect player.last_answer.map(it => (it.round_id, it.missed_since, it.is_quiet))
+        == model(plans, i).map(((number, missed)) => (ids[number], missed, missed >= 3))
+    }
   })
 }

@@ -7,7 +7,7 @@ import ./answers { answer, answering }
 import ./classes { monday_class }
 import ./main { play }
 import ./rounds { garden_round }
-import ./judging
+import ./judging { closed_round }
 import ./closing
 
 with scenarios
@@ -97,6 +97,24 @@ test "the tutor can't tell which players have answered" {
   })
 }
 
+test "nor does the Players screen tell her, while a round is open, closed or called off" {
+  set_time_limit(5m)
+  two_worlds.run(play, worlds => {
+    cast = monday_class()
+    cast.tia.send(Server.judging.pick(closed_round(cast), lake, []))
+    ids = List.filled_by(3, _ => garden_round(cast))
+    _ = worlds.secretly_either(
+      owner: cast.bo,
+      outsiders: [copy cast.tia],
+      () => ids.map(id => cast.bo.post_call(answering(id, lake)))[0],
+      () => ids.map(id => cast.cy.post_call(answering(id, lake)))[0],
+    )
+
+    cast.tia.send(Server.closing.close(ids[1]))
+    cast.tia.send(Server.closing.call_off(ids[2]))
+  })
+}
+
 // two_worlds only compares replies, and an open page is also sent what has changed.
 test "an open page is sent nothing when someone else changes their answer" with test_tabs {
   play(() => {
@@ -110,5 +128,19 @@ test "an open page is sent nothing when someone else changes their answer" with 
     _ = cast.bo.send(answering(id, grove, was: lake))
     scenarios.wait(2s)
     expect tabs.map(tab => tab.received_text()) == before
+  })
+}
+
+test "an open Players screen is sent nothing when someone answers" with test_tabs {
+  play(() => {
+    cast = monday_class()
+    cast.tia.send(Server.judging.pick(closed_round(cast), lake, []))
+    id = garden_round(cast)
+    tab = cast.tia.open_tab("/classes/{cast.id}/players")
+    scenarios.wait(2s)
+    before = tab.received_text()
+    answer(cast.bo, id, lake)
+    scenarios.wait(2s)
+    expect tab.received_text() == before
   })
 }

@@ -3,10 +3,12 @@
 import test_tabs { css }
 import server/scenarios
 import ./account { signed_in }
+import ./attendance { close_and_pick }
 import ./forms { reply }
 import ./main { play_on }
 import ./answers
 import ./classes
+import ./closing
 import ./rounds
 
 const first_log: [u8] = embed "../test/before_forms/state.0"
@@ -14,8 +16,7 @@ const second_log: [u8] = embed "../test/before_forms/state.1"
 const log_end: [u8] = embed "../test/before_forms/state.end"
 const repeats: [u8] = embed "../test/before_forms/state.repeats"
 
-test "a class from before there were forms has no lists, and its rounds are Strict"
-    with scenarios, test_tabs {
+fn play_on_old_data(scene: fn()) {
   files: [(Str, [u8])] = [
     ("data/state.0", first_log),
     ("data/state.1", second_log),
@@ -26,6 +27,13 @@ test "a class from before there were forms has no lists, and its rounds are Stri
   play_on(files, () => {
     // Every scene's calls have the same idempotency keys, which the data remembers for a day.
     scenarios.wait(48h)
+    scene()
+  })
+}
+
+test "a class from before there were forms has no lists, and its rounds are Strict"
+    with scenarios, test_tabs {
+  play_on_old_data(() => {
     (tia, ann, bo) = (signed_in("tia"), signed_in("ann"), signed_in("bo"))
     class = tia.send(Server.classes.mine())[0].info
     expect class.alphabet.pairs.size == 8
@@ -48,5 +56,18 @@ test "a class from before there were forms has no lists, and its rounds are Stri
     tab.click("Save the sounds")
     after = tia.send(Server.rounds.set(class.id, "Ei phen", :day, :croes))
     expect reply(bo, after, "a'i ffon") == "passes" and reply(bo, before, "a'i ffon") == refusal
+  })
+}
+
+test "a round that an earlier build saved counts as answered, and as set before a new one"
+    with scenarios, test_tabs {
+  play_on_old_data(() => {
+    tia = signed_in("tia")
+    class_id = copy tia.send(Server.classes.mine())[0].info.id
+    garden = copy tia.send(Server.rounds.board(class_id)).open[0].id
+    tia.send(Server.closing.close(tia.send(Server.rounds.set(class_id, "Bore oer", :day))))
+    close_and_pick(tia, garden, "gwyrdd y llwyn")
+    expect tia.open_tab("/classes/{class_id}/players").texts(css(".attendance small"))
+      == ["Last answered “Gardd y llan” · missed 1 since", "No answers yet", "No answers yet"]
   })
 }
