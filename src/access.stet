@@ -116,8 +116,7 @@ pub fn finished_round_ids(db: State, seat: Seat, limit: Size) -> List<Text> {
 // Those that have a winner, or closed with no answers. Ids sort in the order that they were made,
 // so the one that was set first comes first.
 pub fn settled_round_ids(db: State, seat: Seat) -> List<Text> {
-  finished = db.rounds.all_by(it => it.finished).under(seat.class_id).keys()
-  finished.filter(id => db.rounds.get(id)?.stage is some(:decided | :unanswered)).sorted()
+  db.rounds.all_with_key(it => it.settled, seat.class_id).keys()
 }
 
 pub fn decided_round_ids(db: State, seat: Seat) -> List<Text> {

@@ -69,6 +69,7 @@ pub data RoundIndexes {
   under_way: store.Index<(Text, Text)>,   // the same, by class and setter
   finished: store.Index<(Text, Moment)>,  // by class, in the order that they ended
   decided: store.Index<(Text, Moment)>,   // the same, for those that have a winner
+  settled: store.Index<Text>,             // by class, for those that are decided or unanswered
 }
 
 pub RoundIndexes is store.Indexes<Text, Round> {
@@ -82,6 +83,7 @@ pub RoundIndexes is store.Indexes<Text, Round> {
     }
 
     if round.stage is :decided { @decided.add((round.class_id, round.since)) }
+    if round.stage is :decided | :unanswered { @settled.add(round.class_id) }
   }
 }
 
