@@ -116,7 +116,28 @@ pub fn finished_round_ids(db: State, seat: Seat, limit: Size) -> List<Text> {
 // Those that have a winner, or closed with no answers. Ids sort in the order that they were made,
 // so the one that was set first comes first.
 pub fn settled_round_ids(db: State, seat: Seat) -> List<Text> {
-  db.rounds.all_with_key(it => it.settled, seat.class_id).keys()
+  claim result == settled_in(db, seat.class_id)
+
+  ids = db.rounds.all_with_key(it => it.settled, seat.class_id).keys()
+  spec saved = settled_in(db, seat.class_id)
+  prove every id in ids { saved.has(id) }
+  prove every id in saved { ids.has(id) }
+  proof same_members_sorted(ids, saved, (a, b) => a < b)
+  ids
+}
+
+pub spec fn settled_in(db: State, class_id: Str) -> [Text] {
+  claim every i in 1..result.size { result[i - 1] < result[i] }
+  claim every id: Text {
+    result.has(id)
+      == (db.rounds.row(id) is some(saved)
+        and saved.class_id == class_id
+        and saved.stage is :decided | :unanswered)
+  }
+
+  db.rounds.entries()
+    .filter(row => row.1.class_id == class_id and row.1.stage is :decided | :unanswered)
+    .map(row => row.0)
 }
 
 pub fn decided_round_ids(db: State, seat: Seat) -> List<Text> {

@@ -14,6 +14,7 @@ import server/members
 import server/saved_state
 import ./answers
 import ./anthology
+import ./attendance
 import ./classes
 import ./closing
 import ./judging
@@ -74,6 +75,9 @@ claim never uses classes.mine except [classes.add_routes]
 claim never uses judging.pick except [judging.add_routes]
 claim never uses standings.list except [standings.add_routes]
 claim never uses players.register except [players.add_routes]
+
+// Only a class's tutor is told who has gone quiet, as register claims.
+claim never uses attendance.last_answer except [players.register]
 
 // Only an admin disables or enables an account, as set_disabled claims.
 claim never uses members.disable except [people.set_disabled]

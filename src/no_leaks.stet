@@ -6,7 +6,7 @@ import ../share/round_terms { Remark, Verse }
 import ./access { RoundSeat }
 import ./answers
 import ./anthology
-import ./attendance
+import ./attendance { Turnout }
 import ./classes
 import ./closing
 import ./judging
@@ -94,6 +94,7 @@ pub fn players_screen(db: State, other: State, user: User, class_id: Text) -> Pr
   claim result
 
   proof turnouts_agree(db, other, user)
+  proof listings_agree(db, other, class_id)
   here = outcome(() => players.register(user, db, class_id))
   there = outcome(() => players.register(user, other, class_id))
   proof_only(identical(here, there))
@@ -281,13 +282,28 @@ proof fn results_agree(db: State, other: State, user: User) {
 
 proof fn turnouts_agree(db: State, other: State, user: User) {
   require db.looks_like(other, user.id)
-  claim every seat: RoundSeat {
-    if seat.belongs_to(user.id, db)
-        and attendance.turnout(db, seat) returns here
-        and attendance.turnout(other, seat) returns there {
+  claim every id: Text {
+    if attendance.turnout(db, user, id) returns here
+        and attendance.turnout(other, user, id) returns there {
       identical(here, there)
     }
   } by {
-    sealed_reads_agree(db, other, seat)
+    if access.round(db, user, id) returns seat { sealed_reads_agree(db, other, seat) }
+  }
+}
+
+proof fn listings_agree(db: State, other: State, class_id: Text) {
+  require db.differs_only_in_answers(other)
+  claim every turnouts: List<Turnout> {
+    if players.listing(db, class_id, turnouts) returns here
+        and players.listing(other, class_id, turnouts) returns there {
+      identical(here, there)
+    }
+  } by {
+    if players.listing(db, class_id, turnouts) returns here
+        and players.listing(other, class_id, turnouts) returns there {
+      prove here.size == there.size
+      prove every i in 0..here.size { identical(here[i], there[i]) }
+    }
   }
 }

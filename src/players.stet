@@ -3,7 +3,7 @@ import calls
 import server/backend { After, Tx, User }
 import ./access
 import ./account
-import ./attendance { LastAnswer }
+import ./attendance { LastAnswer, Turnout }
 import ./class_code
 import ./state { Class, Player, State }
 
@@ -43,19 +43,34 @@ pub data ListedPlayer { key id: Text, name: Text, is_removed: Bool, last_answer:
 pub data Register { code: Text, players: List<ListedPlayer> }
 
 export query register(user: User, db: State, class_id: Text) -> Register {
+  claim succeeds == (db.classes.row(class_id)?.tutor_id == user.id)
+  claim if succeeds {
+    every player in result.players {
+      db.players.row((class_id, player.id))?.is_removed == player.is_removed
+        and if player.is_removed {
+          player.last_answer is none
+        } else {
+          attendance.is_true_of(db, class_id, player.id, player.last_answer)
+        }
+    }
+  }
+
   seat = access.tutors_seat(db, user, class_id)
-  turnouts = attendance.turnouts(db, user, seat)
-  players = db.players.all().under(class_id).to_list().map((((_, id), player)) => ListedPlayer {
+  players = listing(db, class_id, attendance.turnouts(db, user, seat))
+  Register {
+    code: seat.class.code,
+    players: players.sorted_by(player => (player.is_removed, account.name_order(player.name))),
+  }
+}
+
+// This is kept apart from reading the answers, so that no_leaks.stet can follow it.
+pub fn listing(db: State, class_id: Str, turnouts: [Turnout]) -> List<ListedPlayer> {
+  db.players.all().under(class_id).to_list().map((((_, id), player)) => ListedPlayer {
     id,
     name: account.name_of(db, id),
     is_removed: player.is_removed,
     last_answer: if player.is_removed { none } else { attendance.last_answer(db, turnouts, id) },
   })
-
-  Register {
-    code: seat.class.code,
-    players: players.sorted_by(player => (player.is_removed, account.name_order(player.name))),
-  }
 }
 
 export mutation set_removed(
