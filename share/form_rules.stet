@@ -133,6 +133,10 @@ pub proof fn each_form_passes_what_the_last_does(half_line: Str, answer: Str, al
   claim if passes(half_line, answer, alphabet, :croes) {
     passes(half_line, answer, alphabet, :traws)
   }
+
+  // Croes and Traws hear the same in each half.
+  prove Half(half_line, alphabet, :croes) == Half(half_line, alphabet, :traws)
+  prove Half(answer, alphabet, :croes) == Half(answer, alphabet, :traws)
 }
 
 // However much a form lets off, nobody passes without echoing each consonant that the setter was

@@ -39,9 +39,8 @@ fn half_of(all: [Sound], alphabet: Alphabet, form: Form) -> Half {
 
   last_vowel = all.find_last_where(sound => sound.kind is :vowel)
   cut = if form is not :strict and last_vowel is some(at) { at + 1 } else { all.size }
-  ending = heard(all[cut..], alphabet, form)
-  consonants = heard(all, alphabet, form)
-  Half { ending_at: consonants.size - ending.size, consonants }
+  (body, ending) = (heard(all[..cut], alphabet, form), heard(all[cut..], alphabet, form))
+  Half { ending_at: body.size, consonants: body + ending }
 }
 
 // `size` consonants that aren't silent follow the last vowel. With no vowel, there's no ending.

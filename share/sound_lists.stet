@@ -67,9 +67,10 @@ fn to_pair(word: Str, vowels: [Text]) -> Pair {
 fn to_groups(entries: [Text], alphabet: Alphabet) -> List<List<Text>> {
   claim if succeeds { can_be_groups(result, alphabet) }
 
-  var groups = List<List<Text>>()
+  var groups = List<List<Text>>(), grouped = 0
   for entry in entries {
     invariant can_be_groups(groups, alphabet)
+    invariant grouped == groups.sum(it => it.size)
 
     group = to_consonants(entry, alphabet, place: "in the group “{entry}”")
     if group.size < 2 {
@@ -82,8 +83,9 @@ fn to_groups(entries: [Text], alphabet: Alphabet) -> List<List<Text>> {
       }
     }
 
+    if grouped > 60 - group.size { fail too_many_consonants }
+    grouped += group.size
     groups.push(group)
-    if groups.sum(it => it.size) > 60 { fail too_many_consonants }
   }
 
   groups

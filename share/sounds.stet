@@ -9,7 +9,7 @@ pub type Kind = consonant | vowel | gap
 
 // `shown` is how it was written, such as "Ll", and `name` is what's compared, such as "ll". It's
 // made of the glyphs from `start` up to `end`.
-pub data Sound { kind: Kind, shown: Text, name: Text, start: Int, end: Int }
+pub data Sound { kind: Kind, shown: Text, name: Text, start: Size, end: Size }
 
 pub fn read(typed: Str, alphabet: Alphabet) -> List<Sound> {
   claim consonant_names(result) == consonants_in(letters.glyphs(typed), alphabet)
