@@ -1,10 +1,12 @@
 // What a sign-out leaves on the device, which a rival may use next.
 import test_tabs { BrowserTab, TabStorageArea, css }
 import server/scenarios { becomes_true, kill, start, wait }
-import ./account { sign_in_by_form }
+import ./account { sign_in_by_form, signed_in }
 import ./answers { answer, saved_answer }
 import ./classes { Cast, monday_class }
+import ./judging { closed_round }
 import ./main { play }
+import ./people { id_of }
 import ./rounds
 
 with scenarios, test_tabs
@@ -71,5 +73,90 @@ test "an answer that had reached the server still counts after a sign-out" {
     expect not is_on_device(tab, "cwyn")
     tab.visit("/rounds/{id}")
     expect tab.texts(css(".seal q")) == ["cwyn y mur"]
+  })
+}
+
+// ## Any typing, however far it had got
+
+table Typing | field: Str                | text: Str    | button: Str {
+  answer     | "Your answer"             | "cwyn y mur" | "Send my answer"
+  remark     | "Remark on gwyrdd y llyn" | "Da iawn"    | "Announce the winner"
+  sound      | "Silent consonants"       | "ñ"          | "Save the sounds"
+  half_line  | "Half line"               | "Bore oer"   | "Set it"
+}
+
+type Progress = typed | left_screen | sent_offline | send_failed | sent_and_lost | sent_slowly
+
+// Returns whoever typed it, and their tab.
+fn begin(cast: Cast, typing: Typing) -> (Str, BrowserTab) {
+  (name, tab): (Str, BrowserTab) = match typing {
+    :answer => ("bo", cast.bo.open_tab("/rounds/{sea_round(cast)}"))
+    :remark => ("tia", cast.tia.open_tab("/rounds/{closed_round(cast)}"))
+    :sound => ("tia", cast.tia.open_tab("/classes/{cast.id}/sounds"))
+    :half_line => ("bo", cast.bo.open_tab("/classes/{cast.id}"))
+  }
+
+  tab.type(typing.field, typing.text)
+  if typing is :sound { tab.press("enter") }
+  if typing is :remark { tab.click(css("input[aria-label='gwyrdd y llyn']")) }
+  wait(2s)
+  expect tab.screen().contains(typing.text)
+  (name, tab)
+}
+
+test "after a sign-out in any tab, nothing that was typed is on the device" {
+  set_time_limit(5m)
+  (typing, progress, is_from_other_tab) = (each(Typing.all), each(Progress.all), each(false, true))
+  play(() => {
+    (name, tab) = begin(monday_class(), typing)
+    address = tab.address()
+    other = test_tabs.open_tab("/", browser: name)
+    match progress {
+      :typed => {}
+      :left_screen => tab.click("Classes")
+      :sent_offline | :send_failed => tab.set_network(:offline)
+      :sent_and_lost => tab.set_network(:lost_request(100))
+      :sent_slowly => tab.set_network(:late_reply(10s))
+    }
+
+    if progress is not (:typed | :left_screen) {
+      tab.click(typing.button)
+      if typing is :remark { tab.click("Announce it") }
+    }
+
+    wait(if progress is :send_failed { 45s } else { 1s })
+    (if is_from_other_tab { other } else { tab }).click("Sign out")
+    wait(1m)
+    expect not is_on_device(tab, typing.text) and not is_on_device(other, typing.text)
+
+    tab.set_network(:ok)
+    wait(30s)
+    sign_in_by_form(tab, name, "a-password")
+    expect not is_on_device(tab, typing.text)
+    tab.visit(address)
+    is_saved = progress is :sent_slowly and typing is not :sound  // A saved sound loses its accent.
+    expect tab.screen().contains(typing.text) == is_saved
+  })
+}
+
+test "whoever signs in where a session has ended is shown nothing that was typed, and it's erased" {
+  set_time_limit(2m)
+  (typing, is_reloaded) = (each(Typing.all), each(false, true))
+  play(() => {
+    ((name, tab), admin) = (begin(monday_class(), typing), signed_in("admin"))
+    address = tab.address()
+    for is_disabled in [true, false] {
+      admin.send(Server.people.set_disabled(id_of(admin, name), is_disabled))
+    }
+
+    wait(1m)
+    if is_reloaded { tab.reload() }
+    expect not tab.screen().contains(typing.text)
+    for person in ["cy", name] {
+      sign_in_by_form(tab, person, "a-password")
+      tab.visit(address)
+      expect not tab.screen().contains(typing.text) and not is_on_device(tab, typing.text)
+      tab.click("Sign out")
+    }
   })
 }
