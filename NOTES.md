@@ -42,6 +42,10 @@
 - If a round is called off, its answers stay hidden for good.
 - The secret has a limit. A removal takes effect at once, since a tutor has to be able to stop a nuisance. So a tutor who leaves only one rival able to answer can work out who did.
 
+### Unsent typing
+- Unsent typing is shown only to whoever typed it.
+- A sign-out erases all unsent typing from the device, in every tab: answers, remarks, sounds and half lines. That includes an answer that's still being sent, and the one that it was to replace. One that had reached the server still counts.
+
 ### Who has gone quiet
 - Only the class's tutor sees what a player last answered, how many rounds they've missed, or that they're Quiet.
 - A player is never said to have missed a round that they answered or set.
@@ -83,7 +87,9 @@
 - A new class starts with the Welsh vowels and pairs, and can have up to 60 of each. Its tutor can rename it, and replace its code.
 - A new class has the groups "ff ph" and "r rh", and silent h, as does "Fill in the Welsh ones". A class from before there were forms has neither until its tutor lists them.
 - A class can have up to 60 consonants in all its groups together, and up to 60 silent ones. Capitals, accents and repeats within a group or the silent list are dropped before they're counted. A word of over 200 bytes is never one consonant.
-- Sounds that the tutor hasn't saved stay on their device until they save or discard them.
+- Sounds that the tutor hasn't saved stay on their device until they save them, discard them or sign out.
+- Unsent typing may also go when someone else signs in on that device, or once the session has ended. A session lasts for 30 days from signing in.
+- Someone who signs out with unsent typing in a round isn't warned of an unsaved change when they next sign in. Until then the device keeps a mark with their account's id, and no text or round.
 - A player who is removed can't come back with the code, but the tutor can let them back in. Their answers stay, since one that vanished would tell the tutor whose it was.
 - A class is never handed over. If its tutor leaves, it stays theirs, and its rounds wait.
 - A tutor who is made a player again keeps their classes, but can't open another.

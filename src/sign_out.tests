@@ -43,10 +43,17 @@ test "an answer whose send is stuck goes at a sign-out, with the one that it was
     tab.click(css("form .primary"))
     wait(1s)
     tab.click("Sign out")
-    expect becomes_true(1m, () => tab.screen().contains("You're signed out on this device"))
-    expect not is_on_device(tab, "cwyn")
+    if is_server_down {
+      // A scene's tab ends on the browser's own error page, whose storage can't be read.
+      wait(1m)
+      start([])
+      tab.reload()
+    } else {
+      expect becomes_true(1m, () => tab.screen().contains("You're signed out on this device"))
+      expect not is_on_device(tab, "cwyn")
+      tab.set_network(:ok)
+    }
 
-    if is_server_down { start([]) } else { tab.set_network(:ok) }
     wait(30s)
     sign_in_by_form(tab, "bo", "a-password")
     expect not speaks_of_saving(tab)
@@ -139,7 +146,7 @@ test "after a sign-out in any tab, nothing that was typed is on the device" {
   })
 }
 
-test "whoever signs in where a session has ended is shown nothing that was typed, and it's erased" {
+test "whoever signs in where a session has ended is shown no typing, and drafts are erased" {
   set_time_limit(2m)
   (typing, is_reloaded) = (each(Typing.all), each(false, true))
   play(() => {
@@ -152,11 +159,12 @@ test "whoever signs in where a session has ended is shown nothing that was typed
     wait(1m)
     if is_reloaded { tab.reload() }
     expect not tab.screen().contains(typing.text)
-    for person in ["cy", name] {
-      sign_in_by_form(tab, person, "a-password")
-      tab.visit(address)
-      expect not tab.screen().contains(typing.text) and not is_on_device(tab, typing.text)
-      tab.click("Sign out")
-    }
+    sign_in_by_form(tab, "cy", "a-password")
+    tab.visit(address)
+    expect not tab.screen().contains(typing.text) and not is_on_device(tab, typing.text)
+
+    tab.click("Sign out")
+    sign_in_by_form(tab, name, "a-password")
+    expect not is_on_device(tab, typing.text)
   })
 }

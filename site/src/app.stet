@@ -18,8 +18,8 @@ import ./sounds_screen
 import ./standings_screen
 import ./welcome { Welcome }
 
-// The page's settings, which an ordinary app leaves as they are.
-const config = site.Config {}
+// Rivals may share a device, so one person's unsent typing doesn't wait there for their return.
+const config = site.Config { erase_unsent_at_sign_out: true }
 
 // This takes a screen's place if there's no such address, or if a query that the screen awaits is
 // refused.

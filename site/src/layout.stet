@@ -1,12 +1,12 @@
 // What the screens share.
 import avatar { Avatar }
-import drafts
 import icons { Icon }
 import router
 import widgets/dialog
 import widgets/toasts
 import ../../src/account
 import ./sign_in { SignInAgain }
+import ./sign_out { sign_out }
 
 view Layout(children: view()) {
   <title>"Answering in Consonants"</title>
@@ -69,12 +69,6 @@ pub view Shell(children: view()) in Layout {
     </header>
     <main class="flow">children()</main>
   </div>
-}
-
-// A draft would outlast this, and a rival may use the device next. So unsent answers are erased.
-pub fn sign_out() {
-  for draft in drafts.all.filter(it => it.path.starts_with("/rounds/")) { drafts.discard(draft) }
-  Server.sign_out("/")
 }
 
 pub view NavLink(href: Href, is_current: Bool, children: view()) {

@@ -2,6 +2,7 @@
 import router
 import ../../src/reset
 import ./layout { Field, Shell }
+import ./sign_out { sign_out }
 
 view ForgotPassword() at "/forgot-password" in Shell {
   var is_sent = false
@@ -36,7 +37,7 @@ view ChoosePassword() at "/reset" in Shell {
   if @is_set and router.fragment().is_empty() {
     <p role="status">"Your password has been set."</p>
     // Someone else may be signed in on this browser.
-    <button class="primary" autofocus on.click={layout.sign_out()}>"Sign in with it"</button>
+    <button class="primary" autofocus on.click={sign_out()}>"Sign in with it"</button>
   } else {
     <form
       class="card slim"
