@@ -132,7 +132,7 @@ test "other refusals are logged with their caller, even in the same moment as an
 
 // ## What tutors and admins do to others
 
-fn done(since: Checkpoint) -> List<Text> {
+pub fn done(since: Checkpoint) -> List<Text> {
   logged(since).filter_map(line => line.cut_text("done: ").1.map(deed => Text(deed)))
 }
 
