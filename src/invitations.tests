@@ -1,4 +1,5 @@
 // What becomes of an invitation when its sender is disabled or loses a role.
+import tasks
 import test_tabs { css }
 import server/scenarios { TestClient, anonymous, checkpoint, kill, start }
 import ./account { mailed_code, signed_in }
@@ -75,5 +76,127 @@ test "with each role that she loses go the invitations that she could no longer 
     expect admin.send(Server.people.list()).filter(it => it.is_disabled).map(it => it.name)
       == ["huw"]
     expect not lost.any(accept) and accept(newest)
+  })
+}
+
+test "an invitation that races its sender's disabling or demotion doesn't survive it" {
+  is_demoted = each(false, true)
+  play(() => {
+    ((ann, ann_id), admin) = (invited("ann", :admin), signed_in("admin"))
+    link = invite(ann, "dai", :admin)
+    statuses = simulate(only: [], () => tasks.map_index(3, i => match i {
+      0 => ann.post_call(Server.people.invite("eli", "eli@example.com", :admin)).status()
+      1 if is_demoted => admin.post_call(Server.people.set_role(ann_id, :tutor)).status()
+      1 => admin.post_call(Server.people.set_disabled(ann_id, true)).status()
+      else => anonymous().post_call(Server.reset.set_password(link, "a-password")).status()
+    }))
+
+    expect statuses[1] == 200 and invitees(admin) == []
+    expect admin.send(Server.people.list()).any(it => it.name == "dai") == (statuses[2] == 200)
+  })
+}
+
+// ## Any steps, against a model
+
+type Sender = ann | bo
+type Guest = dai | eli
+
+type Step =
+  | invite(Sender, Guest, Role)
+  | set_senders_role(Sender, Role)
+  | disable_sender(Sender)
+  | enable_sender(Sender)
+  | set_guests_role(Guest, Role)
+  | disable_guest(Guest)
+  | enable_guest(Guest)
+  | delete(Guest)
+  | accept(Guest)
+
+type Steps = List<Step> where it.size <= 10
+
+// `is_as_sent` is false once an admin has disabled it or changed its role.
+data Pending {
+  sender: Sender,
+  role: Role,
+  link: Text,
+  is_disabled: Bool = false,
+  is_as_sent: Bool = true,
+}
+
+table may_send(sender: Role, invitee: Role) -> Bool {
+  :admin | _       => true
+  :tutor | :player => true
+  _      | _       => false
+}
+
+test "an invitation lasts just as long as whoever sent it last could send it" (steps: Steps) {
+  set_time_limit(2m)
+  play(() => {
+    admin = signed_in("admin")
+    var senders = Sender.all.map(sender => invited(sender.name, :admin).0)
+    var roles = Map.of(Sender.all, sender => (sender, Role.admin))
+    var pending = Map<Guest, Pending>(), members = Set.of(["Admin", "ann", "bo"].map(Text))
+    opening: List<Step> = [:invite(:ann, :dai, :admin), :invite(:ann, :eli, :player)]
+    for step in opening + steps + [:set_senders_role(:ann, :tutor), :disable_sender(:ann)] {
+      match step {
+        :invite(sender, guest, role) => {
+          since = checkpoint()
+          inviting = Server.people.invite(guest.name, "{guest.name}@example.com", role)
+          if senders[Int(sender)].post_call(inviting).status() != 200 { continue }
+          pending[guest] = Pending { sender, role, link: mailed_code(guest.name, since) }
+        }
+        :set_senders_role(sender, role) => {
+          admin.send(Server.people.set_role(id_of(admin, sender.name), role))
+          if Int(role) < Int(roles[sender]) {
+            pending.retain(
+              (_, it) => it.sender != sender or it.is_disabled or may_send(role, it.role)
+            )
+          }
+
+          roles[sender] = role
+        }
+        :disable_sender(sender) => {
+          admin.send(Server.people.set_disabled(id_of(admin, sender.name), true))
+          pending.retain((_, it) => it.sender != sender or it.is_disabled)
+        }
+        :enable_sender(sender) => {
+          admin.send(Server.people.set_disabled(id_of(admin, sender.name), false))
+          senders[Int(sender)] = signed_in(sender.name)
+        }
+        :set_guests_role(guest, role) if pending.has(guest) => {
+          admin.send(Server.people.set_role(id_of(admin, guest.name), role))
+          pending[guest] = Pending { ..pending[guest], role, is_as_sent: false }
+        }
+        :disable_guest(guest) if pending.has(guest) => {
+          admin.send(Server.people.set_disabled(id_of(admin, guest.name), true))
+          pending[guest] = Pending { ..pending[guest], is_disabled: true, is_as_sent: false }
+        }
+        :enable_guest(guest) if pending.has(guest) => {
+          admin.send(Server.people.set_disabled(id_of(admin, guest.name), false))
+          pending[guest].is_disabled = false
+        }
+        :delete(guest) if pending.has(guest) => {
+          admin.send(Server.people.withdraw(id_of(admin, guest.name)))
+          _ = pending.swap_remove(guest)
+        }
+        :accept(guest) if pending.get(guest)?.is_as_sent == true => {
+          expect accept(pending[guest].link)
+          _ = pending.swap_remove(guest)
+          members.add(guest.name)
+        }
+        else => {}
+      }
+
+      everyone = admin.send(Server.people.list())
+      expect invitees(admin) == pending.map((guest, _) => Text(guest.name)).sorted()
+      expect Set.of(everyone.filter(it => not it.is_invited).map(it => it.name)) == members
+
+      // Whatever the model says, the sender of what's left is still allowed to send it.
+      for _, it in pending {
+        if not it.is_as_sent { continue }
+        senders[Int(it.sender)].send(Server.people.invite("trial", "trial@example.com", it.role))
+        admin.send(Server.people.withdraw(id_of(admin, "trial")))
+      }
+    }
   })
 }
