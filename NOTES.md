@@ -1,7 +1,7 @@
 # Notes
 
 ## Open questions about the spec
-- **Is it all right that the Players screen leaves out a round that's waiting for its winner, or was called off?** The ticket on quiet players counts every answer, and every round that has closed. But that would tell the tutor who has answered, which is a secret until the winner is picked, and calling the round missed by everyone would be untrue. So the secret is kept. The cost is that a player who has just come back stays Quiet until that round's winner is picked.
+- **Should an admin who raises an invitation's role count as its sender?** Today only sending it counts, as the ticket on invitations says. So if Tia invites an address as a player, and Ann makes that invitation an admin's, it goes when Tia is disabled, and stays when Ann is.
 
 ## Rules that always hold
 
@@ -11,6 +11,7 @@
 - **A tutor** opens classes. In their own, they list the sounds, set half lines, close rounds, pick winners and remove players. They never answer there. In another tutor's class they're a player like any other. They can also see the list of accounts, with which are disabled, invite players, and delete players' invitations, even one that an admin has disabled.
 - **An admin** is a tutor who also gives out roles. That shows them nothing of anyone else's class. Only an admin can disable or enable an account.
 - Nobody outside a class can see anything of it, or do anything in it.
+- An invitation never outlasts its sender's right to send it, unless an admin has since disabled it. Its sender is whoever sent it last. README.md says which older ones this misses.
 
 ### Sounds
 - In every form, a letter pair that counts as one consonant is never split. So ll doesn't answer two l's that are apart, or one l unless the tutor has grouped them, and th keeps its h when h is silent.
@@ -49,7 +50,7 @@
 ### Who has gone quiet
 - Only the class's tutor sees what a player last answered, how many rounds they've missed, or that they're Quiet.
 - A player is never said to have missed a round that they answered or set.
-- A round counts only once its winner has been picked, or it has closed with no answers. One that's open, waiting for the tutor or called off is neither answered nor missed, for anyone.
+- A round counts only once its winner has been picked, or it has closed with no answers. One that's open, waiting for the tutor or called off is neither answered nor missed, for anyone, since counting it would tell the tutor who has answered.
 
 ### The log
 - The log never says who sent, changed or withdrew an answer, whether that was taken or refused.
@@ -91,5 +92,7 @@
 - Unsent typing may also go when someone else signs in on that device, or once the session has ended. A session lasts for 30 days from signing in.
 - Someone who signs out with unsent typing in a round isn't warned of an unsaved change when they next sign in. Until then the device keeps a mark with their account's id, and no text or round.
 - A player who is removed can't come back with the code, but the tutor can let them back in. Their answers stay, since one that vanished would tell the tutor whose it was.
+- When someone is disabled or given a lower role, each unaccepted invitation of theirs that they could no longer send is deleted, going by the role that it has by then. The log has a line for each, naming the admin who acted. Restoring the sender brings none back.
+- A disabled invitation is left alone, and an admin who enables it again lets it stand, whatever has become of its sender.
 - A class is never handed over. If its tutor leaves, it stays theirs, and its rounds wait.
 - A tutor who is made a player again keeps their classes, but can't open another.

@@ -11,6 +11,7 @@ import server/config
 import server/earlier_pages
 import server/http
 import server/members
+import server/password_reset
 import server/saved_state
 import ./answers
 import ./anthology
@@ -82,6 +83,11 @@ claim never uses attendance.last_answer except [players.register]
 // Only an admin disables or enables an account, as set_disabled claims.
 claim never uses members.disable except [people.set_disabled]
 claim never uses members.enable except [people.set_disabled]
+
+// These record who sent an invitation, and delete it once they couldn't send it. Nothing else may
+// invite someone or change a role.
+claim never uses password_reset.invite except [people.Invitation.save]
+claim never uses members.set_role except [people.Invitation.save, people.set_role]
 
 fn main() {
   system.private_file_modes()  // so that this machine's other users can't read what it saves

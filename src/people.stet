@@ -61,31 +61,57 @@ data Invitation { name: UserName, email: Text, role: Role }
 
 Invitation is backend.Change {
   fn save(self, staff: Staff, edit db: State, edit tx: Tx) {
-    if @role is not :player { roles.check_at_least(staff.role, :admin) }
+    roles.check_at_least(staff.role, least_to_invite(@role))
     member = password_reset.invite(edit tx, @email, members.as_staff(staff), database)
     members.set_role(edit tx, member.id, @role.rank(), members.as_staff(staff), database)
     db.names.put(member.id, @name)
+    db.inviters.put(member.id, staff.id)
     tx.log_after_commit("done: {staff.id} invited {member.id} with the role {@role.name}")
   }
 }
 
+table least_to_invite(role: Role) -> Role {
+  :player          => :tutor
+  :tutor or :admin => :admin
+}
+
 // Removes someone who hasn't accepted, which ends their link and frees their address.
 export mutation withdraw(staff: Staff, edit db: State, edit tx: Tx, id: Text) {
+  delete_invitation(staff, edit db, edit tx, id)
+}
+
+fn delete_invitation(staff: Staff, edit db: State, edit tx: Tx, id: Str) {
   members.withdraw_invitation(edit tx, id, members.as_staff(staff), database)
   db.names.remove(id)
+  db.inviters.remove(id)
   tx.log_after_commit("done: {staff.id} deleted the invitation of {id}")
 }
 
-export mutation set_role(staff: Staff, edit _db: State, edit tx: Tx, id: Text, role: Role) {
+// Deletes what someone has sent and could no longer send, since the link may be in their own hands.
+// An invitation that's disabled stays, because it's what keeps that address from joining.
+fn delete_lapsed_invitations(staff: Staff, edit db: State, edit tx: Tx, sender_id: Str) {
+  sender = tx.members.get(sender_id) else panic("their account has just been changed")
+  for id in db.inviters.all_with_key(it => it.inviter, sender_id).keys() {
+    invitee = tx.members.get(id) else continue
+    if not invitee.invited or invitee.disabled { continue }
+    if sender.disabled or sender.role < least_to_invite(roles.with_rank(invitee.role)).rank() {
+      delete_invitation(staff, edit db, edit tx, id)
+    }
+  }
+}
+
+export mutation set_role(staff: Staff, edit db: State, edit tx: Tx, id: Text, role: Role) {
   roles.check_at_least(staff.role, :admin)
+  is_lowered = tx.members.get(id) is some(member) and role.rank() < member.role
   members.set_role(edit tx, id, role.rank(), members.as_staff(staff), database)
   tx.log_after_commit("done: {staff.id} gave {id} the role {role.name}")
+  if is_lowered { delete_lapsed_invitations(staff, edit db, edit tx, id) }
 }
 
 // For someone who has left. They're signed out and can't sign in, and their rows stay.
 export mutation set_disabled(
   staff: Staff,
-  edit _db: State,
+  edit db: State,
   edit tx: Tx,
   id: Text,
   is_disabled: Bool,
@@ -97,6 +123,7 @@ export mutation set_disabled(
   if is_disabled {
     members.disable(edit tx, id, members.as_staff(staff), database)
     tx.log_after_commit("done: {staff.id} disabled {id}")
+    delete_lapsed_invitations(staff, edit db, edit tx, id)
   } else {
     members.enable(edit tx, id, members.as_staff(staff), database)
     tx.log_after_commit("done: {staff.id} enabled {id}")

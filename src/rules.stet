@@ -9,11 +9,17 @@ pub State is saved_state.Stored {
 
   fn rules(before: State, after: State, edit tx: saved_state.Tx) {
     // A new table won't compile until it's listed here.
-    State { names, classes, players, rounds, answers } = after
+    State { names, inviters, classes, players, rounds, answers } = after
     is_tutor = tx.role >= Role.tutor.rank()
 
     only_own_name = names.all_changes(before.names, (member_id, _, _) => member_id == tx.user_id)
     tx.guard_rule("only a tutor can set someone else's name", only_own_name or is_tutor)
+
+    kept_inviters = tx.keeps_rule(
+      "an invitation is recorded under whoever sends it",
+      inviters.all_changes(before.inviters, (_, _, now) => now is none or now == tx.user_id),
+    )
+    proved require kept_inviters
 
     kept_classes = tx.keeps_rule(
       "only a tutor opens a class, and only they change it",

@@ -66,6 +66,11 @@ test "only a tutor can set someone else's name" {
   expect is_allowed("bo", :tutor, db => db.names.put("ann", "Ann"))
 }
 
+test "an invitation is recorded under whoever sends it" {
+  expect is_allowed("tia", :tutor, db => db.inviters.put("dai", "tia"))
+  expect not is_allowed("tom", :admin, db => db.inviters.put("dai", "tia"))
+}
+
 test "only a tutor opens a class, and only they change it" {
   expect is_allowed("tom", :tutor, db => db.classes.put("new", class_of("tom")))
   expect not is_allowed("ann", db => db.classes.put("new", class_of("ann")))

@@ -9,8 +9,9 @@ pub spec fn State.looks_like(self, other: State, user_id: Str) -> Bool {
 
 pub spec fn State.differs_only_in_answers(self, other: State) -> Bool {
   // A new table won't compile until it's listed here.
-  State { names, classes, players, rounds, answers: _ } = other
+  State { names, inviters, classes, players, rounds, answers: _ } = other
   identical(names, @names)
+    and identical(inviters, @inviters)
     and identical(classes, @classes)
     and identical(players, @players)
     and identical(rounds, @rounds)

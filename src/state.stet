@@ -87,9 +87,18 @@ pub RoundIndexes is store.Indexes<Text, Round> {
   }
 }
 
+pub data InviterIndexes { inviter: store.Index<Text> }
+
+pub InviterIndexes is store.Indexes<Text, Text> {
+  fn add_keys(edit self, _invitee_id: Text, inviter_id: Text) { @inviter.add(inviter_id) }
+}
+
 pub type State {
   // By user id. Show these to others, and not email addresses.
   pub names: store.Table<Text, UserName> = store.Table(),
+
+  // The id of whoever last invited someone, by that person's id. It stays once they've accepted.
+  pub inviters: store.Table<Text, Text, store.InMemory, InviterIndexes> = store.Table(),
   pub classes: store.Table<Text, Class, store.InMemory, ClassIndexes> = store.Table(),
 
   // By class id and user id.
