@@ -6,6 +6,7 @@ import ./judging { closed_round }
 import ./main { play }
 import ./sign_out { is_on_device, speaks_of_saving }
 import ./closing
+import ./judging
 
 with scenarios, test_tabs
 
@@ -66,6 +67,89 @@ test "once she has called the round off from her phone, no remark or answer is s
       wait(2s)
       expect tab.is_visible("The tutor called this round off, so its answers stay hidden.")
       expect not tab.screen().contains("Da iawn") and not tab.screen().contains("gwyrdd")
+      tab.reload()
+    }
+  })
+}
+
+// ## Any steps, against a model
+
+type Place = upper | lower
+
+type Step =
+  | remark(Place)
+  | clear(Place)
+  | choose(Place)
+  | reload
+  | visit_classes
+  | close_for_days
+  | back_out
+
+type Steps = List<Step> where it.size <= 6
+type Ending = announced | decided_on_phone | called_off_on_phone
+
+table Place.answer(self) -> Str {
+  :upper => "gwyrdd y llwyn"
+  :lower => "gwyrdd y llyn"
+}
+
+test "each remark, and her choice, stays with its answer until the round ends, and no longer" (
+  steps: Steps,
+  ending: Ending,
+  is_away_at_end: Bool,
+) {
+  set_time_limit(2m)
+  play(() => {
+    cast = monday_class()
+    id = closed_round(cast)
+    var tab = cast.tia.open_tab("/rounds/{id}")
+    var notes = [Text(), Text()], chosen: Place? = none
+    opening: List<Step> = [:remark(:lower), :close_for_days]
+    for count, step in opening + steps {
+      match step {
+        :remark(place) | :clear(place) => {
+          notes[Int(place)] = if step is :remark(_) { "Da iawn {count}" } else { "" }
+          tab.type("Remark on {place.answer()}", notes[Int(place)])
+        }
+        :choose(place) => {
+          tab.click(css("input[aria-label='{place.answer()}']"))
+          chosen = place
+        }
+        :reload => tab.reload()
+        :visit_classes => {
+          tab.click("Classes")
+          tab.visit("/rounds/{id}")
+        }
+        :close_for_days => {
+          tab.close()
+          wait(96h)
+          tab = cast.tia.open_tab("/rounds/{id}")
+        }
+        :back_out if chosen is not none => {
+          tab.click("Announce the winner")
+          tab.click("Cancel")
+        }
+        else => {}
+      }
+
+      wait(2s)
+      for place in Place.all {
+        expect tab.value("Remark on {place.answer()}") == notes[Int(place)]
+        expect tab.is_checked(css("input[aria-label='{place.answer()}']")) == (chosen == place)
+      }
+    }
+
+    if ending is :announced { announce(tab, "gwyrdd y llwyn") }
+    if is_away_at_end { tab.click("Classes") }
+    if ending is :decided_on_phone { cast.tia.send(Server.judging.pick(id, "gwyrdd y llwyn", [])) }
+    if ending is :called_off_on_phone { cast.tia.send(Server.closing.call_off(id)) }
+    if is_away_at_end { tab.visit("/rounds/{id}") }
+    for _ in 0..2 {
+      wait(2s)
+      shown = notes.filter(note => not note.is_empty() and tab.screen().contains(note))
+      expect shown == notes.filter(note => not note.is_empty() and ending is :announced)
+      expect tab.screen().contains("gwyrdd") == (ending is not :called_off_on_phone)
+      expect not speaks_of_saving(tab) and not is_on_device(tab, "gwyrdd")
       tab.reload()
     }
   })
