@@ -1,12 +1,14 @@
 // What becomes of the remarks that a tutor hasn't announced.
 import test_tabs { BrowserTab, css }
 import server/scenarios { wait }
+import ../share/round_terms { Verse }
 import ./classes { Cast, monday_class }
 import ./judging { closed_round }
 import ./main { play }
 import ./sign_out { is_on_device, speaks_of_saving }
 import ./closing
 import ./judging
+import ./rounds
 
 with scenarios, test_tabs
 
@@ -69,6 +71,51 @@ test "once she has called the round off from her phone, no remark or answer is s
       expect not tab.screen().contains("Da iawn") and not tab.screen().contains("gwyrdd")
       tab.reload()
     }
+  })
+}
+
+test "nor is it quoted by a tab that was hidden, or whose announcement came too late" {
+  is_announcing = each(false, true)
+  play(() => {
+    cast = monday_class()
+    id = closed_round(cast)
+    tab = remarked(cast, id)
+    if is_announcing {
+      tab.set_network(:late_request(1s))
+      announce(tab, "gwyrdd y llwyn")
+    } else {
+      tab.hide()
+    }
+
+    cast.tia.send(Server.closing.call_off(id))
+    other = cast.tia.open_tab("/rounds/{id}")
+    wait(10s)
+    tab.set_network(:ok)
+    tab.show()
+    wait(1m)
+    for screen in [tab.screen(), other.screen()] {
+      expect screen.contains("The tutor called this round off")
+      expect not screen.contains("Da iawn") and not screen.contains("gwyrdd")
+    }
+
+    expect not is_on_device(tab, "Da iawn")
+  })
+}
+
+test "an answer keeps its remark, and can win, however it was spaced" {
+  play(() => {
+    cast = monday_class()
+    odd: Verse = " \"gwyrdd\"\r\n y\tllyn "
+    id = closed_round(cast, by_bo: odd)
+    tab = cast.tia.open_tab("/rounds/{id}")
+    tab.type(css(".entry + .entry textarea"), "Da iawn")
+    tab.click(css(".entry + .entry input"))
+    wait(2s)
+    tab.reload()
+    tab.click("Announce the winner")
+    tab.click("Announce it")
+    winners = cast.ann.send(Server.rounds.one(id)).card.winners
+    expect winners.map(it => (it.text, it.remark)) == [(odd, some("Da iawn"))]
   })
 }
 

@@ -1,4 +1,6 @@
 // Where the tutor reads the answers, remarks on them and picks the winner.
+import drafts
+import editing { Draft }
 import widgets/dialog
 import ../../share/echo
 import ../../share/round_terms { Note, Remark, Verse }
@@ -8,52 +10,51 @@ import ./forms { PassesAs }
 import ./line_up { LineUp }
 import ./verse { MarkedVerse }
 
-pub view JudgingForm(card: RoundCard, entries: List<Entry>) {
-  var winner: Verse? = none
-  var remarks = entries.map(entry => Remark { answer: entry.text, note: "" })
+// What the tutor has yet to announce.
+data Judgment { winner: Verse? = none, remarks: List<Remark> }
 
-  fn announce() {
-    text = copy (@winner else return)
+pub view JudgingForm(card: RoundCard, entries: List<Entry>) {
+  // allow(unchecked-edit): nothing is saved before the pick, and a second pick is refused.
+  var draft = Draft.of(Judgment { remarks: entries.map(entry => Remark { answer: entry.text, note: "" }) })
+
+  // Returns false if they think better of it.
+  fn announce(judgment: Judgment) -> Bool {
+    text = judgment.winner else return false
     detail = "The class will see every answer, its author and your remarks. This can't be changed."
-    if await dialog.confirm("Pick “{text}”?", detail: detail, accept: "Announce it") {
-      await Server.judging.pick(card.id, text, @remarks)
-    }
+    is_sure = await dialog.confirm("Pick “{text}”?", detail: detail, accept: "Announce it")
+    if is_sure { await Server.judging.pick(card.id, text, judgment.remarks) }
+    is_sure
   }
 
-  <form on.submit={await announce()}>
+  <form edits={edit @draft} key={card.id} on.submit={if await announce(form) { form.reset() }}>
     <hgroup>
       <h2>"Pick the winner"</h2>
       <p>
         "All of these pass. They're in alphabetical order, and their authors stay hidden until you pick."
       </p>
     </hgroup>
+    <drafts.Autosave name="remarks"/>
     for i, entry in entries {
-      if @remarks.get(i) is some(remark) {
-        <EntryCard
-          card={card}
-          entry={entry}
-          note={edit remark.note}
-          is_chosen={@winner == entry.text}
-          on.choose={@winner = entry.text}
-        />
+      if @draft.remarks.get(i) is some(remark) {
+        <EntryCard card={card} entry={entry} note={edit remark.note} winner={edit @draft.winner}/>
       } else {
         {panic("a closed round's entries never change")}
       }
     }
-    <button class="primary" disabled={@winner is none}>"Announce the winner"</button>
+    <button class="primary" disabled={@draft.winner.value() is none}>"Announce the winner"</button>
   </form>
 }
 
-view EntryCard(card: RoundCard, entry: Entry, edit note: Note, is_chosen: Bool, on.choose) {
-  <div class="card stack entry" class.gold={is_chosen}>
+view EntryCard(card: RoundCard, entry: Entry, edit note: Draft<Note>, edit winner: Draft<Verse?>) {
+  <div class="card stack entry" class.gold={@winner.value() == entry.text}>
     <div class="row">
       <label>
         <input
           type="radio"
           name="winner"
           aria-label={entry.text}
-          checked={is_chosen}
-          on.change={on.choose()}
+          value={entry.text}
+          checked={edit @winner}
         />
         <span class="verse"><MarkedVerse text={entry.text} alphabet={card.alphabet}/></span>
       </label>

@@ -11,6 +11,7 @@ import ./line_up { LineUp }
 import ./result_list { ResultList }
 import ./round_actions { RoundActions }
 import ./round_status { Byline }
+import ./unsent { ForgetRemarks, NoQuoting }
 import ./verse { ConsonantRow, MarkedVerse, SoundKey }
 
 view RoundScreen(id: Text) at "/rounds/{id}" in Shell {
@@ -46,6 +47,10 @@ view RoundScreen(id: Text) at "/rounds/{id}" in Shell {
       <SoundKey alphabet={@card.alphabet} shows_lists={@card.form is not :strict}/>
     </aside>
   </div>
+  if @card.part is :tutor {
+    <NoQuoting/>
+    if @card.stage is :decided | :called_off { <ForgetRemarks round_id={id}/> }
+  }
 }
 
 view Tally(card: RoundCard) {
