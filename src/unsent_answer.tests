@@ -1,12 +1,13 @@
 // What a player is shown of an answer that never went, once its round is no longer open.
 import test_tabs { BrowserTab, css }
 import server/scenarios { wait }
-import ./answers { answer }
+import ./answers { answer, answering }
 import ./classes { monday_class }
 import ./main { play }
 import ./sign_out { is_on_device, sea_round, speaks_of_saving }
 import ./closing
 import ./judging
+import ./rounds
 
 with scenarios, test_tabs
 
@@ -58,6 +59,69 @@ test "an edit that never went is quoted once, beside the answer that did" {
       expect tab.is_visible("You answered cwyn y mor")
       expect_quoted(tab, "cwyn y mur")
       tab.reload()
+    }
+  })
+}
+
+// ## Whatever became of the text, and however the round ended
+
+// With `abandoned` the send never arrives, and with `unheard` its reply doesn't. The tab is then
+// closed for longer than the server remembers a call.
+type Fate = left | emptied | sent_from_phone | abandoned | unheard
+type Ending = unanswered | timed_out | judging | decided | called_off | taken_back
+
+test "the page quotes just the text that isn't his answer, and only to him" {
+  set_time_limit(5m)
+  (fate, ending) = (each(Fate.all), each(Ending.all))
+  is_answered = fate is :emptied | :sent_from_phone | :unheard
+  if is_answered and ending is :unanswered | :taken_back { return }
+  play(() => {
+    cast = monday_class()
+    id = sea_round(cast)
+    if fate is :emptied { answer(cast.bo, id, "cwyn y mor") }
+    var tab = cast.bo.open_tab("/rounds/{id}")
+    tab.type("Your answer", "cwyn y mur")
+    match fate {
+      :left => {}
+      :emptied => tab.type("Your answer", "")
+      :sent_from_phone => {
+        tab.click("Classes")
+        answer(cast.bo, id, "cwyn y mur")
+      }
+      :abandoned | :unheard => {
+        tab.set_network(if fate is :unheard { :lost_reply(1) } else { :offline })
+        tab.click("Send my answer")
+        tab.close()
+      }
+    }
+
+    if ending is :judging | :decided | :called_off { answer(cast.ann, id, "can y mer") }
+    match ending {
+      :timed_out => wait(25h)
+      :unanswered | :judging | :decided => cast.tia.send(Server.closing.close(id))
+      :called_off => cast.tia.send(Server.closing.call_off(id))
+      :taken_back => cast.tia.send(Server.rounds.take_back(id))
+    }
+
+    if ending is :decided { cast.tia.send(Server.judging.pick(id, "can y mer", [])) }
+    if fate is :sent_from_phone { tab.visit("/rounds/{id}") }
+    if fate is :abandoned | :unheard {
+      wait(72h)
+      tab = test_tabs.open_blank_tab(browser: "bo")
+      tab.set_network(:ok)
+      tab.visit("/rounds/{id}")
+    }
+
+    for _ in 0..2 {
+      wait(15s)
+      if is_answered { expect not speaks_of_saving(tab) } else { expect_quoted(tab, "cwyn y mur") }
+      tab.reload()
+    }
+
+    if not is_answered {
+      expect not cast.cy.open_tab("/rounds/{id}").screen().contains("cwyn y mur")
+      tab.click("Discard")
+      expect not speaks_of_saving(tab) and not is_on_device(tab, "cwyn y mur")
     }
   })
 }
