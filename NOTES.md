@@ -73,6 +73,7 @@
 - Its setter or the tutor can take back a half line that nobody has answered. After that, only the tutor can call the round off.
 - After a player withdraws their answer, on any device, an edit that they hadn't sent stays in the field, and one press sends it with no question. If they hadn't edited it, the field empties.
 - An answer that hasn't been sent stays on the device until the player sends it, discards it or signs out. After a reload it's back in the field, with a line that says it hasn't been saved.
+- Once a round is no longer open, however it ended, its page quotes that unsent text, says that it hasn't been saved, and offers to discard it. So does the page of a half line that was taken back. Text that's blank, or is the answer that was saved, isn't quoted.
 - The page knows an answer by its exact text. So if another device sends again the very text that an edit began from, the edit replaces it with no question. Typing that text again isn't an edit, so a reload doesn't keep it.
 - An answer that just repeats the half line passes. Its writer and the tutor are both warned that it's a repeat.
 - Everyone in a class sees how many answers a round has, even where only one person could have answered.

@@ -100,7 +100,8 @@ a.round { padding-block: 0.8rem }
 
 .tally { font: 1.5rem var(--font-verse) }
 .seal { align-items: center }
-.seal .verse { font-size: 1.1rem }
+.seal .verse, .unsent .verse { font-size: 1.1rem }
+.unsent { flex-wrap: wrap; align-items: center; justify-content: space-between }
 
 .entry { --line-up-size: 1.05rem; --gap: 0.9rem }
 .entry .verse { font-size: 1.5rem }

@@ -13,6 +13,7 @@ import ./classes { monday_class }
 import ./judging { closed_round }
 import ./main { play }
 import ./rounds
+import ./closing
 
 with scenarios, test_tabs
 
@@ -240,5 +241,20 @@ test "a group of 60 consonants fits the class's sounds and a round's page" {
       expect tab.texts(css(".groups span")) == [pairs.join(" ")]
       expect not tab.overflows_horizontally(css("html, .card"))
     }
+  })
+}
+
+test "an answer that never went fits, however long it is" {
+  text = each("cwyn y mur", "W".repeat(80))
+  play(() => {
+    cast = monday_class()
+    id = cast.tia.send(Server.rounds.set(cast.id, "Cân y môr", :day))
+    answer(cast.bo, id, "cwyn y mor")
+    tab = cast.bo.open_tab("/rounds/{id}")
+    tab.resize(320, 800)
+    tab.type("Your answer", text)
+    cast.tia.send(Server.closing.close(id))
+    expect scenarios.becomes_true(5s, () => tab.texts(css(".unsent q")) == [copy text])
+    expect not tab.overflows_horizontally(css("html, .unsent"))
   })
 }

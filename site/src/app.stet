@@ -3,6 +3,7 @@
 must only panic explicitly
 
 import calls { CallError }
+import router
 import site
 import ./layout { Shell }
 import ./account_screen
@@ -16,6 +17,7 @@ import ./reset_screens
 import ./round_screen
 import ./sounds_screen
 import ./standings_screen
+import ./unsent { NoQuoting, UnsentAnswers }
 import ./welcome { Welcome }
 
 // Rivals may share a device, so one person's unsent typing doesn't wait there for their return.
@@ -32,5 +34,11 @@ view ErrorPage(error: CallError) at else in Shell {
       <h1>{error.message}</h1>
       <a class="button" href="/">"Go to your classes"</a>
     </div>
+
+    // A half line can be taken back while a rival is typing.
+    if error.kind is :not_found and router.segments() is ["rounds", id] {
+      <UnsentAnswers round_id={id} saved={none}/>
+      <NoQuoting/>
+    }
   }
 }
