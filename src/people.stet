@@ -65,7 +65,7 @@ Invitation is backend.Change {
     member = password_reset.invite(edit tx, @email, members.as_staff(staff), database)
     members.set_role(edit tx, member.id, @role.rank(), members.as_staff(staff), database)
     db.names.put(member.id, @name)
-    db.inviters.put(member.id, staff.id)
+    db.inviters.put(member.id, tx.user_id)
     tx.log_after_commit("done: {staff.id} invited {member.id} with the role {@role.name}")
   }
 }

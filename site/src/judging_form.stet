@@ -15,7 +15,8 @@ data Judgment { winner: Verse? = none, remarks: List<Remark> }
 
 pub view JudgingForm(card: RoundCard, entries: List<Entry>) {
   // allow(unchecked-edit): nothing is saved before the pick, and a second pick is refused.
-  var draft = Draft.of(Judgment { remarks: entries.map(entry => Remark { answer: entry.text, note: "" }) })
+  var draft =
+    Draft.of(Judgment { remarks: entries.map(entry => Remark { answer: entry.text, note: "" }) })
 
   // Returns false if they think better of it.
   fn announce(judgment: Judgment) -> Bool {

@@ -9,7 +9,7 @@ fn drafts_in(round_id: Str) -> List<drafts.Summary> {
 // Stet quotes a draft in a notice when its form goes, unless its own list of them is drawn. That
 // would show a tutor the answers of a round that was called off, and a player their text twice.
 // The list itself is hidden, since it would too, and can ask for an answer to be sent again.
-pub view NoQuoting() {<div hidden><drafts.UnsavedDrafts/></div>}
+pub view NoQuoting() { <div hidden><drafts.UnsavedDrafts/></div> }
 
 // For a player, once the round is no longer open. Their answer can't change now, so any other text
 // hasn't been saved, whatever became of its send.
