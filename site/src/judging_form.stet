@@ -35,13 +35,15 @@ pub view JudgingForm(card: RoundCard, entries: List<Entry>) {
       </p>
     </hgroup>
     <drafts.Autosave name="remarks"/>
-    for i, entry in entries {
-      if @draft.remarks.get(i) is some(remark) {
-        <EntryCard card={card} entry={entry} note={edit remark.note} winner={edit @draft.winner}/>
-      } else {
-        {panic("a closed round's entries never change")}
+    <div class="stack">
+      for i, entry in entries {
+        if @draft.remarks.get(i) is some(remark) {
+          <EntryCard card={card} entry={entry} note={edit remark.note} winner={edit @draft.winner}/>
+        } else {
+          {panic("a closed round's entries never change")}
+        }
       }
-    }
+    </div>
     <button class="primary" disabled={@draft.winner.value() is none}>"Announce the winner"</button>
   </form>
 }
