@@ -2,6 +2,7 @@
 
 ## Open questions about the spec
 - **Should an admin who raises an invitation's role count as its sender?** Today only sending it counts, as the ticket on invitations says. So if Tia invites an address as a player, and Ann makes that invitation an admin's, it goes when Tia is disabled, and stays when Ann is.
+- **Should a session last longer than 30 days?** Remarks are to stay for a month, but may go with the session, as the ticket allows. So ones that are typed late in a session can go sooner.
 
 ## Rules that always hold
 
@@ -80,7 +81,7 @@
 - Answers are the same words if they have the same letters and accents, broken in the same places. Any run of spaces, punctuation or digits is one break, and capitals, or a break at either end, make no difference. So "Gwan-fyd!" is "gwan fyd", but "gwanfyd" isn't, and tân isn't tan.
 - Alphabetical order goes letter by letter from a to z, ignoring capitals and accents. A pair such as ll has no place of its own, and a break comes before any letter. Answers that differ only in accents go by the first letter that differs: plain, and then grave, acute, circumflex and diaeresis, with any others as Unicode numbers them.
 - The tutor reads the same words once, however many players sent them. If those words are picked, all of those players win, and the anthology prints them as the tutor read them.
-- Remarks that the tutor hasn't announced, and their choice of winner, stay on their device until they announce the winner, discard them or sign out. Each comes back under its own answer, with a line that says it hasn't been saved. They're kept for six months from when they were last opened, unless the session ends first.
+- Remarks that the tutor hasn't announced, and their choice of winner, stay on their device until they announce the winner, discard them or sign out. Each comes back under its own answer, with a line that says it hasn't been saved.
 - Once a round has been decided or called off, on any device, unsent remarks aren't shown, and opening its page erases them.
 - Once the winner is picked, the whole class sees every answer, its author and the tutor's remark on it.
 - The standings count only rounds that have a winner, and leave out the tutor and anyone who has been removed. Players with as many wins share a place.
