@@ -6,15 +6,15 @@ import server/two_worlds
 import ../share/alphabet { welsh }
 import ../share/round_terms { Verse }
 import ../share/sound_lists { SoundLists, lists_of }
-import ./account { joined, signed_in }
-import ./answers { answer }
-import ./classes { enrolled }
+import ./answers
+import ./classes
+import ./closing
+import ./helpers { answer, enrolled, invited, joined, signed_in }
+import ./judging
 import ./main { play }
-import ./people { invited }
+import ./people
 import ./players
 import ./rounds
-import ./closing
-import ./judging
 
 // This fails if anyone can see or change what belongs to another class, or use what's only for
 // tutors. It finds each export by itself.

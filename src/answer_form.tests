@@ -2,11 +2,9 @@
 import calls { Seen }
 import test_tabs { BrowserTab, css }
 import server/scenarios { TestClient, wait }
-import ./account { sign_in_by_form }
-import ./answers { answer, answering, saved_answer }
-import ./classes { monday_class }
+import ./answers
+import ./helpers { answer, answering, garden_round, monday_class, saved_answer, sign_in_by_form }
 import ./main { play }
-import ./rounds { garden_round }
 
 with scenarios, test_tabs
 

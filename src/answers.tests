@@ -3,24 +3,12 @@ import json
 import tasks
 import test_tabs { css }
 import server/scenarios { TestClient, becomes_true, kill, start, wait }
-import ./account { joined }
-import ./classes { monday_class }
+import ./access
+import ./helpers { answer, answering, garden_round, joined, monday_class, saved_answer }
 import ./main { play }
-import ./rounds { garden_round }
+import ./rounds
 
 with scenarios
-
-pub fn answering(round_id: Str, answer: Verse, was: Verse = "") -> ExportCall<Verse> {
-  Server.answers.send(round_id, Edit.of(was, answer))
-}
-
-pub fn answer(player: TestClient, round_id: Str, text: Verse) {
-  _ = player.send(answering(round_id, text))
-}
-
-pub fn saved_answer(player: TestClient, round_id: Str) -> Text? {
-  player.send(Server.rounds.one(round_id)).own_answer
-}
 
 test "a rival sends an answer once it passes, changes it and withdraws it" with test_tabs {
   play(() => {

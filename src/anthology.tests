@@ -1,11 +1,11 @@
 import test_tabs { css }
 import server/scenarios { wait }
-import ./answers { answer }
-import ./classes { monday_class }
-import ./judging { closed_round }
-import ./main { play }
-import ./closing
 import ../share/round_terms { Remark, Verse }
+import ./closing
+import ./helpers { answer, closed_round, monday_class }
+import ./judging
+import ./main { play }
+import ./rounds
 
 with scenarios
 

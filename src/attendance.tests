@@ -2,12 +2,14 @@ import calls { Seen }
 import test_tabs { BrowserTab, css }
 import server/scenarios { TestClient, becomes_true, kill, move_clock, start, wait }
 import ../share/round_terms { Form, Verse }
-import ./account { signed_in }
-import ./answers { answer }
-import ./classes { Cast, monday_class }
-import ./main { play }
+import ./answers
+import ./classes
 import ./closing
-import ./judging { closed_round }
+import ./helpers {
+  Cast, answer, close_and_pick, close_unanswered, closed_round, monday_class, signed_in,
+}
+import ./judging
+import ./main { play }
 import ./players
 import ./rounds
 
@@ -21,15 +23,6 @@ fn rows(tab: BrowserTab) -> List<Text> {
 
 fn set_by_tia(cast: Cast, half_line: Verse, form: Form = :strict) -> Text {
   cast.tia.send(Server.rounds.set(cast.id, half_line, :day, form))
-}
-
-pub fn close_and_pick(tutor: TestClient, round_id: Str, winner: Verse) {
-  tutor.send(Server.closing.close(round_id))
-  tutor.send(Server.judging.pick(round_id, winner, []))
-}
-
-pub fn close_unanswered(cast: Cast, half_line: Verse) {
-  cast.tia.send(Server.closing.close(set_by_tia(cast, half_line)))
 }
 
 test "the tutor sees what each player last answered, and who has gone quiet" with test_tabs {

@@ -1,59 +1,14 @@
 import test_tabs { css }
 import server/scenarios { TestClient, becomes_true }
-import ./account { joined }
-import ./answers { answer }
-import ./judging { closed_round }
+import ./helpers { answer, closed_round, garden_round, invited, joined, monday_class, signed_in }
+import ./judging
 import ./main { play }
-import ./people { invited }
+import ./people
 import ./players
 import ./roles { Role }
-import ./rounds { garden_round }
+import ./rounds
 
 with scenarios
-
-// Most scenes begin with this class, whose tutor is Tia and whose players are Ann, Bo and Cy.
-pub data Cast { id: Text, tia: TestClient, ann: TestClient, bo: TestClient, cy: TestClient }
-
-pub fn monday_class() -> Cast {
-  (tia, _) = invited("tia", :tutor)
-  id = tia.send(Server.classes.open("Monday night"))
-  code = tia.send(Server.players.register(id)).code
-  Cast { id, tia, ann: enrolled("ann", code), bo: enrolled("bo", code), cy: enrolled("cy", code) }
-}
-
-pub fn enrolled(name: Str, code: Str) -> TestClient {
-  player = joined(name)
-  _ = player.send(Server.players.join(code))
-  player
-}
-
-pub fn Cast.code(self) -> Text { @tia.send(Server.players.register(@id)).code }
-
-pub fn Cast.remove(self, name: Str) {
-  listed = @tia.send(Server.players.register(@id)).players
-  player = listed.first_where(it => it.name == name) else panic("not listed")
-  @tia.send(Server.players.set_removed(@id, player.id, true))
-}
-
-pub fn Cast.lists(self) -> SoundLists { lists_of(@tia.send(Server.classes.info(@id)).alphabet) }
-
-pub fn Cast.set_lists(self, lists: SoundLists) {
-  _ = @tia.send(Server.classes.set_sounds(@id, Edit.of(@lists(), lists)))
-}
-
-// The Welsh groups need the Welsh pairs, so they go too.
-pub fn Cast.set_pairs(self, pairs: List<Text>) {
-  @set_lists(SoundLists { ..@lists(), pairs, groups: [] })
-}
-
-// two_worlds can't make up these edits, so a scene has each of its outsiders send them.
-pub fn Cast.try_editing_class(self) {
-  lists = Edit.of(lists_of(welsh), SoundLists { vowels: ["a"], pairs: ["ll"] })
-  for person in [copy @ann, copy @cy, copy @tia] {
-    _ = person.post_call(Server.classes.set_sounds(@id, lists))
-    _ = person.post_call(Server.classes.rename(@id, Edit.of("Monday night", "Nos Lun")))
-  }
-}
 
 test "a tutor opens a class, which nobody else is in" with test_tabs {
   play(() => {
@@ -79,7 +34,7 @@ test "a player can't open a class" with test_tabs {
 test "a stranger can't tell that a class exists, even if they're an admin" {
   play(() => {
     cast = monday_class()
-    for stranger in [joined("mal"), account.signed_in("admin")] {
+    for stranger in [joined("mal"), signed_in("admin")] {
       expect stranger.send(Server.classes.info(cast.id)) fails e and e.kind is :not_found
       expect stranger.send(Server.players.register(cast.id)) fails e and e.kind is :not_found
     }
@@ -284,7 +239,7 @@ test "a tutor who is made a player again keeps their class, but can't open anoth
   play(() => {
     (tia, tia_id) = invited("tia", :tutor)
     id = tia.send(Server.classes.open("Monday night"))
-    account.signed_in("admin").send(Server.people.set_role(tia_id, :player))
+    signed_in("admin").send(Server.people.set_role(tia_id, :player))
     expect tia.send(Server.classes.rename(id, Edit.of("Monday night", "Nos Lun"))) == "Nos Lun"
     expect tia.send(Server.classes.open("Tuesday")) fails e and e.kind is :forbidden
   })

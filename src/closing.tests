@@ -1,11 +1,11 @@
 import tasks
 import test_tabs { css }
 import server/scenarios { becomes_true, kill, start, wait }
-import ./answers { answer, answering }
-import ./classes { Cast, monday_class }
-import ./main { play }
-import ./rounds { garden_round }
+import ./access
+import ./helpers { Cast, answer, answering, garden_round, monday_class }
 import ./judging
+import ./main { play }
+import ./rounds
 
 with scenarios
 

@@ -3,24 +3,16 @@ import test_tabs { css }
 import server/scenarios { TestClient, kill, start }
 import ../share/round_terms { Form, Verse }
 import ../share/sound_lists { SoundLists }
-import ./answers { answering }
-import ./classes { Cast, monday_class }
-import ./main { play }
 import ./closing
+import ./helpers { Cast, answer, monday_class, reply }
 import ./judging
+import ./main { play }
 import ./rounds
 
 with scenarios
 
 fn Cast.set_in(self, form: Form, half_line: Verse) -> Text {
   @tia.send(Server.rounds.set(@id, half_line, :day, form))
-}
-
-// What the server says to an answer, which replaces any that the player has sent.
-pub fn reply(player: TestClient, round_id: Str, text: Verse) -> Text {
-  was = answers.saved_answer(player, round_id) else ""
-  _ = player.send(answering(round_id, text, was)) catch e { return e.message }
-  "passes"
 }
 
 test "the server judges by the round's form, and the page says the same" with test_tabs {
@@ -184,7 +176,7 @@ test "the anthology names the round's form and not its winner's, and only Traws 
     tab = cast.tia.open_tab("/")
     for form in Form.all {
       id = cast.set_in(form, "Bore oer")
-      answers.answer(cast.ann, id, "bwrw eira")
+      answer(cast.ann, id, "bwrw eira")
       cast.tia.send(Server.closing.close(id))
       marks: List<Text> = if form is :traws { ["Croes"] } else { [] }
       tab.visit("/rounds/{id}")

@@ -2,26 +2,12 @@ import tasks
 import test_tabs { BrowserTab, css }
 import unicode
 import server/scenarios { TestClient, becomes_true, wait }
-import ./answers { answer }
-import ./classes { Cast, enrolled, monday_class }
-import ./main { play }
-import ./rounds { garden_round }
 import ./closing
+import ./helpers { Cast, answer, closed_round, enrolled, garden_round, monday_class }
+import ./main { play }
+import ./rounds
 
 with scenarios
-
-// Bo and Cy answer Ann's half line, and the tutor closes the round. This returns its id.
-pub fn closed_round(
-  cast: Cast,
-  by_bo: Verse = "gwyrdd y llyn",
-  by_cy: Verse = "gwyrdd y llwyn",
-) -> Text {
-  id = garden_round(cast)
-  answer(cast.bo, id, by_bo)
-  answer(cast.cy, id, by_cy)
-  cast.tia.send(Server.closing.close(id))
-  id
-}
 
 // Each of these has joined the class.
 fn rivals(cast: Cast, count: Int) -> List<TestClient> {

@@ -2,12 +2,10 @@
 import test_tabs { BrowserTab, css }
 import server/scenarios { wait }
 import ../share/round_terms { Verse }
-import ./classes { Cast, monday_class }
-import ./judging { closed_round }
-import ./main { play }
-import ./sign_out { is_on_device, speaks_of_saving }
 import ./closing
+import ./helpers { Cast, closed_round, is_on_device, monday_class, speaks_of_saving }
 import ./judging
+import ./main { play }
 import ./rounds
 
 with scenarios, test_tabs

@@ -1,29 +1,23 @@
 // What the server's log says, and what it never does.
 import calls { Seen }
 import server/scenarios { Call, Checkpoint, checkpoint, start, wait }
-import ./account { signed_in }
-import ./answers { answer, answering }
-import ./classes { monday_class }
-import ./main { play }
-import ./people { id_of, invited }
-import ./round_model { Match, Move, Opening }
-import ./closing
-import ./players
-import ./rounds
 import ./access
+import ./answers
+import ./closing
+import ./helpers { answer, answering, done, id_of, invited, logged, monday_class, signed_in }
+import ./main { play }
+import ./people
+import ./players
+import ./round_model { Match, Move, Opening }
+import ./rounds
 import ./routes
 
 with scenarios
 
-// Some lines are written a moment after their request, so these two wait for them.
-fn settled() -> Checkpoint {
+// The lines that earlier requests have yet to write come before this.
+fn quiet_checkpoint() -> Checkpoint {
   wait(2s)
   checkpoint()
-}
-
-fn logged(since: Checkpoint) -> List<Text> {
-  wait(2s)
-  since.log_lines()
 }
 
 // ## Answers
@@ -32,7 +26,7 @@ test "sending, changing and withdrawing answers leave nothing in the log, even i
   play(() => {
     cast = monday_class()
     id = cast.tia.send(Server.rounds.set(cast.id, "Gardd y llan", :day))
-    since = settled()
+    since = quiet_checkpoint()
     answer(cast.ann, id, "gwyrdd y llwyn")
     _ = cast.ann.send(answering(id, "gwyrdd y llyn", was: "gwyrdd y llwyn"))
     cast.ann.send(Server.answers.withdraw(id, Seen.of("gwyrdd y llyn")))
@@ -60,7 +54,7 @@ type Moves = List<Move> where it.size <= 12
 
 test "whatever is done in a round, the log doesn't name a rival" (opening: Opening, moves: Moves) {
   play(() => {
-    (game, since) = (Match(), settled())
+    (game, since) = (Match(), quiet_checkpoint())
     for move in opening.moves() + moves { _ = game.make(move) }
     expect naming_rivals(game, since) == []
   })
@@ -90,7 +84,7 @@ fn spoiled(call: Call, mishap: Mishap) -> Call {
 test "nor does it if their request is spoiled on the way, even just before a restart" {
   is_restarted = each(false, true)
   play(() => {
-    (game, since) = (Match(), settled())
+    (game, since) = (Match(), quiet_checkpoint())
     for call in bos_calls(game) {
       for mishap in Mishap.all {
         _ = spoiled(call, mishap).send()
@@ -104,7 +98,7 @@ test "nor does it if their request is spoiled on the way, even just before a res
 
 test "nor if the server or its disk fails as they answer or withdraw" {
   play(() => {
-    (game, since) = (Match(), settled())
+    (game, since) = (Match(), quiet_checkpoint())
     simulate(() => for call in bos_calls(game) { _ = call.send() })
     expect naming_rivals(game, since) == []
   })
@@ -112,7 +106,7 @@ test "nor if the server or its disk fails as they answer or withdraw" {
 
 test "other refusals are logged with their caller, even in the same moment as an answer's" {
   play(() => {
-    (game, since) = (Match(), settled())
+    (game, since) = (Match(), quiet_checkpoint())
     (ann, ann_id) = (game.cast.ann, id_of(game.cast.tia, "ann"))
 
     // Each of the server's cores puts a moment's refusals on one line. These make long ones.
@@ -131,10 +125,6 @@ test "other refusals are logged with their caller, even in the same moment as an
 }
 
 // ## What tutors and admins do to others
-
-pub fn done(since: Checkpoint) -> List<Text> {
-  logged(since).filter_map(line => line.cut_text("done: ").1.map(deed => Text(deed)))
-}
 
 test "the log says who removed a player and who let them back in, and not who was refused" {
   play(() => {

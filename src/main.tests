@@ -4,7 +4,7 @@ import server/scenarios
 import ../share/alphabet { welsh }
 import ../share/echo
 import ../share/round_terms { Form }
-import ./account { joined }  // so that stet eval has it
+import ./helpers { joined }  // so that stet eval has it
 
 // Starts the server and runs a scene.
 pub fn play(scene: fn()) { play_on([], scene) }

@@ -7,13 +7,12 @@ import server/scenarios
 import ../share/round_terms { Form, Remark, Verse }
 import ../share/sound_lists { SoundLists }
 import ./account { UserName }
-import ./answers { answer }
-import ./attendance { close_and_pick, close_unanswered }
-import ./classes { monday_class }
-import ./judging { closed_round }
+import ./classes
+import ./closing
+import ./helpers { answer, close_and_pick, close_unanswered, closed_round, monday_class }
+import ./judging
 import ./main { play }
 import ./rounds
-import ./closing
 
 with scenarios, test_tabs
 

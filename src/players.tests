@@ -1,10 +1,27 @@
-import test_tabs { css, open_tab }
-import server/scenarios { becomes_true }
-import ./account { join_by_form, joined }
-import ./classes { monday_class }
+import test_tabs { BrowserTab, css, open_tab }
+import server/scenarios { becomes_true, checkpoint }
+import ../share/joining { anyone_may_join }
+import ./classes
+import ./helpers { invited, joined, mailed_code, monday_class, sign_in_by_form }
 import ./main { play }
 
 with scenarios
+
+fn join_by_form(tab: BrowserTab, name: Str) {
+  if not anyone_may_join {
+    _ = invited(name)
+    return sign_in_by_form(tab, name, "a-password")
+  }
+
+  tab.click("Create an account")
+  tab.type("Email", "{name}@example.com")
+  tab.type("Name", name)
+  tab.type("Password", "a-password")
+  since = checkpoint()
+  tab.click("Join")
+  tab.type("Code", mailed_code(name, since))
+  tab.click("Join")
+}
 
 test "a player joins with the code, however they type it" with test_tabs {
   play(() => {

@@ -4,8 +4,8 @@ import concurrency_check { Timing }
 import tasks
 import server/scenarios { move_clock, wait }
 import ./main { play }
-import ./rounds
 import ./round_model { Match, Model, Move, Opening, Person, Reply }
+import ./rounds
 
 with scenarios
 

@@ -1,14 +1,14 @@
 // One round, against a model that's written from NOTES.md and shares no code with the server.
 import calls { CallErrorKind, Seen }
 import server/scenarios { TestClient, kill, move_clock, start, wait }
-import ./answers { answering }
-import ./classes { Cast, monday_class }
-import ./main { play }
-import ./rounds { garden_round }
-import ./state { Stage }
+import ./answers
 import ./closing
+import ./helpers { Cast, answer, answering, garden_round, monday_class }
 import ./judging
+import ./main { play }
 import ./players
+import ./rounds
+import ./state { Stage }
 
 with scenarios
 

@@ -1,19 +1,13 @@
 import tasks
 import test_tabs { css }
 import server/scenarios
-import ./account { joined }
-import ./answers { answer }
-import ./classes { Cast, monday_class }
-import ./main { play }
+import ./classes
 import ./closing
+import ./helpers { answer, garden_round, joined, monday_class }
+import ./main { play }
 import ./players
 
 with scenarios
-
-// Ann sets a half line whose consonants are g r dd ll n. This returns the round's id.
-pub fn garden_round(cast: Cast, span: Span = :day) -> Text {
-  cast.ann.send(Server.rounds.set(cast.id, "Gardd y llan", span))
-}
 
 test "a player sets half lines, and the one that closes soonest is listed first" with test_tabs {
   play(() => {

@@ -1,19 +1,30 @@
 // Each of these plays a scene twice, changing only a secret. The outsiders then call every export,
 // including any that's added later, and the test fails if one of them is sent anything different.
+import calls { Edit }
 import test_tabs
 import server/scenarios
 import server/two_worlds
-import ./answers { answer, answering }
-import ./classes { monday_class }
-import ./main { play }
-import ./rounds { garden_round }
-import ./judging { closed_round }
+import ../share/alphabet { welsh }
+import ../share/sound_lists { SoundLists, lists_of }
+import ./classes
 import ./closing
+import ./helpers { Cast, answer, answering, closed_round, garden_round, monday_class }
+import ./judging
+import ./main { play }
 
 with scenarios
 
 const lake = "gwyrdd y llyn"
 const grove = "gwyrdd y llwyn"
+
+// two_worlds can't make up these edits, so a scene has each of its outsiders send them.
+fn try_editing_class(cast: Cast) {
+  lists = Edit.of(lists_of(welsh), SoundLists { vowels: ["a"], pairs: ["ll"] })
+  for person in [copy cast.ann, copy cast.cy, copy cast.tia] {
+    _ = person.post_call(Server.classes.set_sounds(cast.id, lists))
+    _ = person.post_call(Server.classes.rename(cast.id, Edit.of("Monday night", "Nos Lun")))
+  }
+}
 
 test "while a round is open, nobody else can tell what Bo answered" {
   set_time_limit(5m)
@@ -30,7 +41,7 @@ test "while a round is open, nobody else can tell what Bo answered" {
     // Neither the same answer nor a guess at the winner is refused any differently.
     answer(cast.cy, id, lake)
     _ = cast.tia.post_call(Server.judging.pick(id, lake, []))
-    cast.try_editing_class()
+    try_editing_class(cast)
   })
 }
 
@@ -52,7 +63,7 @@ test "once it has closed or been called off, his rivals still can't" {
       if is_called_off { Server.closing.call_off(id) } else { Server.closing.close(id) }
     )
     _ = cast.cy.post_call(Server.judging.pick(id, grove, []))
-    cast.try_editing_class()
+    try_editing_class(cast)
   })
 }
 

@@ -1,29 +1,14 @@
 // What a sign-out leaves on the device, which a rival may use next.
 import test_tabs { BrowserTab, TabStorageArea, css }
 import server/scenarios { becomes_true, kill, start, wait }
-import ./account { sign_in_by_form, signed_in }
-import ./answers { answer, saved_answer }
-import ./classes { Cast, monday_class }
-import ./judging { closed_round }
+import ./helpers {
+  Cast, answer, closed_round, id_of, is_on_device, monday_class, sea_round, sign_in_by_form,
+  signed_in, speaks_of_saving,
+}
 import ./main { play }
-import ./people { id_of }
-import ./rounds
+import ./people
 
 with scenarios, test_tabs
-
-// This looks in the areas that everyone shares, and in those of whoever the tab was loaded for.
-pub fn is_on_device(tab: BrowserTab, text: Str) -> Bool {
-  TabStorageArea.all.any(area => {
-    tab.stored_keys(area).any(key => "{key} {tab.stored(area, key) else ""}".contains(text))
-  })
-}
-
-// Every line about unsaved text has this word.
-pub fn speaks_of_saving(tab: BrowserTab) -> Bool { tab.screen().contains("saved") }
-
-pub fn sea_round(cast: Cast) -> Text {
-  cast.tia.send(Server.rounds.set(cast.id, "Cân y môr", :day))
-}
 
 test "an answer whose send is stuck goes at a sign-out, with the one that it was to replace" {
   set_time_limit(2m)

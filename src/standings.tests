@@ -1,14 +1,15 @@
 import calls { Edit }
 import test_tabs { BrowserTab, css }
 import server/scenarios
-import ./answers { answer }
+import ./account
 import ./anthology
-import ./classes { enrolled, monday_class }
-import ./judging { closed_round }
-import ./main { play }
-import ./rounds { garden_round }
+import ./classes
 import ./closing
+import ./helpers { answer, closed_round, enrolled, garden_round, monday_class }
+import ./judging
+import ./main { play }
 import ./players
+import ./rounds
 
 with scenarios
 

@@ -4,7 +4,7 @@ import unicode
 import server/scenarios
 import ../share/alphabet { welsh }
 import ../share/sounds
-import ./classes { monday_class }
+import ./helpers { monday_class }
 import ./main { play }
 import ./rounds
 

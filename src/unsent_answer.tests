@@ -1,12 +1,10 @@
 // What a player is shown of an answer that never went, once its round is no longer open.
 import test_tabs { BrowserTab, css }
 import server/scenarios { wait }
-import ./answers { answer, answering }
-import ./classes { monday_class }
-import ./main { play }
-import ./sign_out { is_on_device, sea_round, speaks_of_saving }
 import ./closing
+import ./helpers { answer, is_on_device, monday_class, sea_round, speaks_of_saving }
 import ./judging
+import ./main { play }
 import ./rounds
 
 with scenarios, test_tabs

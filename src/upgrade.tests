@@ -2,13 +2,10 @@
 // its padding. In monday_class, Tia had set "Gardd y llan" for a week, and Ann had answered it.
 import test_tabs { css }
 import server/scenarios
-import ./account { signed_in }
-import ./attendance { close_and_pick }
-import ./forms { reply }
-import ./main { play_on }
-import ./answers
 import ./classes
 import ./closing
+import ./helpers { close_and_pick, reply, saved_answer, signed_in }
+import ./main { play_on }
 import ./rounds
 
 const first_log: [u8] = embed "../test/before_forms/state.0"
@@ -41,7 +38,7 @@ test "a class from before there were forms has no lists, and its rounds are Stri
 
     garden = tia.send(Server.rounds.board(class.id)).open[0]
     expect garden.half_line == "Gardd y llan" and garden.form is :strict
-    expect answers.saved_answer(ann, garden.id) == "gwyrdd y llwyn"
+    expect saved_answer(ann, garden.id) == "gwyrdd y llwyn"
     expect reply(bo, garden.id, "gwyrdd y lle") == "Consonant 5, “n”, hasn't been answered yet."
 
     fair = tia.send(Server.rounds.set(class.id, "Teg edrych", :day, :croes))
