@@ -3,7 +3,7 @@ import calls { Seen }
 import test_tabs { BrowserTab, css }
 import server/scenarios { TestClient, wait }
 import ./answers
-import ./helpers { answer, answering, garden_round, monday_class, saved_answer, sign_in_by_form }
+import ./helpers { answer, answering, monday_class, saved_answer, sign_in_by_form }
 import ./main { play }
 
 with scenarios, test_tabs
@@ -32,7 +32,7 @@ test "an edit stays in the field after a withdrawal, and one press sends it" {
   is_reloaded = each(false, true)
   play(() => {
     cast = monday_class()
-    id = garden_round(cast)
+    id = cast.new_round()
     tab = withdrawn_with_edit(cast.bo, id, is_reloaded)
     expect tab.value("Your answer") == "gwyrdd y llyn" and tab.is_visible("0 answers so far")
     expect not is_warned(tab)
@@ -46,7 +46,7 @@ test "it doesn't replace an answer that came from his phone meanwhile, until he 
   (is_reloaded, is_page_behind) = (each(false, true), each(false, true))
   play(() => {
     cast = monday_class()
-    id = garden_round(cast)
+    id = cast.new_round()
     tab = withdrawn_with_edit(cast.bo, id, is_reloaded)
     if is_page_behind { tab.set_network(:offline) }
     answer(cast.bo, id, "gordd y llyn")
@@ -64,7 +64,7 @@ test "it doesn't replace an answer that came from his phone meanwhile, until he 
 test "an answer that hasn't been sent doesn't stay on the device once he signs out" {
   play(() => {
     cast = monday_class()
-    id = garden_round(cast)
+    id = cast.new_round()
     tab = cast.bo.open_tab("/rounds/{id}")
     tab.type("Your answer", "gwyrdd y llyn")
     wait(2s)
@@ -114,7 +114,7 @@ test "an edit is never lost, and sending it asks just when it would replace an u
   set_time_limit(2m)
   play(() => {
     cast = monday_class()
-    (bo, id) = (cast.bo, garden_round(cast))
+    (bo, id) = (cast.bo, cast.new_round())
     tab = bo.open_tab("/rounds/{id}")
     var model = Model {}
     opening: List<Step> = [:type(:grove), :send, :type(:lake)]
@@ -171,7 +171,7 @@ test "the edit is sent once, by Enter or a double click, however slow the networ
   (is_by_key, is_slow) = (each(true, false), each(false, true))
   play(() => {
     cast = monday_class()
-    id = garden_round(cast)
+    id = cast.new_round()
     tab = withdrawn_with_edit(cast.bo, id, is_reloaded: each(false, true))
     if is_slow { tab.set_network(:late_request(2s)) }
     if is_by_key {
@@ -193,7 +193,7 @@ test "an answer from his phone isn't replaced if it crosses the withdrawal or th
   crosses_withdrawal = each(true, false)
   play(() => {
     cast = monday_class()
-    id = garden_round(cast)
+    id = cast.new_round()
     answer(cast.bo, id, "gwyrdd y llwyn")
     tab = cast.bo.open_tab("/rounds/{id}")
     tab.type("Your answer", "gwyrdd y llyn")
@@ -217,7 +217,7 @@ test "an answer from his phone isn't withdrawn until the page has told him of it
   is_page_behind = each(false, true)
   play(() => {
     cast = monday_class()
-    id = garden_round(cast)
+    id = cast.new_round()
     answer(cast.bo, id, "gwyrdd y llwyn")
     tab = cast.bo.open_tab("/rounds/{id}")
     tab.type("Your answer", "gwyrdd y llyn")

@@ -1,10 +1,9 @@
-import calls { ExportCall }
 import json
 import tasks
 import test_tabs { css }
-import server/scenarios { TestClient, becomes_true, kill, start, wait }
+import server/scenarios { becomes_true, kill, start, wait }
 import ./access
-import ./helpers { answer, answering, garden_round, joined, monday_class, saved_answer }
+import ./helpers { answer, answering, joined, monday_class, saved_answer }
 import ./main { play }
 import ./rounds
 
@@ -13,7 +12,7 @@ with scenarios
 test "a rival sends an answer once it passes, changes it and withdraws it" with test_tabs {
   play(() => {
     cast = monday_class()
-    (id, tab) = (garden_round(cast), cast.bo.open_tab("/classes/{cast.id}"))
+    (id, tab) = (cast.new_round(), cast.bo.open_tab("/classes/{cast.id}"))
     tab.click(css("a.round"))
     tab.type("Your answer", "gwyrdd y lôn")
     expect tab.texts(css(".unmatched b")) == ["ll", "l"] and tab.is_disabled("Send my answer")
@@ -36,7 +35,7 @@ test "a rival sends an answer once it passes, changes it and withdraws it" with 
 test "the server rejects a wrong answer by its first unmatched sound, and keeps the last good one" {
   play(() => {
     cast = monday_class()
-    id = garden_round(cast)
+    id = cast.new_round()
     answer(cast.bo, id, "gwyrdd y llwyn")
     for (wrong, reason) in [
       ("gwyrd dwy lôn", "Consonant 3 should be “dd”, but the answer has “d”."),
@@ -55,7 +54,7 @@ test "the server rejects a wrong answer by its first unmatched sound, and keeps 
 test "a repeat of the half line passes, with a warning" with test_tabs {
   play(() => {
     cast = monday_class()
-    tab = cast.bo.open_tab("/rounds/{garden_round(cast)}")
+    tab = cast.bo.open_tab("/rounds/{cast.new_round()}")
     tab.type("Your answer", "gardd y llan!")
     expect tab.is_visible("This passes, but it only repeats the half line.")
     expect tab.is_enabled("Send my answer")
@@ -65,7 +64,7 @@ test "a repeat of the half line passes, with a warning" with test_tabs {
 test "the setter, the tutor, a removed player and a stranger can't answer" with test_tabs {
   play(() => {
     cast = monday_class()
-    id = garden_round(cast)
+    id = cast.new_round()
     call = answering(id, "gwyrdd y llwyn")
     cast.remove("cy")
     for person in [copy cast.ann, copy cast.tia, copy cast.cy] {
@@ -80,9 +79,9 @@ test "the setter, the tutor, a removed player and a stranger can't answer" with 
 test "the board says which rounds someone has still to answer" with test_tabs {
   play(() => {
     cast = monday_class()
-    answer(cast.bo, garden_round(cast, :hour), "gwyrdd y llwyn")
-    _ = garden_round(cast, :day)
-    _ = cast.bo.send(Server.rounds.set(cast.id, "Bore oer", :week))
+    answer(cast.bo, cast.new_round(span: :hour), "gwyrdd y llwyn")
+    _ = cast.new_round(span: :day)
+    _ = cast.new_round("Bore oer", by: :bo, span: :week)
     tab = cast.bo.open_tab("/classes/{cast.id}")
     expect tab.texts(css(".round .badge")) == ["You've answered", "Your turn", "Yours"]
     expect tab.texts(css(".round .count")) == ["1 answer", "0 answers", "0 answers"]
@@ -92,9 +91,9 @@ test "the board says which rounds someone has still to answer" with test_tabs {
 test "a round keeps the sounds that it was set with" {
   play(() => {
     cast = monday_class()
-    before = garden_round(cast)
+    before = cast.new_round()
     cast.set_pairs([])
-    after = garden_round(cast)
+    after = cast.new_round()
     expect cast.bo.send(answering(before, "gwrid da, lili wen")) fails e and e.kind is :invalid
     answer(cast.bo, after, "gwrid da, lili wen")
   })
@@ -103,7 +102,7 @@ test "a round keeps the sounds that it was set with" {
 test "a half line that has been answered can't be taken back" with test_tabs {
   play(() => {
     cast = monday_class()
-    id = garden_round(cast)
+    id = cast.new_round()
     tab = cast.ann.open_tab("/rounds/{id}")
     answer(cast.bo, id, "gwyrdd y llwyn")
     expect becomes_true(5s, () => not tab.is_visible("Take back the half line"))
@@ -115,7 +114,7 @@ test "a half line that has been answered can't be taken back" with test_tabs {
 test "an answer from one device doesn't replace or withdraw another's unseen" {
   play(() => {
     cast = monday_class()
-    id = garden_round(cast)
+    id = cast.new_round()
     answer(cast.bo, id, "gwyrdd y llwyn")
     expect cast.bo.send(answering(id, "gwyrdd y llyn")) fails e and e.code == "changed_elsewhere"
     expect cast.bo.send(Server.answers.withdraw(id, Seen.of("gwyrdd y llyn"))) fails e
@@ -126,7 +125,7 @@ test "an answer from one device doesn't replace or withdraw another's unseen" {
 test "when answers race a taking back, either all are kept or the round is gone" {
   play(() => {
     cast = monday_class()
-    id = garden_round(cast)
+    id = cast.new_round()
     statuses = simulate(only: [], () => tasks.map_index(3, i => match i {
       0 => cast.ann.post_call(Server.rounds.take_back(id)).status()
       1 => cast.bo.post_call(answering(id, "gwyrdd y llwyn")).status()
@@ -140,7 +139,7 @@ test "when answers race a taking back, either all are kept or the round is gone"
 test "an answer is saved once, even if the server crashes, and outlasts a restart" {
   play(() => {
     cast = monday_class()
-    id = garden_round(cast)
+    id = cast.new_round()
     same_call = cast.bo.with_header("idempotency-key", "first-answer")
     _ = simulate(() => same_call.post_call(answering(id, "gwyrdd y llwyn")))
     answer(same_call, id, "gwyrdd y llwyn")
@@ -154,7 +153,7 @@ test "an answer is saved once, even if the server crashes, and outlasts a restar
 test "after the closing time, an answer can't be sent, changed or withdrawn" {
   play(() => {
     cast = monday_class()
-    id = garden_round(cast, :ten_minutes)
+    id = cast.new_round(span: :ten_minutes)
     wait(9m)
     answer(cast.bo, id, "gwyrdd y llwyn")
     wait(1m)
@@ -169,7 +168,7 @@ test "after the closing time, an answer can't be sent, changed or withdrawn" {
 test "an answer can have 80 characters, and a longer one is told that and not its sounds" {
   play(() => {
     cast = monday_class()
-    id = garden_round(cast)
+    id = cast.new_round()
     longest: Verse = "gwyrdd y llyn".pad_end(79, '!') + "ŵ"
     answer(cast.bo, id, longest)
 

@@ -2,7 +2,7 @@ import test_tabs { css }
 import server/scenarios { wait }
 import ../share/round_terms { Remark, Verse }
 import ./closing
-import ./helpers { answer, closed_round, monday_class }
+import ./helpers { answer, close_and_pick, closed_round, monday_class }
 import ./judging
 import ./main { play }
 import ./rounds
@@ -68,10 +68,9 @@ test "the second page starts where the first one ends" with test_tabs {
   play(() => {
     cast = monday_class()
     for number in 1..=22 {
-      id = cast.ann.send(Server.rounds.set(cast.id, "Bore oer {number}", :day))
+      id = cast.new_round("Bore oer {number}")
       answer(cast.bo, id, "bwrw eira")
-      cast.tia.send(Server.closing.close(id))
-      cast.tia.send(Server.judging.pick(id, "bwrw eira", []))
+      close_and_pick(cast.tia, id, "bwrw eira")
       wait(1s)
     }
 

@@ -1,12 +1,12 @@
 import calls { Seen }
 import test_tabs { BrowserTab, css }
 import server/scenarios { TestClient, becomes_true, kill, move_clock, start, wait }
-import ../share/round_terms { Form, Verse }
+import ../share/round_terms { Verse }
 import ./answers
 import ./classes
 import ./closing
 import ./helpers {
-  Cast, answer, close_and_pick, close_unanswered, closed_round, monday_class, signed_in,
+  Cast, Person, answer, close_and_pick, close_unanswered, closed_round, monday_class, signed_in,
 }
 import ./judging
 import ./main { play }
@@ -21,10 +21,6 @@ fn rows(tab: BrowserTab) -> List<Text> {
   tab.texts(css(".attendance"))
 }
 
-fn set_by_tia(cast: Cast, half_line: Verse, form: Form = :strict) -> Text {
-  cast.tia.send(Server.rounds.set(cast.id, half_line, :day, form))
-}
-
 test "the tutor sees what each player last answered, and who has gone quiet" with test_tabs {
   play(() => {
     cast = monday_class()
@@ -32,7 +28,7 @@ test "the tutor sees what each player last answered, and who has gone quiet" wit
     expect rows(tab) == ["ann No answers yet", "bo No answers yet", "cy No answers yet"]
 
     // It makes no difference whether the answer won.
-    garden = set_by_tia(cast, "Gardd y llan")
+    garden = cast.new_round("Gardd y llan", by: :tia)
     answer(cast.ann, garden, "gwyrdd y llwyn")
     answer(cast.bo, garden, "gwyrdd y llyn")
     close_and_pick(cast.tia, garden, "gwyrdd y llwyn")
@@ -47,14 +43,14 @@ test "the tutor sees what each player last answered, and who has gone quiet" wit
     tab.back()
 
     // Bo doesn't miss his own half line.
-    fair = cast.bo.send(Server.rounds.set(cast.id, "Teg edrych", :day, :croes))
+    fair = cast.new_round("Teg edrych", :croes, by: :bo)
     answer(cast.ann, fair, "tuag adref")
     close_and_pick(cast.tia, fair, "tuag adref")
     expect rows(tab)
       == ["ann Last answered “Teg edrych”", "bo Last answered “Gardd y llan”", "cy No answers yet"]
 
     // An answer that was withdrawn doesn't count.
-    border = set_by_tia(cast, "Hen derfyn", :traws)
+    border = cast.new_round("Hen derfyn", :traws, by: :tia)
     answer(cast.ann, border, "nad yw'n darfod")
     answer(cast.bo, border, "yn darfod")
     cast.bo.send(Server.answers.withdraw(border, Seen.of(Verse("yn darfod"))))
@@ -74,7 +70,7 @@ test "the tutor sees what each player last answered, and who has gone quiet" wit
     ]
 
     expect rows(tab) == before_quiet
-    cast.tia.send(Server.rounds.take_back(set_by_tia(cast, "Y tŷ")))
+    cast.tia.send(Server.rounds.take_back(cast.new_round("Y tŷ", by: :tia)))
     expect rows(tab) == before_quiet
     close_unanswered(cast, "Dydd o haf")
     expect rows(tab) == [
@@ -84,7 +80,7 @@ test "the tutor sees what each player last answered, and who has gone quiet" wit
     ]
 
     // The last is the one that was set last, though it ended first.
-    (fire, church) = (set_by_tia(cast, "Y tân"), set_by_tia(cast, "Y llan"))
+    (fire, church) = (cast.new_round("Y tân", by: :tia), cast.new_round("Y llan", by: :tia))
     answer(cast.bo, fire, "y tôn")
     answer(cast.bo, church, "y llwyn")
     close_and_pick(cast.tia, church, "y llwyn")
@@ -126,13 +122,13 @@ test "a round that's open, with the tutor or called off is neither answered nor 
   play(() => {
     cast = monday_class()
     tab = cast.tia.open_tab("/classes/{cast.id}/players")
-    garden = set_by_tia(cast, "Gardd y llan")
+    garden = cast.new_round("Gardd y llan", by: :tia)
     answer(cast.ann, garden, "gwyrdd y llwyn")
     answer(cast.bo, garden, "gwyrdd y llyn")
     close_and_pick(cast.tia, garden, "gwyrdd y llwyn")
     before = rows(tab)
 
-    ids = List.filled_by(4, _ => set_by_tia(cast, "Y tân"))
+    ids = List.filled_by(4, _ => cast.new_round("Y tân", by: :tia))
     for id in ids {
       answer(cast.bo, id, "y tôn")
       answer(cast.cy, id, "y tôn")
@@ -142,7 +138,7 @@ test "a round that's open, with the tutor or called off is neither answered nor 
     cast.tia.send(Server.closing.call_off(ids[2]))
     cast.tia.send(Server.closing.close(ids[3]))
     cast.tia.send(Server.closing.call_off(ids[3]))
-    cast.tia.send(Server.closing.call_off(set_by_tia(cast, "Bore oer")))
+    cast.tia.send(Server.closing.call_off(cast.new_round("Bore oer", by: :tia)))
     expect rows(tab) == before
 
     // The open screen follows the pick.
@@ -163,7 +159,7 @@ test "a round that the clock closes is missed, even by a player who was removed 
     cast = monday_class()
     cast.tia.send(Server.judging.pick(closed_round(cast), "gwyrdd y llyn", []))
     cast.remove("bo")
-    _ = set_by_tia(cast, "Bore oer")
+    _ = cast.new_round("Bore oer", by: :tia)
     move_clock(24h)
     wait(3s)
 
@@ -212,8 +208,8 @@ fn model(plans: [Plan], player: Int) -> (Int, Int)? {
 
 fn begin(cast: Cast, plan: Plan) -> Text {
   people = [copy cast.ann, copy cast.bo, copy cast.cy]
-  setter = if plan.setter() is some(i) { copy people[i] } else { copy cast.tia }
-  id = setter.send(Server.rounds.set(cast.id, "Y tân", :day))
+  setter = if plan.setter() is some(i) { [Person.ann, :bo, :cy][i] } else { Person.tia }
+  id = cast.new_round("Y tân", by: setter)
   for i, deed in plan.deeds {
     if deed is :answers | :withdraws { answer(people[i], id, "y tôn") }
     if deed is :withdraws {

@@ -1,6 +1,6 @@
 import test_tabs { css }
-import server/scenarios { TestClient, becomes_true }
-import ./helpers { answer, closed_round, garden_round, invited, joined, monday_class, signed_in }
+import server/scenarios { becomes_true }
+import ./helpers { answer, closed_round, invited, joined, monday_class, signed_in }
 import ./judging
 import ./main { play }
 import ./people
@@ -191,7 +191,7 @@ test "a wrong group or silent consonant is named, and nothing is saved" {
 test "the first screen counts the rounds that are waiting for each person" with test_tabs {
   play(() => {
     cast = monday_class()
-    (answered, _, _) = (garden_round(cast), garden_round(cast), garden_round(cast))
+    (answered, _, _) = (cast.new_round(), cast.new_round(), cast.new_round())
     answer(cast.bo, answered, "gwyrdd y llyn")
     _ = closed_round(cast)
     expect cast.bo.open_tab("/").texts(css(".badge")) == ["2 to answer"]
@@ -225,7 +225,7 @@ test "in someone else's class, a tutor or an admin is a player like any other" {
     cast = monday_class()
     tom = invited("tom", each(Role.tutor, Role.admin)).0
     _ = tom.send(Server.players.join(cast.code()))
-    (open, closed) = (garden_round(cast), closed_round(cast))
+    (open, closed) = (cast.new_round(), closed_round(cast))
     answer(tom, open, "gwyrdd y llyn")
     expect tom.send(Server.rounds.one(open)).allowed == [:answer]
     expect tom.send(Server.rounds.one(closed)).entries.is_empty()

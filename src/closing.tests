@@ -2,7 +2,7 @@ import tasks
 import test_tabs { css }
 import server/scenarios { becomes_true, kill, start, wait }
 import ./access
-import ./helpers { Cast, answer, answering, garden_round, monday_class }
+import ./helpers { Cast, answer, answering, monday_class }
 import ./judging
 import ./main { play }
 import ./rounds
@@ -16,7 +16,7 @@ fn stage_of(cast: Cast, round_id: Str) -> Stage {
 test "a round closes by itself, on every open screen" with test_tabs {
   play(() => {
     cast = monday_class()
-    id = garden_round(cast, :ten_minutes)
+    id = cast.new_round(span: :ten_minutes)
     answer(cast.bo, id, "gwyrdd y llwyn")
     (bo, tia) = (cast.bo.open_tab("/rounds/{id}"), cast.tia.open_tab("/classes/{cast.id}"))
     wait(9m)
@@ -35,7 +35,7 @@ test "rounds whose time ran out while the server was down are closed when it sta
   play(() => {
     cast = monday_class()
     (answered, ignored, later) =
-      (garden_round(cast, :hour), garden_round(cast, :hour), garden_round(cast, :day))
+      (cast.new_round(span: :hour), cast.new_round(span: :hour), cast.new_round(span: :day))
     answer(cast.bo, answered, "gwyrdd y llwyn")
     kill()
     wait(2h)
@@ -50,7 +50,7 @@ test "an answer that's overtaken by the tutor's closing is refused, and its auth
     with test_tabs {
   play(() => {
     cast = monday_class()
-    id = garden_round(cast)
+    id = cast.new_round()
     answer(cast.cy, id, "gwyrdd y llyn")
     (bo, tia) = (cast.bo.open_tab("/rounds/{id}"), cast.tia.open_tab("/rounds/{id}"))
     bo.type("Your answer", "gwyrdd y llwyn")
@@ -67,7 +67,7 @@ test "an answer that's overtaken by the tutor's closing is refused, and its auth
 test "when answers race the closing, the round has just those that were accepted" {
   play(() => {
     cast = monday_class()
-    id = garden_round(cast)
+    id = cast.new_round()
     statuses = simulate(only: [], () => tasks.map_index(3, i => match i {
       0 => cast.bo.post_call(answering(id, "gwyrdd y llwyn")).status()
       1 => cast.tia.post_call(Server.closing.close(id)).status()
@@ -84,7 +84,7 @@ test "when answers race the closing, the round has just those that were accepted
 test "only the tutor closes a round or calls it off" with test_tabs {
   play(() => {
     cast = monday_class()
-    id = garden_round(cast)
+    id = cast.new_round()
     answer(cast.bo, id, "gwyrdd y llwyn")
     for player in [copy cast.ann, copy cast.bo] {
       expect player.open_tab("/rounds/{id}").count(css("aside button")) == 0
@@ -97,7 +97,7 @@ test "only the tutor closes a round or calls it off" with test_tabs {
 test "a round that's called off ends for good" with test_tabs {
   play(() => {
     cast = monday_class()
-    id = garden_round(cast, :hour)
+    id = cast.new_round(span: :hour)
     answer(cast.bo, id, "gwyrdd y llwyn")
     tab = cast.tia.open_tab("/rounds/{id}")
     tab.click("Call off the round")
@@ -117,7 +117,7 @@ test "a round that's called off ends for good" with test_tabs {
 test "a round that has just closed or ended says so" with test_tabs {
   play(() => {
     cast = monday_class()
-    id = garden_round(cast)
+    id = cast.new_round()
     answer(cast.bo, id, "gwyrdd y llwyn")
     tab = cast.tia.open_tab("/rounds/{id}")
     tab.click("Close the round now")
@@ -150,7 +150,7 @@ test "however a round ends, its byline says “just now” for a minute, and the
   verb = if stage is :judging { "closed" } else { "ended" }
   play(() => {
     cast = monday_class()
-    id = garden_round(cast)
+    id = cast.new_round()
     if stage is not :unanswered { answer(cast.bo, id, "gwyrdd y llwyn") }
     tabs = [cast.cy.open_tab("/rounds/{id}"), cast.cy.open_tab("/classes/{cast.id}")]
     move_to(cast, id, stage)
@@ -172,7 +172,7 @@ test "however a round ends, its byline says “just now” for a minute, and the
 test "the board has the five rounds that ended last, the latest first" {
   play(() => {
     cast = monday_class()
-    ids = List.filled_by(7, _ => garden_round(cast))
+    ids = List.filled_by(7, _ => cast.new_round())
     for i in [3, 1, 6, 2, 5, 4, 0] {
       cast.tia.send(Server.closing.close(ids[i]))
       wait(1s)
@@ -186,7 +186,7 @@ test "the board has the five rounds that ended last, the latest first" {
 test "the round that has waited longest for a winner is listed first" {
   play(() => {
     cast = monday_class()
-    ids = List.filled_by(3, _ => garden_round(cast))
+    ids = List.filled_by(3, _ => cast.new_round())
     for i in [1, 2, 0] {
       answer(cast.bo, ids[i], "gwyrdd y llwyn")
       cast.tia.send(Server.closing.close(ids[i]))

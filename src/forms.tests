@@ -1,19 +1,15 @@
 // Rounds that are set in Croes or Traws.
 import test_tabs { css }
-import server/scenarios { TestClient, kill, start }
+import server/scenarios { kill, start }
 import ../share/round_terms { Form, Verse }
 import ../share/sound_lists { SoundLists }
 import ./closing
-import ./helpers { Cast, answer, monday_class, reply }
+import ./helpers { answer, monday_class, reply }
 import ./judging
 import ./main { play }
 import ./rounds
 
 with scenarios
-
-fn Cast.set_in(self, form: Form, half_line: Verse) -> Text {
-  @tia.send(Server.rounds.set(@id, half_line, :day, form))
-}
 
 test "the server judges by the round's form, and the page says the same" with test_tabs {
   cases: List<(Form, Verse, Verse, Text)> = [
@@ -48,7 +44,7 @@ test "the server judges by the round's form, and the page says the same" with te
     cast = monday_class()
     tab = cast.bo.open_tab("/")
     for (form, half_line, text, verdict) in cases {
-      id = cast.set_in(form, half_line)
+      id = cast.new_round(half_line, form, by: :tia)
       expect reply(cast.ann, id, text) == verdict
       tab.visit("/rounds/{id}")
       tab.type("Your answer", text)
@@ -93,13 +89,13 @@ test "Croes and Traws refuse a half line with nothing to answer, and say why" wi
     tab.type("Half line", "Haf")
     tab.click("Set it")
     expect tab.is_visible(reason) and tab.value("Half line") == "Haf"
-    expect cast.set_in(form, "Oer") fails e and e.message == reason
-    expect cast.set_in(form, "a wy") fails e
+    expect cast.new_round("Oer", form, by: :tia) fails e and e.message == reason
+    expect cast.new_round("a wy", form, by: :tia) fails e
       and e.message == "A half line needs at least one consonant to answer."
     expect cast.tia.send(Server.rounds.board(cast.id)).open.is_empty()
 
-    for half_line in ["Haf", "Oer", "Y tŷ", "Pst"] { _ = cast.set_in(:strict, half_line) }
-    for half_line in ["Y tŷ", "Pst"] { _ = cast.set_in(form, half_line) }
+    for half_line in ["Haf", "Oer", "Y tŷ", "Pst"] { _ = cast.new_round(half_line, by: :tia) }
+    for half_line in ["Y tŷ", "Pst"] { _ = cast.new_round(half_line, form, by: :tia) }
   })
 }
 
@@ -107,14 +103,14 @@ test "a round's page names and explains its form, and shows the lists if they ap
     with test_tabs {
   play(() => {
     cast = monday_class()
-    tab = cast.tia.open_tab("/rounds/{cast.set_in(:strict, "Hen derfyn")}")
+    tab = cast.tia.open_tab("/rounds/{cast.new_round("Hen derfyn", by: :tia)}")
     expect tab.texts(css(".form-rule"))
       == ["Strict An answer has the half line's consonants, in the same order, and no others."]
     expect tab.count(css(".groups, .silent-ones")) == 0
     expect tab.texts(css(".card .pairs span")) == ["h", "n", "d", "r", "f", "n"]
 
     for (form, words) in [(Form.croes, "has the half line's"), (Form.traws, "may open with any")] {
-      tab.visit("/rounds/{cast.set_in(form, "Hen derfyn")}")
+      tab.visit("/rounds/{cast.new_round("Hen derfyn", form, by: :tia)}")
       expect tab.has_text(css(".form-rule"), "{form.label} An answer {words} consonants")
       expect tab.texts(css(".groups span, .silent-ones span")) == ["ff ph", "r rh", "h"]
       expect tab.texts(css(".card .pairs span")) == ["n", "d", "r", "f"]
@@ -125,10 +121,10 @@ test "a round's page names and explains its form, and shows the lists if they ap
 test "a round keeps the lists that it was set with, through a restart too" with test_tabs {
   play(() => {
     cast = monday_class()
-    first = cast.set_in(:croes, "Tonnau")
+    first = cast.new_round("Tonnau", :croes, by: :tia)
     was = cast.lists()
     cast.set_lists(SoundLists { ..was, pairs: was.pairs + ["nn"], groups: was.groups + ["n nn"] })
-    second = cast.set_in(:croes, "Tonnau")
+    second = cast.new_round("Tonnau", :croes, by: :tia)
     for _ in 0..2 {
       expect reply(cast.ann, second, "tanau") == "passes"
       expect reply(cast.ann, first, "tanau") == "Consonant 3, “n”, hasn't been answered yet."
@@ -145,7 +141,7 @@ test "a round keeps the lists that it was set with, through a restart too" with 
 test "in a Traws round, the tutor's list and the results mark each answer's form" with test_tabs {
   play(() => {
     cast = monday_class()
-    id = cast.set_in(:traws, "Hen derfyn")
+    id = cast.new_round("Hen derfyn", :traws, by: :tia)
     (ann, bo) = (cast.ann.open_tab("/rounds/{id}"), cast.bo.open_tab("/rounds/{id}"))
     bo.type("Your answer", "yn darfod")
     expect bo.is_visible("This passes as Croes.")
@@ -175,7 +171,7 @@ test "the anthology names the round's form and not its winner's, and only Traws 
     cast = monday_class()
     tab = cast.tia.open_tab("/")
     for form in Form.all {
-      id = cast.set_in(form, "Bore oer")
+      id = cast.new_round("Bore oer", form, by: :tia)
       answer(cast.ann, id, "bwrw eira")
       cast.tia.send(Server.closing.close(id))
       marks: List<Text> = if form is :traws { ["Croes"] } else { [] }

@@ -5,7 +5,7 @@ import server/scenarios {
   Checkpoint, Reply, TestClient, anonymous, as_user, becomes_true, checkpoint, last_as_reply, wait,
 }
 import ../share/joining { anyone_may_join }
-import ../share/round_terms { Span, Verse }
+import ../share/round_terms { Form, Span, Verse }
 import ../share/sound_lists { SoundLists, lists_of }
 import ./account
 import ./answers
@@ -73,6 +73,17 @@ pub fn monday_class() -> Cast {
   Cast { id, tia, ann: enrolled("ann", code), bo: enrolled("bo", code), cy: enrolled("cy", code) }
 }
 
+pub type Person = tia | ann | bo | cy
+
+pub fn Cast.client(self, person: Person) -> read TestClient {
+  match person {
+    :tia => @tia
+    :ann => @ann
+    :bo => @bo
+    :cy => @cy
+  }
+}
+
 pub fn enrolled(name: Str, code: Str) -> TestClient {
   player = joined(name)
   _ = player.send(Server.players.join(code))
@@ -100,13 +111,15 @@ pub fn Cast.set_pairs(self, pairs: List<Text>) {
 
 // ## Rounds
 
-// Ann sets a half line whose consonants are g r dd ll n. This returns the round's id.
-pub fn garden_round(cast: Cast, span: Span = :day) -> Text {
-  cast.ann.send(Server.rounds.set(cast.id, "Gardd y llan", span))
-}
-
-pub fn sea_round(cast: Cast) -> Text {
-  cast.tia.send(Server.rounds.set(cast.id, "Cân y môr", :day))
+// Sets a half line, and returns the round's id. The usual one's consonants are g r dd ll n.
+pub fn Cast.new_round(
+  self,
+  half_line: Verse = "Gardd y llan",
+  form: Form = :strict,
+  by: Person = :ann,
+  span: Span = :day,
+) -> Text {
+  @client(by).send(Server.rounds.set(@id, half_line, span, form))
 }
 
 // Bo and Cy answer Ann's half line, and the tutor closes the round. This returns its id.
@@ -115,7 +128,7 @@ pub fn closed_round(
   by_bo: Verse = "gwyrdd y llyn",
   by_cy: Verse = "gwyrdd y llwyn",
 ) -> Text {
-  id = garden_round(cast)
+  id = cast.new_round()
   answer(cast.bo, id, by_bo)
   answer(cast.cy, id, by_cy)
   cast.tia.send(Server.closing.close(id))
@@ -128,7 +141,7 @@ pub fn close_and_pick(tutor: TestClient, round_id: Str, winner: Verse) {
 }
 
 pub fn close_unanswered(cast: Cast, half_line: Verse) {
-  cast.tia.send(Server.closing.close(cast.tia.send(Server.rounds.set(cast.id, half_line, :day))))
+  cast.tia.send(Server.closing.close(cast.new_round(half_line, by: :tia)))
 }
 
 // ## Answers

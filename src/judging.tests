@@ -3,7 +3,7 @@ import test_tabs { BrowserTab, css }
 import unicode
 import server/scenarios { TestClient, becomes_true, wait }
 import ./closing
-import ./helpers { Cast, answer, closed_round, enrolled, garden_round, monday_class }
+import ./helpers { Cast, answer, closed_round, enrolled, monday_class }
 import ./main { play }
 import ./rounds
 
@@ -16,7 +16,7 @@ fn rivals(cast: Cast, count: Int) -> List<TestClient> {
 
 // The players send an answer each, in turn, and the tutor closes the round. This returns its id.
 fn answered_round(cast: Cast, half_line: Verse, players: [TestClient], texts: [Verse]) -> Text {
-  id = cast.ann.send(Server.rounds.set(cast.id, half_line, :day))
+  id = cast.new_round(half_line)
   for i, text in texts { answer(players[i], id, text) }
   cast.tia.send(Server.closing.close(id))
   id
@@ -54,7 +54,7 @@ test "the tutor picks from unsigned answers, and then everyone sees who wrote ea
 test "players who sent the same words are read once, and win together" with test_tabs {
   play(() => {
     cast = monday_class()
-    (id, di, ed) = (garden_round(cast), enrolled("di", cast.code()), enrolled("ed", cast.code()))
+    (id, di, ed) = (cast.new_round(), enrolled("di", cast.code()), enrolled("ed", cast.code()))
     answer(cast.bo, id, "gwyrdd y llyn")
     answer(cast.cy, id, "Gwyrdd  y llyn!")
     answer(di, id, "gwyrdd y llŷn")
@@ -123,7 +123,7 @@ test "a break makes other words, whatever it's written with" with test_tabs {
 test "only the tutor picks, after the round has closed, and from its own answers" {
   play(() => {
     cast = monday_class()
-    (open, closed) = (garden_round(cast), closed_round(cast))
+    (open, closed) = (cast.new_round(), closed_round(cast))
     answer(cast.bo, open, "gwyrdd y llun")
     expect cast.tia.send(Server.judging.pick(open, "gwyrdd y llun", [])) fails e
       and e.message == "Close the round before you pick its winner."

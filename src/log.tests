@@ -9,7 +9,6 @@ import ./main { play }
 import ./people
 import ./players
 import ./round_model { Match, Move, Opening }
-import ./rounds
 import ./routes
 
 with scenarios
@@ -25,7 +24,7 @@ fn quiet_checkpoint() -> Checkpoint {
 test "sending, changing and withdrawing answers leave nothing in the log, even if they're refused" {
   play(() => {
     cast = monday_class()
-    id = cast.tia.send(Server.rounds.set(cast.id, "Gardd y llan", :day))
+    id = cast.new_round("Gardd y llan", by: :tia)
     since = quiet_checkpoint()
     answer(cast.ann, id, "gwyrdd y llwyn")
     _ = cast.ann.send(answering(id, "gwyrdd y llyn", was: "gwyrdd y llwyn"))

@@ -1,12 +1,11 @@
 import test_tabs { css, open_tab }
-import server/scenarios { TestClient, anonymous, checkpoint }
+import server/scenarios { anonymous, checkpoint }
 import ./account
 import ./classes
 import ./helpers { answer, id_of, invited, mailed_code, monday_class, signed_in }
 import ./main { play }
 import ./players
 import ./reset
-import ./rounds
 
 test "an admin invites someone as a tutor, demotes them, and disables them"
     with scenarios, test_tabs {
@@ -43,7 +42,7 @@ test "a tutor can't disable a player, whether their own or a rival" with scenari
   play(() => {
     (cast, (dai, _)) = (monday_class(), invited("dai", :tutor))
     _ = dai.send(Server.players.join(cast.code()))
-    id = cast.tia.send(Server.rounds.set(cast.id, "Gardd y llan", :day))
+    id = cast.new_round("Gardd y llan", by: :tia)
     for tutor in [copy dai, copy cast.tia] {
       expect tutor.send(Server.people.set_disabled(id_of(tutor, "ann"), true)) fails e
         and e.kind is :forbidden

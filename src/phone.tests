@@ -12,7 +12,6 @@ import ./closing
 import ./helpers { answer, close_and_pick, close_unanswered, closed_round, monday_class }
 import ./judging
 import ./main { play }
-import ./rounds
 
 with scenarios, test_tabs
 
@@ -33,7 +32,7 @@ test "a long word is broken between its sounds, and all of it shows" {
   play(() => {
     cast = monday_class()
     long = "Llanfairpwllgwyngyllgogerychwyrndrobwllllantysiliogogogoch yn y bore bach llwyd"
-    id = cast.ann.send(Server.rounds.set(cast.id, long, :day))
+    id = cast.new_round(long)
     tab = cast.bo.open_tab("/")
     tab.resize(390, 800)
     for (address, place) in [("/classes/{cast.id}", ".round .verse"), ("/rounds/{id}", "h1")] {
@@ -70,7 +69,7 @@ test "a player's last half line shows in full, and so do their name, count and b
   play(() => {
     cast = monday_class()
     long = "Llanfairpwllgwyngyllgogerychwyrndrobwllllantysiliogogogoch"
-    id = cast.tia.send(Server.rounds.set(cast.id, long, :day))
+    id = cast.new_round(long, by: :tia)
     answer(cast.cy, id, long)
     close_and_pick(cast.tia, id, long)
     tab = cast.tia.open_tab("/classes/{cast.id}/players")
@@ -104,7 +103,7 @@ fn expect_fit(tab: BrowserTab) {
 fn play_round_on_phones(verse: Verse, width: Int, form: Form = :strict, echo: Verse? = none) {
   play(() => {
     cast = monday_class()
-    id = cast.ann.send(Server.rounds.set(cast.id, verse, :day, form))
+    id = cast.new_round(verse, form)
     answer(cast.bo, id, echo else verse)
     (bo, tia) = (cast.bo.open_tab("/classes/{cast.id}"), cast.tia.open_tab("/rounds/{id}"))
     bo.resize(width, 800)
@@ -179,7 +178,7 @@ test "a pair that's free stays on one line" {
 test "a word that fits on a line isn't broken" {
   play(() => {
     cast = monday_class()
-    id = cast.ann.send(Server.rounds.set(cast.id, "chwech ".repeat(11), :day))
+    id = cast.new_round("chwech ".repeat(11))
     tab = cast.bo.open_tab("/rounds/{id}")
     for width in 320..=430 by 10 {
       tab.resize(width, 800)
@@ -232,7 +231,7 @@ test "a group of 60 consonants fits the class's sounds and a round's page" {
   play(() => {
     cast = monday_class()
     cast.set_lists(SoundLists { ..cast.lists(), pairs, groups: [pairs.join(" ")] })
-    id = cast.ann.send(Server.rounds.set(cast.id, "Bore oer", :day, :croes))
+    id = cast.new_round("Bore oer", :croes)
     tab = cast.tia.open_tab("/")
     tab.resize(320, 800)
     for address in ["/classes/{cast.id}/sounds", "/rounds/{id}"] {
@@ -247,7 +246,7 @@ test "an answer that never went fits, however long it is" {
   text = each("cwyn y mur", "W".repeat(80))
   play(() => {
     cast = monday_class()
-    id = cast.tia.send(Server.rounds.set(cast.id, "Cân y môr", :day))
+    id = cast.new_round("Cân y môr", by: :tia)
     answer(cast.bo, id, "cwyn y mor")
     tab = cast.bo.open_tab("/rounds/{id}")
     tab.resize(320, 800)

@@ -3,8 +3,9 @@
 import concurrency_check { Timing }
 import tasks
 import server/scenarios { move_clock, wait }
+import ./helpers { Person }
 import ./main { play }
-import ./round_model { Match, Model, Move, Opening, Person, Reply }
+import ./round_model { Match, Model, Move, Opening, Reply }
 import ./rounds
 
 with scenarios

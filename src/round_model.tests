@@ -1,9 +1,9 @@
 // One round, against a model that's written from NOTES.md and shares no code with the server.
 import calls { CallErrorKind, Seen }
-import server/scenarios { TestClient, kill, move_clock, start, wait }
+import server/scenarios { kill, move_clock, start, wait }
 import ./answers
 import ./closing
-import ./helpers { Cast, answer, answering, garden_round, monday_class }
+import ./helpers { Cast, Person, answer, answering, monday_class }
 import ./judging
 import ./main { play }
 import ./players
@@ -11,8 +11,6 @@ import ./rounds
 import ./state { Stage }
 
 with scenarios
-
-pub type Person = tia | ann | bo | cy
 
 // Ann has set "Gardd y llan". These are in the tutor's order, and the same words have the same
 // rank.
@@ -134,7 +132,7 @@ pub fn Match.new() -> Match {
   cast = monday_class()
   listed = cast.tia.send(Server.players.register(cast.id)).players
   rival_ids = listed.filter(player => player.name != "ann").map(player => player.id)
-  Match { round_id: garden_round(cast), cast, rival_ids }
+  Match { round_id: cast.new_round(), cast, rival_ids }
 }
 
 pub fn Match.make(self, move: Move) -> Reply {
@@ -146,11 +144,11 @@ pub fn Match.make(self, move: Move) -> Reply {
 fn Match.send(self, move: Move) -> Reply {
   (id, tia) = (@round_id, @cast.tia)
   match move {
-    :answer(rival, words) => _ = @client(rival.person).send(answering(id, Text(words.typed)))
+    :answer(rival, words) => _ = @cast.client(rival.person).send(answering(id, Text(words.typed)))
     :change(rival, from, to) =>
-      _ = @client(rival.person).send(answering(id, Text(to.typed), was: Text(from.typed)))
+      _ = @cast.client(rival.person).send(answering(id, Text(to.typed), was: Text(from.typed)))
     :withdraw(rival, words) =>
-      @client(rival.person).send(Server.answers.withdraw(id, Seen.of(Text(words.typed))))
+      @cast.client(rival.person).send(Server.answers.withdraw(id, Seen.of(Text(words.typed))))
     :take_back => @cast.ann.send(Server.rounds.take_back(id))
     :close => tia.send(Server.closing.close(id))
     :pick(words) => tia.send(Server.judging.pick(id, Text(words.typed), []))
@@ -158,7 +156,7 @@ fn Match.send(self, move: Move) -> Reply {
     :set_removed(rival, is_removed) =>
       tia.send(Server.players.set_removed(@cast.id, @rival_ids[Int(rival)], is_removed))
     :look(person) => {
-      page = @client(person).send(Server.rounds.one(id))
+      page = @cast.client(person).send(Server.rounds.one(id))
       return :saw(Sight {
         stage: page.card.stage,
         count: page.card.answer_count,
@@ -170,15 +168,6 @@ fn Match.send(self, move: Move) -> Reply {
   }
 
   :done
-}
-
-fn Match.client(self, person: Person) -> read TestClient {
-  match person {
-    :tia => @cast.tia
-    :ann => @cast.ann
-    :bo => @cast.bo
-    :cy => @cast.cy
-  }
 }
 
 // Makes the moves in turn, and compares each reply, and what everyone sees before and after it.

@@ -3,7 +3,7 @@ import test_tabs { css }
 import server/scenarios
 import ./classes
 import ./closing
-import ./helpers { answer, garden_round, joined, monday_class }
+import ./helpers { answer, joined, monday_class }
 import ./main { play }
 import ./players
 
@@ -55,7 +55,7 @@ test "its setter or the tutor can take a half line back, but a rival can't" with
   play(() => {
     cast = monday_class()
     for person in [copy cast.ann, copy cast.tia] {
-      id = garden_round(cast)
+      id = cast.new_round()
       expect not cast.bo.open_tab("/rounds/{id}").is_visible("Take back the half line")
       expect cast.bo.send(Server.rounds.take_back(id)) fails e and e.kind is :forbidden
       tab = person.open_tab("/rounds/{id}")
@@ -69,7 +69,7 @@ test "its setter or the tutor can take a half line back, but a rival can't" with
 test "a stranger can't see a round, or set one" {
   play(() => {
     (cast, mal) = (monday_class(), joined("mal"))
-    id = garden_round(cast)
+    id = cast.new_round()
     expect mal.send(Server.rounds.one(id)) fails e and e.kind is :not_found
     expect mal.send(Server.rounds.board(cast.id)) fails e and e.kind is :not_found
     expect mal.send(Server.rounds.set(cast.id, "Bore oer", :day)) fails e and e.kind is :not_found
@@ -80,7 +80,7 @@ test "a round is open for as long as its setter chose" {
   play(() => {
     cast = monday_class()
     lengths = Span.all.map(span => {
-      card = cast.bo.send(Server.rounds.one(garden_round(cast, span))).card
+      card = cast.bo.send(Server.rounds.one(cast.new_round(span: span))).card
       card.closes_at - card.since
     })
 
@@ -103,7 +103,7 @@ test "a player has room for 50 half lines while the tutor is away, and is told w
     with test_tabs {
   play(() => {
     cast = monday_class()
-    ids = List.filled_by(50, _ => garden_round(cast, :ten_minutes))
+    ids = List.filled_by(50, _ => cast.new_round(span: :ten_minutes))
     for id in ids { answer(cast.bo, id, "gwyrdd y llyn") }
     scenarios.wait(11m)
     tab = cast.ann.open_tab("/classes/{cast.id}")
@@ -114,7 +114,7 @@ test "a player has room for 50 half lines while the tutor is away, and is told w
     )
 
     // That doesn't hold up her rivals, or her other classes.
-    _ = cast.bo.send(Server.rounds.set(cast.id, "Bore oer", :day))
+    _ = cast.new_round("Bore oer", by: :bo)
     other = cast.tia.send(Server.classes.open("Tuesday"))
     _ = cast.ann.send(Server.players.join(cast.tia.send(Server.players.register(other)).code))
     _ = cast.ann.send(Server.rounds.set(other, "Bore oer", :day))
@@ -129,7 +129,7 @@ test "a player has room for 50 half lines while the tutor is away, and is told w
 test "of two half lines that race for the last place, one is set" {
   play(() => {
     cast = monday_class()
-    for _ in 0..49 { _ = garden_round(cast) }
+    for _ in 0..49 { _ = cast.new_round() }
     setting = Server.rounds.set(cast.id, "Bore oer", :day)
     statuses =
       simulate(only: [], () => tasks.map_index(2, _ => cast.ann.post_call(setting).status()))

@@ -8,7 +8,7 @@ import ../share/alphabet { welsh }
 import ../share/sound_lists { SoundLists, lists_of }
 import ./classes
 import ./closing
-import ./helpers { Cast, answer, answering, closed_round, garden_round, monday_class }
+import ./helpers { Cast, answer, answering, closed_round, monday_class }
 import ./judging
 import ./main { play }
 
@@ -30,7 +30,7 @@ test "while a round is open, nobody else can tell what Bo answered" {
   set_time_limit(5m)
   two_worlds.run(play, worlds => {
     cast = monday_class()
-    id = garden_round(cast)
+    id = cast.new_round()
     _ = worlds.secretly_either(
       owner: cast.bo,
       outsiders: [copy cast.ann, copy cast.cy, copy cast.tia],
@@ -50,7 +50,7 @@ test "once it has closed or been called off, his rivals still can't" {
   is_called_off = each(false, true)
   two_worlds.run(play, worlds => {
     cast = monday_class()
-    id = garden_round(cast)
+    id = cast.new_round()
     answer(cast.cy, id, lake)
     _ = worlds.secretly_either(
       owner: cast.bo,
@@ -74,7 +74,7 @@ test "the tutor can't tell who wrote which answer, or which came first" {
   other: Verse = each(grove, "gwyrdd y llŷn", "Gwyrdd y llyn!")
   two_worlds.run(play, worlds => {
     cast = monday_class()
-    id = garden_round(cast)
+    id = cast.new_round()
     _ = worlds.secretly_either(
       owner: cast.bo,
       outsiders: [copy cast.tia, copy cast.ann],
@@ -96,7 +96,7 @@ test "the tutor can't tell which players have answered" {
   set_time_limit(5m)
   two_worlds.run(play, worlds => {
     cast = monday_class()
-    id = garden_round(cast)
+    id = cast.new_round()
     _ = worlds.secretly_either(
       owner: cast.bo,
       outsiders: [copy cast.tia, copy cast.ann],
@@ -113,7 +113,7 @@ test "nor does the Players screen tell her, while a round is open, closed or cal
   two_worlds.run(play, worlds => {
     cast = monday_class()
     cast.tia.send(Server.judging.pick(closed_round(cast), lake, []))
-    ids = List.filled_by(3, _ => garden_round(cast))
+    ids = List.filled_by(3, _ => cast.new_round())
     _ = worlds.secretly_either(
       owner: cast.bo,
       outsiders: [copy cast.tia],
@@ -130,7 +130,7 @@ test "nor does the Players screen tell her, while a round is open, closed or cal
 test "an open page is sent nothing when someone else changes their answer" with test_tabs {
   play(() => {
     cast = monday_class()
-    id = garden_round(cast)
+    id = cast.new_round()
     answer(cast.bo, id, lake)
     address: Text = each("/", "/classes/{cast.id}", "/rounds/{id}")
     tabs = [cast.tia.open_tab(address), cast.ann.open_tab(address), cast.cy.open_tab(address)]
@@ -146,7 +146,7 @@ test "an open Players screen is sent nothing when someone answers" with test_tab
   play(() => {
     cast = monday_class()
     cast.tia.send(Server.judging.pick(closed_round(cast), lake, []))
-    id = garden_round(cast)
+    id = cast.new_round()
     tab = cast.tia.open_tab("/classes/{cast.id}/players")
     scenarios.wait(2s)
     before = tab.received_text()

@@ -1,9 +1,9 @@
 // What a sign-out leaves on the device, which a rival may use next.
-import test_tabs { BrowserTab, TabStorageArea, css }
+import test_tabs { BrowserTab, css }
 import server/scenarios { becomes_true, kill, start, wait }
 import ./helpers {
-  Cast, answer, closed_round, id_of, is_on_device, monday_class, sea_round, sign_in_by_form,
-  signed_in, speaks_of_saving,
+  Cast, answer, closed_round, id_of, is_on_device, monday_class, sign_in_by_form, signed_in,
+  speaks_of_saving,
 }
 import ./main { play }
 import ./people
@@ -16,7 +16,7 @@ test "an answer whose send is stuck goes at a sign-out, with the one that it was
     (each(false, true), each(false, true), each(false, true))
   play(() => {
     cast = monday_class()
-    id = sea_round(cast)
+    id = cast.new_round("Cân y môr", by: :tia)
     if not is_first { answer(cast.bo, id, "cwyn y mor") }
     tab = cast.bo.open_tab("/rounds/{id}")
     tab.type("Your answer", "cwyn y mur")
@@ -52,7 +52,7 @@ test "an answer whose send is stuck goes at a sign-out, with the one that it was
 test "an answer that had reached the server still counts after a sign-out" {
   play(() => {
     cast = monday_class()
-    id = sea_round(cast)
+    id = cast.new_round("Cân y môr", by: :tia)
     tab = cast.bo.open_tab("/rounds/{id}")
     tab.type("Your answer", "cwyn y mur")
     tab.set_network(:lost_reply(100), only: "answers/send")
@@ -82,7 +82,7 @@ type Progress = typed | left_screen | sent_offline | send_failed | sent_and_lost
 // Returns whoever typed it, and their tab.
 fn begin(cast: Cast, typing: Typing) -> (Str, BrowserTab) {
   (name, tab): (Str, BrowserTab) = match typing {
-    :answer => ("bo", cast.bo.open_tab("/rounds/{sea_round(cast)}"))
+    :answer => ("bo", cast.bo.open_tab("/rounds/{cast.new_round("Cân y môr", by: :tia)}"))
     :remark => ("tia", cast.tia.open_tab("/rounds/{closed_round(cast)}"))
     :sound => ("tia", cast.tia.open_tab("/classes/{cast.id}/sounds"))
     :half_line => ("bo", cast.bo.open_tab("/classes/{cast.id}"))

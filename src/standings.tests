@@ -5,7 +5,7 @@ import ./account
 import ./anthology
 import ./classes
 import ./closing
-import ./helpers { answer, closed_round, enrolled, garden_round, monday_class }
+import ./helpers { answer, close_and_pick, closed_round, enrolled, monday_class }
 import ./judging
 import ./main { play }
 import ./players
@@ -27,14 +27,13 @@ test "the standings count decided rounds, and players who tie share a place" wit
     cast.tia.send(
       Server.judging.pick(closed_round(cast, by_bo: "gwyrdd y llwyn"), "gwyrdd y llwyn", [])
     )
-    id = cast.cy.send(Server.rounds.set(cast.id, "Bore oer", :day))
+    id = cast.new_round("Bore oer", by: :cy)
     answer(cast.ann, id, "bwrw eira")
     answer(cast.bo, id, "y bore oer")
-    cast.tia.send(Server.closing.close(id))
-    cast.tia.send(Server.judging.pick(id, "bwrw eira", []))
+    close_and_pick(cast.tia, id, "bwrw eira")
 
     // None of these has a winner.
-    answer(cast.bo, garden_round(cast), "gwyrdd y llyn")
+    answer(cast.bo, cast.new_round(), "gwyrdd y llyn")
     _ = closed_round(cast)
     cast.tia.send(Server.closing.call_off(closed_round(cast)))
 
@@ -49,7 +48,7 @@ test "the standings count decided rounds, and players who tie share a place" wit
 test "every list of players has their names in alphabetical order, whatever their accents" {
   play(() => {
     cast = monday_class()
-    (id, names) = (garden_round(cast), ["Siwan", "Siân", "Éla", "Sioned", "Sian"])
+    (id, names) = (cast.new_round(), ["Siwan", "Siân", "Éla", "Sioned", "Sian"])
     for i, name in names {
       player = enrolled("player{i}", cast.code())
       _ = player.send(Server.account.rename(Edit.of("player{i}", name)))
@@ -60,8 +59,7 @@ test "every list of players has their names in alphabetical order, whatever thei
     register = cast.tia.send(Server.players.register(cast.id)).players
     expect register.map(it => it.name) == ["ann", "bo", "cy"] + in_order
 
-    cast.tia.send(Server.closing.close(id))
-    cast.tia.send(Server.judging.pick(id, "gwyrdd y llyn", []))
+    close_and_pick(cast.tia, id, "gwyrdd y llyn")
     expect cast.tia.send(Server.rounds.one(id)).results.map(it => it.author) == in_order
     standings = cast.tia.send(Server.standings.list(cast.id))
     expect standings.map(it => it.name) == in_order + ["ann", "bo", "cy"]
@@ -82,7 +80,7 @@ test "someone who is in two classes has each one's rounds and wins kept apart" {
     other = cast.tia.send(Server.classes.open("Tuesday"))
     _ = cast.bo.send(Server.players.join(cast.tia.send(Server.players.register(other)).code))
     cast.tia.send(Server.judging.pick(closed_round(cast), "gwyrdd y llyn", []))
-    _ = (garden_round(cast), closed_round(cast))
+    _ = (cast.new_round(), closed_round(cast))
 
     board = cast.bo.send(Server.rounds.board(other))
     expect (board.open + board.judging + board.finished).is_empty()

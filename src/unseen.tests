@@ -6,7 +6,6 @@ import ../share/alphabet { welsh }
 import ../share/sounds
 import ./helpers { monday_class }
 import ./main { play }
-import ./rounds
 
 // Every character in planes 0, 1 and 14 that's in use, and that keeps two d's from being a pair
 // without being a letter.
@@ -31,7 +30,7 @@ test "whatever keeps two letters from being a pair takes up room between them"
     cast = monday_class()
     for some_chars in chars.chunks(20) {
       half_line = some_chars.map(char => "d{char}d").join(" ")
-      _ = cast.tia.send(Server.rounds.set(cast.id, half_line, :day))
+      _ = cast.new_round(half_line, by: :tia)
     }
 
     boxes = cast.bo.open_tab("/classes/{cast.id}").bounding_boxes(css(".round .verse b"))

@@ -2,7 +2,7 @@
 import test_tabs { BrowserTab, css }
 import server/scenarios { wait }
 import ./closing
-import ./helpers { answer, is_on_device, monday_class, sea_round, speaks_of_saving }
+import ./helpers { answer, is_on_device, monday_class, speaks_of_saving }
 import ./judging
 import ./main { play }
 import ./rounds
@@ -18,7 +18,7 @@ fn expect_quoted(tab: BrowserTab, text: Str) {
 test "an answer that never went is quoted until he discards it" {
   play(() => {
     cast = monday_class()
-    id = sea_round(cast)
+    id = cast.new_round("Cân y môr", by: :tia)
     (ann, bo) = (cast.ann.open_tab("/rounds/{id}"), cast.bo.open_tab("/rounds/{id}"))
     ann.type("Your answer", "cwyn y mor")
     ann.click("Send my answer")
@@ -47,7 +47,7 @@ test "an answer that never went is quoted until he discards it" {
 test "an edit that never went is quoted once, beside the answer that did" {
   play(() => {
     cast = monday_class()
-    id = sea_round(cast)
+    id = cast.new_round("Cân y môr", by: :tia)
     answer(cast.bo, id, "cwyn y mor")
     tab = cast.bo.open_tab("/rounds/{id}")
     tab.type("Your answer", "cwyn y mur")
@@ -75,7 +75,7 @@ test "the page quotes just the text that isn't his answer, and only to him" {
   if is_answered and ending is :unanswered | :taken_back { return }
   play(() => {
     cast = monday_class()
-    id = sea_round(cast)
+    id = cast.new_round("Cân y môr", by: :tia)
     if fate is :emptied { answer(cast.bo, id, "cwyn y mor") }
     var tab = cast.bo.open_tab("/rounds/{id}")
     tab.type("Your answer", "cwyn y mur")
