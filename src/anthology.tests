@@ -2,7 +2,7 @@ import test_tabs { css }
 import server/scenarios { wait }
 import ../share/round_terms { Remark, Verse }
 import ./closing
-import ./helpers { answer, close_and_pick, closed_round, monday_class }
+import ./helpers { announce, answer, close_and_pick, closed_round, monday_class }
 import ./judging
 import ./main { play }
 import ./rounds
@@ -57,8 +57,7 @@ test "whoever sent what, the anthology prints just what the tutor read and chose
     tab = cast.tia.open_tab("/rounds/{closed_round(cast, by_bo, by_cy)}")
     chosen = tab.texts(css(".entry .verse")).last() else never
     tab.click(css(".entry:last-of-type input"))
-    tab.click("Announce the winner")
-    tab.click("Announce it")
+    announce(tab)
     tab.visit("/classes/{cast.id}/anthology")
     expect tab.texts(css(".anthology .verse")) == ["Gardd y llan | {chosen}"]
   })

@@ -3,7 +3,6 @@ import test_tabs { BrowserTab, css }
 import server/scenarios { TestClient, becomes_true, kill, move_clock, start, wait }
 import ../share/round_terms { Verse }
 import ./answers
-import ./classes
 import ./closing
 import ./helpers {
   Cast, Person, answer, close_and_pick, close_unanswered, closed_round, monday_class, signed_in,
@@ -101,8 +100,7 @@ test "the tutor sees what each player last answered, and who has gone quiet" wit
     expect rows(tab) == at_last
 
     // Another class makes no difference, and nor does a restart.
-    other = cast.tia.send(Server.classes.open("Tuesday"))
-    _ = cast.ann.send(Server.players.join(cast.tia.send(Server.players.register(other)).code))
+    other = cast.other_class(:ann)
     elsewhere = cast.tia.send(Server.rounds.set(other, "Bore oer", :day))
     answer(cast.ann, elsewhere, "bwrw eira")
     close_and_pick(cast.tia, elsewhere, "bwrw eira")

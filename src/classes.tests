@@ -1,6 +1,6 @@
 import test_tabs { css }
 import server/scenarios { becomes_true }
-import ./helpers { answer, closed_round, invited, joined, monday_class, signed_in }
+import ./helpers { answer, closed_round, invited, joined, monday_class, signed_in, sixty_pairs }
 import ./judging
 import ./main { play }
 import ./people
@@ -72,11 +72,7 @@ test "a mistake in the sounds is explained, and nothing is saved" with test_tabs
 }
 
 test "a tutor who pastes too many pairs is told the limit, and can still see them" with test_tabs {
-  pairs = ["b", "m", "s"].flat_map(first => {
-    "abcdefghijklmnopqrst".chars.list().map(second => "{first}{second}")
-  })
-
-  pasted = pairs.join(each(", ", "  "))
+  pasted = sixty_pairs().join(each(", ", "  "))
   play(() => {
     cast = monday_class()
     tab = cast.tia.open_tab("/classes/{cast.id}/sounds")

@@ -2,7 +2,7 @@ import tasks
 import test_tabs { css }
 import server/scenarios { becomes_true, kill, start, wait }
 import ./access
-import ./helpers { Cast, answer, answering, monday_class }
+import ./helpers { Cast, announce, answer, answering, monday_class }
 import ./judging
 import ./main { play }
 import ./rounds
@@ -124,8 +124,7 @@ test "a round that has just closed or ended says so" with test_tabs {
     tab.click("Close it")
     expect tab.texts(css(".round-heading p")) == ["Set by ann · closed just now"]
     tab.click(css("input[type=radio]"))
-    tab.click("Announce the winner")
-    tab.click("Announce it")
+    announce(tab)
     expect tab.texts(css(".round-heading p")) == ["Set by ann · ended just now"]
   })
 }

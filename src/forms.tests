@@ -4,7 +4,7 @@ import server/scenarios { kill, start }
 import ../share/round_terms { Form, Verse }
 import ../share/sound_lists { SoundLists }
 import ./closing
-import ./helpers { answer, monday_class, reply }
+import ./helpers { announce, answer, monday_class, reply }
 import ./judging
 import ./main { play }
 import ./rounds
@@ -158,8 +158,7 @@ test "in a Traws round, the tutor's list and the results mark each answer's form
     expect tia.texts(marked) == ["nad yw'n darfod", "Traws", "yn darfod", "Croes"]
     expect tia.count(css(".matched")) == 8
     tia.click(css(".entry:first-of-type input"))
-    tia.click("Announce the winner")
-    tia.click("Announce it")
+    announce(tia)
     expect tia.texts(marked) == ["nad yw'n darfod", "Traws", "ann", "yn darfod", "Croes", "bo"]
     expect tia.texts(css(".gold .line-up .passed_over")) == ["n", "d"]
   })

@@ -1,6 +1,6 @@
 // What the scenes share. `play`, which starts the server for one, is in main.tests.
 import calls { Edit, ExportCall }
-import test_tabs { BrowserTab, TabStorageArea }
+import test_tabs { BrowserTab, TabStorageArea, css }
 import server/scenarios {
   Checkpoint, Reply, TestClient, anonymous, as_user, becomes_true, checkpoint, last_as_reply, wait,
 }
@@ -48,11 +48,22 @@ pub fn signed_in(name: Str) -> TestClient {
   as_user(name).with_login(anonymous().post_call(signing_in))
 }
 
+// Returns the code in their link.
+pub fn send_invitation(sender: TestClient, name: Str, role: Role = :player) -> Text {
+  since = checkpoint()
+  sender.send(Server.people.invite(name, "{name}@example.com", role))
+  mailed_code(name, since)
+}
+
+// Returns whether the link worked.
+pub fn accept(code: Str) -> Bool {
+  anonymous().post_call(Server.reset.set_password(code, "a-password")).status() == 200
+}
+
 // Returns someone whom the admin has invited, and their account's id.
 pub fn invited(name: Str, role: Role = :player) -> (TestClient, Text) {
-  (admin, since) = (signed_in("admin"), checkpoint())
-  admin.send(Server.people.invite(name, "{name}@example.com", role))
-  anonymous().send(Server.reset.set_password(mailed_code(name, since), "a-password"))
+  admin = signed_in("admin")
+  expect accept(send_invitation(admin, name, role))
   (signed_in(name), id_of(admin, name))
 }
 
@@ -90,6 +101,12 @@ pub fn enrolled(name: Str, code: Str) -> TestClient {
   player
 }
 
+// Tia opens a second class, which one player joins. This returns its id.
+pub fn Cast.other_class(self, player: Person) -> Text {
+  id = @tia.send(Server.classes.open("Tuesday"))
+  @client(player).send(Server.players.join(@tia.send(Server.players.register(id)).code))
+}
+
 pub fn Cast.code(self) -> Text { @tia.send(Server.players.register(@id)).code }
 
 pub fn Cast.remove(self, name: Str) {
@@ -107,6 +124,13 @@ pub fn Cast.set_lists(self, lists: SoundLists) {
 // The Welsh groups need the Welsh pairs, so they go too.
 pub fn Cast.set_pairs(self, pairs: List<Text>) {
   @set_lists(SoundLists { ..@lists(), pairs, groups: [] })
+}
+
+// As many as a class may have.
+pub fn sixty_pairs() -> List<Text> {
+  ["b", "m", "s"].flat_map(first => {
+    "abcdefghijklmnopqrst".chars.list().map(second => "{first}{second}")
+  })
 }
 
 // ## Rounds
@@ -171,6 +195,15 @@ pub fn sign_in_by_form(tab: BrowserTab, name: Str, password: Str) {
   tab.type("Email", "{name}@example.com")
   tab.type("Password", password)
   tab.click("Sign in")
+}
+
+// Ticks the winner on the tutor's form.
+pub fn choose(tab: BrowserTab, winner: Str) { tab.click(css("input[aria-label='{winner}']")) }
+
+// Announces whichever answer is ticked.
+pub fn announce(tab: BrowserTab) {
+  tab.click("Announce the winner")
+  tab.click("Announce it")
 }
 
 // This looks in the areas that everyone shares, and in those of whoever the tab was loaded for.

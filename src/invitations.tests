@@ -3,25 +3,13 @@ import tasks
 import test_tabs { css }
 import server/scenarios { TestClient, anonymous, checkpoint, kill, start }
 import ./account
-import ./helpers { done, id_of, invited, mailed_code, signed_in }
+import ./helpers { accept, done, id_of, invited, mailed_code, send_invitation, signed_in }
 import ./main { play }
 import ./people
 import ./reset
 import ./roles { Role }
 
 with scenarios
-
-// Returns the code in their link.
-fn invite(sender: TestClient, name: Str, role: Role) -> Text {
-  since = checkpoint()
-  sender.send(Server.people.invite(name, "{name}@example.com", role))
-  mailed_code(name, since)
-}
-
-// Returns whether the link worked.
-fn accept(code: Str) -> Bool {
-  anonymous().post_call(Server.reset.set_password(code, "a-password")).status() == 200
-}
 
 fn invitees(admin: TestClient) -> List<Text> {
   admin.send(Server.people.list()).filter(it => it.is_invited).map(it => it.name).sorted()
@@ -31,8 +19,8 @@ test "a disabled admin's invitations are deleted, as if by whoever disabled her"
   is_restarted = each(false, true)
   play(() => {
     ((ann, ann_id), admin) = (invited("ann", :admin), signed_in("admin"))
-    links = [invite(ann, "dai", :admin), invite(ann, "eli", :tutor)]
-    expect accept(invite(ann, "fflur", :player))
+    links = [send_invitation(ann, "dai", :admin), send_invitation(ann, "eli", :tutor)]
+    expect accept(send_invitation(ann, "fflur", :player))
     (admin_id, dai_id, eli_id) = (id_of(admin, "admin"), id_of(admin, "dai"), id_of(admin, "eli"))
     if is_restarted {
       kill()
@@ -63,11 +51,15 @@ test "with each role that she loses go the invitations that she could no longer 
   play(() => {
     ((ann, ann_id), (tia, _)) = (invited("ann", :admin), invited("tia", :tutor))
     admin = signed_in("admin")
-    lost = [invite(ann, "dai", :admin), invite(ann, "eli", :tutor), invite(ann, "fflur", :player)]
-    _ = invite(ann, "gwen", :player)
-    _ = invite(ann, "huw", :admin)
+    lost = [
+      send_invitation(ann, "dai", :admin),
+      send_invitation(ann, "eli", :tutor),
+      send_invitation(ann, "fflur", :player),
+    ]
+    _ = send_invitation(ann, "gwen", :player)
+    _ = send_invitation(ann, "huw", :admin)
     admin.send(Server.people.set_disabled(id_of(admin, "huw"), true))
-    newest = invite(tia, "gwen", :player)
+    newest = send_invitation(tia, "gwen", :player)
 
     admin.send(Server.people.set_role(ann_id, :tutor))
     expect invitees(admin) == ["fflur", "gwen", "huw"]
@@ -83,7 +75,7 @@ test "an invitation that races its sender's disabling or demotion doesn't surviv
   is_demoted = each(false, true)
   play(() => {
     ((ann, ann_id), admin) = (invited("ann", :admin), signed_in("admin"))
-    link = invite(ann, "dai", :admin)
+    link = send_invitation(ann, "dai", :admin)
     statuses = simulate(only: [], () => tasks.map_index(3, i => match i {
       0 => ann.post_call(Server.people.invite("eli", "eli@example.com", :admin)).status()
       1 if is_demoted => admin.post_call(Server.people.set_role(ann_id, :tutor)).status()

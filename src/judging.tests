@@ -3,7 +3,7 @@ import test_tabs { BrowserTab, css }
 import unicode
 import server/scenarios { TestClient, becomes_true, wait }
 import ./closing
-import ./helpers { Cast, answer, closed_round, enrolled, monday_class }
+import ./helpers { Cast, announce, answer, choose, closed_round, enrolled, monday_class }
 import ./main { play }
 import ./rounds
 
@@ -37,11 +37,10 @@ test "the tutor picks from unsigned answers, and then everyone sees who wrote ea
     expect tia.count(css(".author")) == 0 and tia.is_disabled("Announce the winner")
     expect not bo.screen().contains("llwyn") and not bo.is_visible("Announce the winner")
 
-    tia.click(css("input[aria-label='gwyrdd y llyn']"))
-    tia.click(css("input[aria-label='gwyrdd y llwyn']"))
+    choose(tia, "gwyrdd y llyn")
+    choose(tia, "gwyrdd y llwyn")
     tia.type("Remark on gwyrdd y llyn", "A near thing.")
-    tia.click("Announce the winner")
-    tia.click("Announce it")
+    announce(tia)
     expect becomes_true(5s, () => bo.texts(css(".author")) == ["cy", "bo (you)"])
     expect drawn_answers(bo) == "gwyrddyllwyngwyrddyllyn"
     expect bo.texts(css(".gold .verse")) == ["gwyrdd y llwyn"]
@@ -112,9 +111,8 @@ test "a break makes other words, whatever it's written with" with test_tabs {
     tab = cast.tia.open_tab("/rounds/{answered_round(cast, "Gwyn fyd", rivals(cast, 4), texts)}")
     expect tab.texts(css(".entry .row")) == ["Gwan-fyd! Sent by 2 players", "gwanfyd", "gwên fud"]
 
-    tab.click(css("input[aria-label='Gwan-fyd!']"))
-    tab.click("Announce the winner")
-    tab.click("Announce it")
+    choose(tab, "Gwan-fyd!")
+    announce(tab)
     expect tab.texts(css(".gold .author")) == ["rival2", "rival3"]
     expect tab.texts(css(".entry:not(.gold) .author")) == ["rival0", "rival1"]
   })
@@ -203,10 +201,9 @@ test "a remark that the tutor is writing outlasts a reload, and a lost reply pic
     tab.reload()
     expect tab.value("Remark on gwyrdd y llyn") == "Clear as water."
 
-    tab.click(css("input[aria-label='gwyrdd y llyn']"))
+    choose(tab, "gwyrdd y llyn")
     tab.set_network(:lost_reply(1))
-    tab.click("Announce the winner")
-    tab.click("Announce it")
+    announce(tab)
     wait(45s)
     expect tab.texts(css(".gold .remark")) == ["Clear as water."]
     expect not tab.has_text(css("body"), "already ended")

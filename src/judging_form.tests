@@ -3,7 +3,9 @@ import test_tabs { BrowserTab, css }
 import server/scenarios { wait }
 import ../share/round_terms { Verse }
 import ./closing
-import ./helpers { Cast, closed_round, is_on_device, monday_class, speaks_of_saving }
+import ./helpers {
+  Cast, announce, choose, closed_round, is_on_device, monday_class, speaks_of_saving,
+}
 import ./judging
 import ./main { play }
 import ./rounds
@@ -20,12 +22,6 @@ fn remarked(cast: Cast, round_id: Str) -> BrowserTab {
   tab
 }
 
-fn announce(tab: BrowserTab, winner: Str) {
-  tab.click(css("input[aria-label='{winner}']"))
-  tab.click("Announce the winner")
-  tab.click("Announce it")
-}
-
 test "a remark waits under its answer until she announces the winner" {
   days = each(8, 29)  // Her session ends on the 30th.
   play(() => {
@@ -37,7 +33,8 @@ test "a remark waits under its answer until she announces the winner" {
     expect tab.value(first) == "" and tab.value(second) == "Da iawn"
     expect tab.is_visible("You typed this earlier, and it hasn't been saved.")
 
-    announce(tab, "gwyrdd y llwyn")
+    choose(tab, "gwyrdd y llwyn")
+    announce(tab)
     expect cast.bo.open_tab("/rounds/{id}").texts(css(".entry:not(.gold) .remark")) == ["Da iawn"]
     expect not speaks_of_saving(tab) and not is_on_device(tab, "Da iawn")
     tab.reload()
@@ -80,7 +77,8 @@ test "nor is it quoted by a tab that was hidden, or whose announcement came too 
     tab = remarked(cast, id)
     if is_announcing {
       tab.set_network(:late_request(1s))
-      announce(tab, "gwyrdd y llwyn")
+      choose(tab, "gwyrdd y llwyn")
+      announce(tab)
     } else {
       tab.hide()
     }
@@ -110,8 +108,7 @@ test "an answer keeps its remark, and can win, however it was spaced" {
     tab.click(css(".entry + .entry input"))
     wait(2s)
     tab.reload()
-    tab.click("Announce the winner")
-    tab.click("Announce it")
+    announce(tab)
     winners = cast.ann.send(Server.rounds.one(id)).card.winners
     expect winners.map(it => (it.text, it.remark)) == [(odd, some("Da iawn"))]
   })
@@ -157,7 +154,7 @@ test "each remark, and her choice, stays with its answer until the round ends, a
           tab.type("Remark on {place.answer()}", notes[Int(place)])
         }
         :choose(place) => {
-          tab.click(css("input[aria-label='{place.answer()}']"))
+          choose(tab, place.answer())
           chosen = place
         }
         :reload => tab.reload()
@@ -184,7 +181,11 @@ test "each remark, and her choice, stays with its answer until the round ends, a
       }
     }
 
-    if ending is :announced { announce(tab, "gwyrdd y llwyn") }
+    if ending is :announced {
+      choose(tab, "gwyrdd y llwyn")
+      announce(tab)
+    }
+
     if is_away_at_end { tab.click("Classes") }
     if ending is :decided_on_phone { cast.tia.send(Server.judging.pick(id, "gwyrdd y llwyn", [])) }
     if ending is :called_off_on_phone { cast.tia.send(Server.closing.call_off(id)) }

@@ -2,7 +2,9 @@ import test_tabs { css, open_tab }
 import server/scenarios { anonymous, checkpoint }
 import ./account
 import ./classes
-import ./helpers { answer, id_of, invited, mailed_code, monday_class, signed_in }
+import ./helpers {
+  accept, answer, id_of, invited, mailed_code, monday_class, send_invitation, signed_in,
+}
 import ./main { play }
 import ./players
 import ./reset
@@ -16,7 +18,7 @@ test "an admin invites someone as a tutor, demotes them, and disables them"
     office.type("Their email", "ann@example.com")
     office.type("Their role", "tutor")
     office.click("Invite")
-    anonymous().send(Server.reset.set_password(mailed_code("ann", since), "a-password"))
+    expect accept(mailed_code("ann", since))
 
     ann = signed_in("ann")
     expect ann.send(Server.people.list()).size == 2
@@ -101,9 +103,8 @@ test "an admin can disable another, even the first, but not themselves" with sce
 test "an invitation that's withdrawn stops working, and one that was accepted can't be"
     with scenarios {
   play(() => {
-    ((tia, _), (_, bo_id), since) = (invited("tia", :tutor), invited("bo"), checkpoint())
-    tia.send(Server.people.invite("ann", "ann@example.com", :player))
-    link = mailed_code("ann", since)
+    ((tia, _), (_, bo_id)) = (invited("tia", :tutor), invited("bo"))
+    link = send_invitation(tia, "ann")
     tia.send(Server.people.withdraw(id_of(tia, "ann")))
     expect anonymous().send(Server.reset.set_password(link, "a-password")) fails e
       and e.kind is :invalid

@@ -9,7 +9,9 @@ import ../share/sound_lists { SoundLists }
 import ./account { UserName }
 import ./classes
 import ./closing
-import ./helpers { answer, close_and_pick, close_unanswered, closed_round, monday_class }
+import ./helpers {
+  answer, close_and_pick, close_unanswered, closed_round, monday_class, sixty_pairs,
+}
 import ./judging
 import ./main { play }
 
@@ -120,7 +122,7 @@ fn play_round_on_phones(verse: Verse, width: Int, form: Form = :strict, echo: Ve
     expect_fit(bo)
     tia.click(css("input[type=radio]"))
     expect_fit(tia)
-    tia.click("Announce the winner")
+    tia.click("Announce the winner")  // `announce` wouldn't leave its dialog open to be measured.
     expect_fit(tia)
     tia.click("Announce it")
     expect tia.is_visible("The winner")
@@ -224,10 +226,7 @@ test "the longest names and remarks fit every screen, whether or not they have s
 }
 
 test "a group of 60 consonants fits the class's sounds and a round's page" {
-  pairs = ["b", "m", "s"].flat_map(first => {
-    "abcdefghijklmnopqrst".chars.list().map(second => "{first}{second}")
-  })
-
+  pairs = sixty_pairs()
   play(() => {
     cast = monday_class()
     cast.set_lists(SoundLists { ..cast.lists(), pairs, groups: [pairs.join(" ")] })

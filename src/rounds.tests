@@ -1,11 +1,9 @@
 import tasks
 import test_tabs { css }
 import server/scenarios
-import ./classes
 import ./closing
 import ./helpers { answer, joined, monday_class }
 import ./main { play }
-import ./players
 
 with scenarios
 
@@ -115,8 +113,7 @@ test "a player has room for 50 half lines while the tutor is away, and is told w
 
     // That doesn't hold up her rivals, or her other classes.
     _ = cast.new_round("Bore oer", by: :bo)
-    other = cast.tia.send(Server.classes.open("Tuesday"))
-    _ = cast.ann.send(Server.players.join(cast.tia.send(Server.players.register(other)).code))
+    other = cast.other_class(:ann)
     _ = cast.ann.send(Server.rounds.set(other, "Bore oer", :day))
 
     cast.tia.send(Server.closing.call_off(ids[0]))

@@ -2,8 +2,8 @@
 import test_tabs { BrowserTab, css }
 import server/scenarios { becomes_true, kill, start, wait }
 import ./helpers {
-  Cast, answer, closed_round, id_of, is_on_device, monday_class, sign_in_by_form, signed_in,
-  speaks_of_saving,
+  Cast, announce, answer, choose, closed_round, id_of, is_on_device, monday_class, sign_in_by_form,
+  signed_in, speaks_of_saving,
 }
 import ./main { play }
 import ./people
@@ -70,11 +70,11 @@ test "an answer that had reached the server still counts after a sign-out" {
 
 // ## Any typing, however far it had got
 
-table Typing | field: Str                | text: Str    | button: Str {
-  answer     | "Your answer"             | "cwyn y mur" | "Send my answer"
-  remark     | "Remark on gwyrdd y llyn" | "Da iawn"    | "Announce the winner"
-  sound      | "Silent consonants"       | "ñ"          | "Save the sounds"
-  half_line  | "Half line"               | "Bore oer"   | "Set it"
+table Typing | field: Str                | text: Str {
+  answer     | "Your answer"             | "cwyn y mur"
+  remark     | "Remark on gwyrdd y llyn" | "Da iawn"
+  sound      | "Silent consonants"       | "ñ"
+  half_line  | "Half line"               | "Bore oer"
 }
 
 type Progress = typed | left_screen | sent_offline | send_failed | sent_and_lost | sent_slowly
@@ -90,10 +90,19 @@ fn begin(cast: Cast, typing: Typing) -> (Str, BrowserTab) {
 
   tab.type(typing.field, typing.text)
   if typing is :sound { tab.press("enter") }
-  if typing is :remark { tab.click(css("input[aria-label='gwyrdd y llyn']")) }
+  if typing is :remark { choose(tab, "gwyrdd y llyn") }
   wait(2s)
   expect tab.screen().contains(typing.text)
   (name, tab)
+}
+
+fn submit(tab: BrowserTab, typing: Typing) {
+  match typing {
+    :answer => tab.click("Send my answer")
+    :remark => announce(tab)
+    :sound => tab.click("Save the sounds")
+    :half_line => tab.click("Set it")
+  }
 }
 
 test "after a sign-out in any tab, nothing that was typed is on the device" {
@@ -111,11 +120,7 @@ test "after a sign-out in any tab, nothing that was typed is on the device" {
       :sent_slowly => tab.set_network(:late_reply(10s))
     }
 
-    if progress is not (:typed | :left_screen) {
-      tab.click(typing.button)
-      if typing is :remark { tab.click("Announce it") }
-    }
-
+    if progress is not (:typed | :left_screen) { submit(tab, typing) }
     wait(if progress is :send_failed { 45s } else { 1s })
     (if is_from_other_tab { other } else { tab }).click("Sign out")
     wait(1m)

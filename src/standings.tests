@@ -77,8 +77,7 @@ test "a class with no players says so" with test_tabs {
 test "someone who is in two classes has each one's rounds and wins kept apart" {
   play(() => {
     cast = monday_class()
-    other = cast.tia.send(Server.classes.open("Tuesday"))
-    _ = cast.bo.send(Server.players.join(cast.tia.send(Server.players.register(other)).code))
+    other = cast.other_class(:bo)
     cast.tia.send(Server.judging.pick(closed_round(cast), "gwyrdd y llyn", []))
     _ = (cast.new_round(), closed_round(cast))
 
