@@ -3,7 +3,7 @@ import calls { Seen }
 import test_tabs { BrowserTab, css }
 import server/scenarios { TestClient, wait }
 import ./answers
-import ./helpers { answer, answering, monday_class, saved_answer, sign_in_by_form }
+import ./helpers { answer, answering, monday_class, saved_answer }
 import ./main { play }
 
 with scenarios, test_tabs
@@ -58,21 +58,6 @@ test "it doesn't replace an answer that came from his phone meanwhile, until he 
     tab.click("Keep mine")
     tab.click("Change my answer")
     expect saved_answer(cast.bo, id) == "gwyrdd y llyn"
-  })
-}
-
-test "an answer that hasn't been sent doesn't stay on the device once he signs out" {
-  play(() => {
-    cast = monday_class()
-    id = cast.new_round()
-    tab = cast.bo.open_tab("/rounds/{id}")
-    tab.type("Your answer", "gwyrdd y llyn")
-    wait(2s)
-    if each(false, true) { tab.click("Classes") }
-    tab.click("Sign out")
-    sign_in_by_form(tab, "bo", "a-password")
-    tab.visit("/rounds/{id}")
-    expect tab.value("Your answer") == "" and not tab.screen().contains("gwyrdd")
   })
 }
 

@@ -133,6 +133,7 @@ test "after a sign-out in any tab, nothing that was typed is on the device" {
     tab.visit(address)
     is_saved = progress is :sent_slowly and typing is not :sound  // A saved sound loses its accent.
     expect tab.screen().contains(typing.text) == is_saved
+    if not is_saved { expect tab.value(typing.field) == "" }
   })
 }
 
