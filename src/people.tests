@@ -2,10 +2,13 @@ import test_tabs { css, open_tab }
 import server/scenarios { anonymous, checkpoint }
 import ./account
 import ./classes
-import ./helpers { accept, answer, id_of, invited, mailed_code, monday_class, send_invitation, signed_in }
+import ./helpers {
+  accept, answer, id_of, invited, mailed_code, monday_class, send_invitation, signed_in,
+}
 import ./main { play }
 import ./players
 import ./reset
+import ./roles { Role }
 
 test "an admin invites someone as a tutor, demotes them, and disables them"
     with scenarios, test_tabs {
@@ -27,14 +30,33 @@ test "an admin invites someone as a tutor, demotes them, and disables them"
   })
 }
 
-test "a tutor can't give a role, or change their equals or an admin" with scenarios {
+test "a tutor can't give anyone a role, or disable them" with scenarios {
   play(() => {
-    ((ann, _), _) = (invited("ann", :tutor), invited("bo", :tutor))
-    inviting = Server.people.invite("cy", "cy@example.com", :tutor)
-    expect ann.send(inviting) fails e and e.kind is :forbidden
-    for person in ann.send(Server.people.list()) {
+    ((ann, _), _, _) = (invited("ann", :tutor), invited("bo", :tutor), invited("cy"))
+    everyone = ann.send(Server.people.list())
+    for person in everyone {
+      for role in Role.all {
+        expect ann.send(Server.people.set_role(person.id, role)) fails e and e.kind is :forbidden
+      }
+
       expect ann.send(Server.people.set_disabled(person.id, true)) fails e and e.kind is :forbidden
     }
+
+    expect ann.send(Server.people.list()) == everyone
+  })
+}
+
+test "a tutor can't invite a tutor or an admin, or replace or delete such an invitation"
+    with scenarios {
+  role = each(Role.tutor, Role.admin)
+  play(() => {
+    ((ann, _), _) = (invited("ann", :tutor), invited("bo"))
+    expect send_invitation(ann, "cy", role) fails e and e.kind is :forbidden
+    link = send_invitation(signed_in("admin"), "cy", role)
+    expect send_invitation(ann, "cy", :player) fails e and e.kind is :forbidden
+    expect ann.send(Server.people.withdraw(id_of(ann, "cy"))) fails e and e.kind is :forbidden
+    expect ann.send(Server.people.list()).filter(it => it.may_change).map(it => it.name) == ["bo"]
+    expect accept(link)
   })
 }
 
@@ -92,6 +114,8 @@ test "inviting a disabled player again doesn't enable them, and a tutor can dele
 test "an admin can disable another, even the first, but not themselves" with scenarios {
   play(() => {
     ((ann, ann_id), first) = (invited("ann", :admin), signed_in("admin"))
+    expect ann.send(Server.people.list()).filter(it => it.may_change).map(it => it.name)
+      == ["Admin"]
     ann.send(Server.people.set_disabled(id_of(ann, "admin"), true))
     expect first.send(Server.people.list()) fails e and e.kind is :signed_out
     expect ann.send(Server.people.set_disabled(ann_id, true)) fails e and e.kind is :forbidden
