@@ -4,7 +4,9 @@ import server/scenarios { TestClient, becomes_true, kill, move_clock, start, wai
 import ../share/round_terms { Verse }
 import ./answers
 import ./closing
-import ./helpers { Cast, Person, answer, close_and_pick, close_unanswered, closed_round, monday_class, signed_in }
+import ./helpers {
+  Cast, Person, answer, close_and_pick, close_unanswered, closed_round, monday_class, signed_in,
+}
 import ./judging
 import ./main { play }
 import ./players

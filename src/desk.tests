@@ -105,6 +105,21 @@ test "the desk says why a half line has nothing to answer" {
     tab = desk("croes", "Haf", "haf")
     expect tab.has_text(css(".desk"), "Croes would leave nothing to answer")
     expect tab.count(css(".line-up")) == 0
+
+    tab.type("Answer", "")
+    tab.type("Form", "traws")
+    tab.type("Half line", "a wy")
+    expect tab.is_visible("Write a half line that has a consonant in it.")
+    expect tab.count(css(".line-up")) == 0
+    tab.type("Half line", "Oer")
+    expect tab.is_visible(
+      "Traws would leave nothing to answer, since this half line's consonants are all silent or in its ending, after its last vowel."
+    )
+    expect tab.count(css(".line-up")) == 0
+
+    tab.type("Form", "strict")
+    expect tab.texts(css(".line-up b.top")) == ["r"]
+    expect tab.is_visible("Consonant 1, “r”, hasn't been answered yet.")
   })
 }
 

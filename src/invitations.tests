@@ -71,6 +71,27 @@ test "with each role that she loses go the invitations that she could no longer 
   })
 }
 
+test "a raised invitation is still its sender's, and goes only when her own role is lowered" {
+  play(() => {
+    ((tia, tia_id), (ann, ann_id)) = (invited("tia", :tutor), invited("ann", :admin))
+    admin = signed_in("admin")
+    _ = send_invitation(tia, "dai", :player)
+    ann.send(Server.people.set_role(id_of(ann, "dai"), :admin))
+    for change in [
+      Server.people.set_disabled(ann_id, true),
+      Server.people.set_role(tia_id, :tutor),
+      Server.people.set_role(tia_id, :admin),
+    ] {
+      admin.send(change)
+      pending = admin.send(Server.people.list()).filter(it => it.is_invited)
+      expect pending.map(it => (it.name, it.role)) == [("dai", :admin)]
+    }
+
+    admin.send(Server.people.set_role(tia_id, :tutor))
+    expect invitees(admin) == []
+  })
+}
+
 test "an invitation that races its sender's disabling or demotion doesn't survive it" {
   is_demoted = each(false, true)
   play(() => {

@@ -3,7 +3,9 @@ import test_tabs { BrowserTab, css }
 import server/scenarios { wait }
 import ../share/round_terms { Verse }
 import ./closing
-import ./helpers { Cast, announce, choose, closed_round, is_on_device, monday_class, speaks_of_saving }
+import ./helpers {
+  Cast, announce, choose, closed_round, is_on_device, monday_class, speaks_of_saving,
+}
 import ./judging
 import ./main { play }
 import ./rounds
@@ -93,6 +95,29 @@ test "nor is it quoted by a tab that was hidden, or whose announcement came too 
     }
 
     expect not is_on_device(tab, "Da iawn")
+  })
+}
+
+test "a round that ends takes its own remarks, and not another round's or her unsaved sounds" {
+  play(() => {
+    cast = monday_class()
+    (ended, waiting) = (closed_round(cast), closed_round(cast))
+    tab = remarked(cast, ended)
+    tab.visit("/rounds/{waiting}")
+    tab.type(first, "Bron iawn")
+    tab.visit("/classes/{cast.id}/sounds")
+    tab.type("Pairs that count as one consonant", "si")
+    tab.press("enter")
+    cast.tia.send(Server.closing.call_off(ended))
+    expect is_on_device(tab, "Da iawn")
+
+    tab.visit("/rounds/{ended}")
+    wait(5s)
+    expect not is_on_device(tab, "Da iawn")
+    tab.visit("/rounds/{waiting}")
+    expect tab.value(first) == "Bron iawn" and tab.value(second) == ""
+    tab.visit("/classes/{cast.id}/sounds")
+    expect tab.is_visible("Remove: si") and not cast.lists().pairs.has("si")
   })
 }
 

@@ -1,4 +1,4 @@
-// What a player is shown of an answer that never went, once its round is no longer open.
+// What a player is shown of an answer that never went, once he can no longer send it.
 import test_tabs { BrowserTab, css }
 import server/scenarios { wait }
 import ./closing
@@ -58,6 +58,47 @@ test "an edit that never went is quoted once, beside the answer that did" {
       expect_quoted(tab, "cwyn y mur")
       tab.reload()
     }
+  })
+}
+
+test "a round that closes quotes its own unsent answer, and leaves another round's in its field" {
+  play(() => {
+    cast = monday_class()
+    (sea, garden) = (cast.new_round("Cân y môr"), cast.new_round("Gardd y llan"))
+    tab = cast.bo.open_tab("/rounds/{sea}")
+    tab.type("Your answer", "cwyn y mur")
+    tab.visit("/rounds/{garden}")
+    tab.type("Your answer", "gwyrdd y llyn")
+    cast.tia.send(Server.closing.close(sea))
+
+    tab.visit("/rounds/{sea}")
+    expect_quoted(tab, "cwyn y mur")
+    expect not tab.screen().contains("gwyrdd")
+    tab.click("Discard")
+    expect not speaks_of_saving(tab) and not is_on_device(tab, "cwyn y mur")
+    tab.visit("/rounds/{garden}")
+    expect tab.value("Your answer") == "gwyrdd y llyn"
+    expect tab.is_visible("You typed this earlier, and it hasn't been saved.")
+  })
+}
+
+test "a removed player isn't shown his unsent answer, and has it again once he's let back in" {
+  play(() => {
+    cast = monday_class()
+    id = cast.new_round()
+    tab = cast.bo.open_tab("/rounds/{id}")
+    tab.type("Your answer", "gwyrdd y llyn")
+    tab.click("Classes")
+    cast.remove("bo")
+    tab.visit("/rounds/{id}")
+    wait(5s)
+    expect tab.is_visible("The tutor has removed you from that class.")
+    expect not tab.screen().contains("gwyrdd")
+
+    cast.tia.open_tab("/classes/{cast.id}/players").click("Let bo back in")
+    tab.reload()
+    expect tab.value("Your answer") == "gwyrdd y llyn"
+    expect tab.is_visible("You typed this earlier, and it hasn't been saved.")
   })
 }
 
