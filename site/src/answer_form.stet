@@ -11,6 +11,7 @@ import ../../src/answers
 import ../../src/rounds { RoundCard }
 import ./layout { VerseField }
 import ./line_up { LineUp, Outcome }
+import ./unsent { SendButton }
 
 // `saved` is "" until they've answered.
 pub view AnswerForm(card: RoundCard, saved: Verse) {
@@ -31,21 +32,14 @@ pub view AnswerForm(card: RoundCard, saved: Verse) {
     <LineUp half_line={card.half_line} answer={@typed} alphabet={card.alphabet} form={card.form}/>
     <Outcome half_line={card.half_line} answer={@typed} alphabet={card.alphabet} form={card.form}/>
     <div class="row">
-      <button
+      <SendButton
+        draft={edit @draft}
+        saved={saved}
         class="primary"
         disabled={not @passes or @typed == saved}
-        on.click={
-          // The edit may have begun from an answer that they've since withdrawn, which the form
-          // would ask about. So it begins again from no answer. Enter clicks this too, and a reset
-          // in on.submit would keep Autosave from learning that the draft was saved.
-          if saved.is_empty() and @draft.value() is some(unsent) {
-            form.reset()
-            @draft.set(unsent)
-          }
-        }
       >
         if saved.is_empty() { "Send my answer" } else { "Change my answer" }
-      </button>
+      </SendButton>
       if not saved.is_empty() { <WithdrawButton round_id={card.id} saved={saved}/> }
     </div>
     <drafts.Autosave name="answer"/>

@@ -3,7 +3,6 @@
 must only panic explicitly
 
 import calls { CallError }
-import router
 import site
 import ./layout { Shell }
 import ./account_screen
@@ -17,10 +16,10 @@ import ./reset_screens
 import ./round_screen
 import ./sounds_screen
 import ./standings_screen
-import ./unsent { NoQuoting, UnsentAnswers }
+import ./unsent { UnsentInMissingRound }
 import ./welcome { Welcome }
 
-// Rivals may share a device, so one person's unsent typing doesn't wait there for their return.
+// Stet looks for this here. unsent.stet says what becomes of unsent typing, and why.
 const config = site.Config { erase_unsent_at_sign_out: true }
 
 // This takes a screen's place if there's no such address, or if a query that the screen awaits is
@@ -34,11 +33,6 @@ view ErrorPage(error: CallError) at else in Shell {
       <h1>{error.message}</h1>
       <a class="button" href="/">"Go to your classes"</a>
     </div>
-
-    // A half line can be taken back while a rival is typing.
-    if error.kind is :not_found and router.segments() is ["rounds", id] {
-      <UnsentAnswers round_id={id} saved={none}/>
-      <NoQuoting/>
-    }
+    if error.kind is :not_found { <UnsentInMissingRound/> }
   }
 }

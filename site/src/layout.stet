@@ -6,7 +6,7 @@ import widgets/dialog
 import widgets/toasts
 import ../../src/account
 import ./sign_in { SignInAgain }
-import ./sign_out { sign_out }
+import ./unsent { sign_out }
 
 view Layout(children: view()) {
   <title>"Answering in Consonants"</title>

@@ -2,7 +2,7 @@
 import router
 import ../../src/reset
 import ./layout { Field, Shell }
-import ./sign_out { sign_out }
+import ./unsent { sign_out }
 
 view ForgotPassword() at "/forgot-password" in Shell {
   var is_sent = false

@@ -11,7 +11,7 @@ import ./line_up { LineUp }
 import ./result_list { ResultList }
 import ./round_actions { RoundActions }
 import ./round_status { Byline }
-import ./unsent { ForgetRemarks, NoQuoting, UnsentAnswers }
+import ./unsent { UnsentInRound }
 import ./verse { ConsonantRow, MarkedVerse, SoundKey }
 
 view RoundScreen(id: Text) at "/rounds/{id}" in Shell {
@@ -30,11 +30,7 @@ view RoundScreen(id: Text) at "/rounds/{id}" in Shell {
   <div class="with-aside">
     <div class="stack">
       <p class="form-rule muted"><FormTag form={@card.form}/> " {forms.explain(@card.form)}"</p>
-      if @card.part is :tutor {
-        if @card.stage is :decided | :called_off { <ForgetRemarks round_id={id}/> }
-      } else if @card.stage is not :open {
-        <UnsentAnswers round_id={id} saved={@round.own_answer}/>
-      }
+      <UnsentInRound round={@round}/>
       if @round.allowed.has(:answer) {
         <AnswerForm card={@card} saved={@round.own_answer else ""}/>
       } else if @round.allowed.has(:pick) {
@@ -52,7 +48,6 @@ view RoundScreen(id: Text) at "/rounds/{id}" in Shell {
       <SoundKey alphabet={@card.alphabet} shows_lists={@card.form is not :strict}/>
     </aside>
   </div>
-  <NoQuoting/>
 }
 
 view Tally(card: RoundCard) {
