@@ -94,7 +94,7 @@ const most_under_way = 50
 
 pub fn setters_seat(db: State, user: User, class_id: Str) -> Seat {
   found = seat(db, user, class_id)
-  under_way = db.rounds.count_by(it => it.under_way, (class_id, user.id))
+  under_way = db.rounds.count_by(it => it.under_way_by_setter, (class_id, user.id))
   if not found.is_tutor() and under_way >= most_under_way {
     fail calls.forbidden(
       "You have {most_under_way} half lines under way here. Wait for one to end, or take one back."
@@ -104,8 +104,8 @@ pub fn setters_seat(db: State, user: User, class_id: Str) -> Seat {
   found
 }
 
-pub fn unfinished_round_ids(db: State, seat: Seat) -> List<Text> {
-  db.rounds.all_with_key(it => it.unfinished, seat.class_id).keys()
+pub fn under_way_round_ids(db: State, seat: Seat) -> List<Text> {
+  db.rounds.all_with_key(it => it.under_way, seat.class_id).keys()
 }
 
 // The one that ended last comes first.
@@ -113,20 +113,19 @@ pub fn finished_round_ids(db: State, seat: Seat, limit: Size) -> List<Text> {
   db.rounds.all_by(it => it.finished).under(seat.class_id).reversed().limit(limit).keys()
 }
 
-// Those that have a winner, or closed with no answers. Ids sort in the order that they were made,
-// so the one that was set first comes first.
-pub fn settled_round_ids(db: State, seat: Seat) -> List<Text> {
-  claim result == settled_in(db, seat.class_id)
+// Ids sort in the order that they were made, so the one that was set first comes first.
+pub fn decided_or_unanswered_round_ids(db: State, seat: Seat) -> List<Text> {
+  claim result == decided_or_unanswered_in(db, seat.class_id)
 
-  ids = db.rounds.all_with_key(it => it.settled, seat.class_id).keys()
-  spec saved = settled_in(db, seat.class_id)
+  ids = db.rounds.all_with_key(it => it.decided_or_unanswered, seat.class_id).keys()
+  spec saved = decided_or_unanswered_in(db, seat.class_id)
   prove every id in ids { saved.has(id) }
   prove every id in saved { ids.has(id) }
   proof same_members_sorted(ids, saved, (a, b) => a < b)
   ids
 }
 
-pub spec fn settled_in(db: State, class_id: Str) -> [Text] {
+pub spec fn decided_or_unanswered_in(db: State, class_id: Str) -> [Text] {
   claim every i in 1..result.size { result[i - 1] < result[i] }
   claim every id: Text {
     result.has(id)

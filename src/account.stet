@@ -1,5 +1,6 @@
 // Joining, signing in, and a user's own account.
 import calls { Edit }
+import json { Json }
 import text_search
 import unicode
 import server/backend { Password, Session, User }
@@ -18,14 +19,17 @@ pub fn name_order(name: Str) -> (Text, Text) {
   (text_search.fold(key), key)
 }
 
-pub data Me { name: UserName, is_tutor: Bool, is_admin: Bool }
+// Staff are those whose role is tutor or admin, whether or not they teach a class.
+pub data Me { name: UserName, is_staff: Bool, is_admin: Bool }
+
+pub Me is Json { is_staff as "is_tutor" }  // Pages that are already open know it by that name.
 
 // Returns none for a visitor.
 export query me(user: User?, db: State) -> Me? by anyone {
   known = try user
   Me {
     name: name_of(db, known.id),
-    is_tutor: known.role >= Role.tutor.rank(),
+    is_staff: known.role >= Role.tutor.rank(),
     is_admin: known.role >= Role.admin.rank(),
   }
 }

@@ -13,7 +13,7 @@ pub fn turnouts(db: State, user: User, seat: Seat) -> List<Turnout> {
   claim if access.is_in_class(db, user.id, seat.class_id) { succeeds }
   claim if succeeds { are_turnouts_of(db, seat.class_id, result) }
 
-  access.settled_round_ids(db, seat).map(id => turnout(db, user, id))
+  access.decided_or_unanswered_round_ids(db, seat).map(id => turnout(db, user, id))
 }
 
 pub fn turnout(db: State, user: User, round_id: Str) -> Turnout {
@@ -59,7 +59,7 @@ pub fn last_answer(db: State, turnouts: [Turnout], player_id: Str) -> LastAnswer
 // ## What the tutor is told, in NOTES.md's terms
 
 pub spec fn is_true_of(db: State, class_id: Str, player_id: Str, shown: LastAnswer?) -> Bool {
-  ids = access.settled_in(db, class_id)
+  ids = access.decided_or_unanswered_in(db, class_id)
   last = shown else return every id in ids { not has_answered(db, player_id, id) }
   ids.has(last.round_id)
     and has_answered(db, player_id, last.round_id)
@@ -99,7 +99,7 @@ pub proof fn is_never_blamed(db: State, class_id: Str, player_id: Str, last: Las
 // ## Lemmas
 
 spec fn are_turnouts_of(db: State, class_id: Str, turnouts: [Turnout]) -> Bool {
-  turnouts.map(it => it.round_id) == access.settled_in(db, class_id)
+  turnouts.map(it => it.round_id) == access.decided_or_unanswered_in(db, class_id)
     and every it in turnouts { it.fits(db) }
 }
 
@@ -115,12 +115,12 @@ proof fn missed_after(db: State, turnouts: [Turnout], player_id: Str, last: Int)
   claim every class_id: Text {
     if are_turnouts_of(db, class_id, turnouts) {
       turnouts[last + 1..].count(it => it.setter_id != player_id)
-        == access.settled_in(db, class_id)
+        == access.decided_or_unanswered_in(db, class_id)
           .count(id => id > turnouts[last].round_id and has_missed(db, player_id, id))
     }
   } by {
     if are_turnouts_of(db, class_id, turnouts) {
-      (ids, since) = (access.settled_in(db, class_id), turnouts[last].round_id)
+      (ids, since) = (access.decided_or_unanswered_in(db, class_id), turnouts[last].round_id)
       prove every i in 0..turnouts.size { turnouts[i].round_id == ids[i] }
       prove every i in 0..turnouts.size { (ids[i] > since) == (i > last) }
       prove turnouts[..last + 1].count(

@@ -24,12 +24,12 @@ pub data ClassInfo {
 pub data ClassCard { info: ClassInfo, waiting: Int }
 
 export query mine(user: User, db: State) -> List<ClassCard> {
-  with_unfinished_rounds(db, user)
+  with_rounds_under_way(db, user)
     .map(((info, seats)) => ClassCard { info, waiting: seats.count(seat => is_waiting(db, seat)) })
 }
 
 // Finding the rounds is kept apart from reading their answers, so that no_leaks.stet can follow it.
-fn with_unfinished_rounds(db: State, user: User) -> List<(ClassInfo, List<RoundSeat>)> {
+fn with_rounds_under_way(db: State, user: User) -> List<(ClassInfo, List<RoundSeat>)> {
   claim if succeeds {
     every (_, seats) in result {
       every seat in seats { seat.belongs_to(user.id, db) }
@@ -38,7 +38,7 @@ fn with_unfinished_rounds(db: State, user: User) -> List<(ClassInfo, List<RoundS
 
   access.class_ids(db, user).map(id => {
     seat = access.seat(db, user, id)
-    (describe(db, seat), access.rounds(db, user, access.unfinished_round_ids(db, seat)))
+    (describe(db, seat), access.rounds(db, user, access.under_way_round_ids(db, seat)))
   })
 }
 

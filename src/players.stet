@@ -7,11 +7,14 @@ import ./attendance { LastAnswer, Turnout }
 import ./class_code
 import ./state { Class, Player, State }
 
-pub data Invitation { class_name: Text, tutor: Text }
+// What someone is shown of a class whose code they have.
+pub data ClassToJoin { class_name: Text, tutor: Text }
 
-export query invitation(user: User, db: State, code: Text) -> Invitation {
+// For the screen that a link to join opens. Its name is its address, and has nothing to do with the
+// invitations to an account, in invitations.stet.
+export query invitation(user: User, db: State, code: Text) -> ClassToJoin {
   (_, class) = access.class_to_join(db, user, code)
-  Invitation { class_name: class.name, tutor: account.name_of(db, class.tutor_id) }
+  ClassToJoin { class_name: class.name, tutor: account.name_of(db, class.tutor_id) }
 }
 
 // Returns the class's id. For someone who is already in it, that's all that happens.

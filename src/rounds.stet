@@ -54,10 +54,10 @@ const finished_on_board = 5
 // winner.
 export query board(user: User, db: State, class_id: Text) -> Board {
   seat = access.seat(db, user, class_id)
-  unfinished = cards(db, user, access.unfinished_round_ids(db, seat))
+  under_way = cards(db, user, access.under_way_round_ids(db, seat))
   Board {
-    open: unfinished.filter(it => it.stage is :open).sorted_by(it => it.closes_at),
-    judging: unfinished.filter(it => it.stage is :judging).sorted_by(it => it.since),
+    open: under_way.filter(it => it.stage is :open).sorted_by(it => it.closes_at),
+    judging: under_way.filter(it => it.stage is :judging).sorted_by(it => it.since),
     finished: cards(db, user, access.finished_round_ids(db, seat, finished_on_board)),
   }
 }
@@ -103,7 +103,7 @@ export mutation set(
     == (access.is_in_class(old db, user.id, class_id)
       and (old db).classes.row(class_id) is some(class)
       and (class.tutor_id == user.id
-        or (old db).rounds.count_by(it => it.under_way, (class_id, user.id)) < 50)
+        or (old db).rounds.count_by(it => it.under_way_by_setter, (class_id, user.id)) < 50)
       and not halves.to_answer(half_line, class.alphabet, form).is_empty())
   claim if succeeds {
     db.rounds.row(result) is some(round)

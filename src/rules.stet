@@ -10,10 +10,10 @@ pub State is saved_state.Stored {
   fn rules(before: State, after: State, edit tx: saved_state.Tx) {
     // A new table won't compile until it's listed here.
     State { names, inviters, classes, players, rounds, answers } = after
-    is_tutor = tx.role >= Role.tutor.rank()
+    is_staff = tx.role >= Role.tutor.rank()
 
     only_own_name = names.all_changes(before.names, (member_id, _, _) => member_id == tx.user_id)
-    tx.guard_rule("only a tutor can set someone else's name", only_own_name or is_tutor)
+    tx.guard_rule("only a tutor can set someone else's name", only_own_name or is_staff)
 
     kept_inviters = tx.keeps_rule(
       "an invitation is recorded under whoever sends it",
@@ -39,17 +39,23 @@ pub State is saved_state.Stored {
     )
     proved require kept_terms
 
-    kept_consonants = tx.keeps_rule(
+    kept_something_to_answer = tx.keeps_rule(
       "a half line has a consonant to answer",
-      rounds.all_changes(before.rounds, (_, was, now) => was is not none or has_consonant(now)),
+      rounds.all_changes(
+        before.rounds,
+        (_, was, now) => was is not none or leaves_something_to_answer(now),
+      ),
     )
-    proved require kept_consonants
+    proved require kept_something_to_answer
 
-    kept_shares = tx.keeps_rule(
+    kept_half_line_limit = tx.keeps_rule(
       "a player has at most 50 half lines under way in a class",
-      rounds.all_changes(before.rounds, (_, was, now) => was is not none or after.has_room(now)),
+      rounds.all_changes(
+        before.rounds,
+        (_, was, now) => was is not none or after.keeps_half_line_limit(now),
+      ),
     )
-    proved require kept_shares
+    proved require kept_half_line_limit
 
     kept_stages = tx.keeps_rule(
       "a round only moves forward, by its tutor or by the clock",
@@ -123,15 +129,15 @@ fn State.may_set(self, tx: saved_state.Tx, round: Round) -> Bool {
     and @classes.get(round.class_id)?.alphabet == round.alphabet
 }
 
-fn has_consonant(now: Round?) -> Bool {
+fn leaves_something_to_answer(now: Round?) -> Bool {
   round = now else return true
   not halves.to_answer(round.half_line, round.alphabet, round.form).is_empty()
 }
 
-fn State.has_room(self, now: Round?) -> Bool {
+fn State.keeps_half_line_limit(self, now: Round?) -> Bool {
   Round { class_id, setter_id, .. } = now else return true
   @is_tutor_of(class_id, setter_id)
-    or @rounds.count_by(it => it.under_way, (class_id, setter_id)) <= 50
+    or @rounds.count_by(it => it.under_way_by_setter, (class_id, setter_id)) <= 50
 }
 
 fn State.may_advance(self, tx: saved_state.Tx, was: Round?, now: Round?) -> Bool {

@@ -44,7 +44,9 @@ pub PlayerIndexes is store.Indexes<(Text, Text), Player> {
   }
 }
 
-// A round is open, then is judged, and then ends in one of the other stages.
+// A round is under way while it's open or being judged, and is finished in the other stages. When
+// it closes, it's judged and then decided if it has answers, and is unanswered if it has none. Any
+// round that's under way can be called off.
 pub type Stage = open | judging | decided | unanswered | called_off
 
 // Every answer that has the winner's wording wins.
@@ -65,25 +67,25 @@ pub data Round {
 
 pub data RoundIndexes {
   closes: store.Due,
-  unfinished: store.Index<Text>,          // by class
-  under_way: store.Index<(Text, Text)>,   // the same, by class and setter
-  finished: store.Index<(Text, Moment)>,  // by class, in the order that they ended
-  decided: store.Index<(Text, Moment)>,   // the same, for those that have a winner
-  settled: store.Index<Text>,             // by class, for those that are decided or unanswered
+  under_way: store.Index<Text>,                    // by class
+  under_way_by_setter: store.Index<(Text, Text)>,  // by class and setter
+  finished: store.Index<(Text, Moment)>,           // by class, in the order that they ended
+  decided: store.Index<(Text, Moment)>,            // the same, for those that have a winner
+  decided_or_unanswered: store.Index<Text>,        // by class
 }
 
 pub RoundIndexes is store.Indexes<Text, Round> {
   fn add_keys(edit self, _id: Text, round: Round) {
     if round.stage is :open { @closes.add(round.closes_at) }
     if round.stage is :open | :judging {
-      @unfinished.add(round.class_id)
-      @under_way.add((round.class_id, round.setter_id))
+      @under_way.add(round.class_id)
+      @under_way_by_setter.add((round.class_id, round.setter_id))
     } else {
       @finished.add((round.class_id, round.since))
     }
 
     if round.stage is :decided { @decided.add((round.class_id, round.since)) }
-    if round.stage is :decided | :unanswered { @settled.add(round.class_id) }
+    if round.stage is :decided | :unanswered { @decided_or_unanswered.add(round.class_id) }
   }
 }
 

@@ -4,7 +4,7 @@ import ../../src/anthology
 import ../../src/classes
 import ../../src/rounds { RoundCard }
 import ./class_frame { ClassFrame }
-import ./forms { FormTag }
+import ./verse_forms { FormTag }
 import ./layout { Shell }
 import ./verse { MarkedVerse }
 

@@ -5,7 +5,7 @@ import ../../share/round_terms { Form, Span, Verse }
 import ../../src/classes
 import ../../src/rounds { RoundCard }
 import ./class_frame { ClassFrame }
-import ./forms { FormPicker, FormTag }
+import ./verse_forms { FormPicker, FormTag }
 import ./layout { Shell, VerseField }
 import ./round_status { Byline, StatusBadge }
 import ./verse { ConsonantRow, MarkedVerse }

@@ -23,7 +23,7 @@ view HomeScreen() at "/" in Shell {
     </div>
     <aside class="stack">
       <JoinForm/>
-      if @me?.is_tutor == true { <NewClassForm/> }
+      if @me?.is_staff == true { <NewClassForm/> }
     </aside>
   </div>
 }

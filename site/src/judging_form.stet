@@ -6,7 +6,7 @@ import ../../share/echo
 import ../../share/round_terms { Note, Remark, Verse }
 import ../../src/judging { Entry }
 import ../../src/rounds { RoundCard }
-import ./forms { PassesAs }
+import ./verse_forms { PassesAs }
 import ./line_up { LineUp }
 import ./verse { MarkedVerse }
 

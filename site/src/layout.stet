@@ -48,7 +48,7 @@ pub view Shell(children: view()) in Layout {
           <Icon name={icons.pencil_line}/>
           "Practice"
         </NavLink>
-        if @me?.is_tutor == true {
+        if @me?.is_staff == true {
           <NavLink href="/people" is_current={@section == "people"}>
             <Icon name={icons.users}/>
             "People"

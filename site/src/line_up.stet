@@ -58,9 +58,9 @@ fn Row.has(self, freedom: Freedom) -> Bool {
 }
 
 // Only the first unmatched sound is marked, since one slip puts all that follow it out of step.
-type Standing = matched | unmatched | awaited | unread
+type ColumnMark = matched | unmatched | awaited | unread
 
-fn standing(column: Int, mismatch: Mismatch?) -> Standing {
+fn mark_of(column: Int, mismatch: Mismatch?) -> ColumnMark {
   first = mismatch else return :matched
   if column < first.at { return :matched }
   if column > first.at { return :unread }
@@ -82,7 +82,7 @@ pub view LineUp(half_line: Str, answer: Str, alphabet: Alphabet, form: Form) {
       </div>
     }
     for column in 0..max(@top.beats.size, @bottom.beats.size) {
-      <div class="column {standing(column, @aligned.mismatch).name}">
+      <div class="column {mark_of(column, @aligned.mismatch).name}">
         <b class="top">{@top.beats.get(column)?.consonant else ""}</b>
         <i class="top"><Pieces pieces={@top.beats.get(column)?.tail else []}/></i>
         <span class="tie">"{column + 1}"</span>

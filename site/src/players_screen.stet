@@ -119,12 +119,12 @@ view CodeCard(class_id: Text, code: Text) {
 }
 
 view JoinScreen(code: Text) at "/join/{code}" in Shell {
-  live invitation = await Server.players.invitation(code)
+  live class = await Server.players.invitation(code)
 
   <title>"Join a class"</title>
   <div class="empty">
-    <h1>{@invitation.class_name}</h1>
-    <p>"{@invitation.tutor} invites you to join this class."</p>
+    <h1>{@class.class_name}</h1>
+    <p>"{@class.tutor} invites you to join this class."</p>
     <button
       class="primary"
       on.click={

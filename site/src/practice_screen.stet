@@ -3,7 +3,7 @@ import ../../share/alphabet { Alphabet, welsh }
 import ../../share/halves
 import ../../share/round_terms { Form }
 import ../../share/sounds
-import ./forms { FormPicker }
+import ./verse_forms { FormPicker }
 import ./layout { Shell, VerseField }
 import ./line_up { LineUp, Outcome }
 import ./verse { SoundKey }

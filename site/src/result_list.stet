@@ -3,7 +3,7 @@ import avatar { Avatar }
 import icons { Icon }
 import ../../src/results { SignedAnswer }
 import ../../src/rounds { RoundCard }
-import ./forms { PassesAs }
+import ./verse_forms { PassesAs }
 import ./line_up { LineUp }
 import ./verse { MarkedVerse }
 

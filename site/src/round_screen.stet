@@ -4,7 +4,7 @@ import locale
 import ../../share/letters
 import ../../src/rounds { RoundCard, RoundPage }
 import ./answer_form { AnswerForm }
-import ./forms { FormTag }
+import ./verse_forms { FormTag }
 import ./judging_form { JudgingForm }
 import ./layout { Shell }
 import ./line_up { LineUp }
@@ -29,7 +29,9 @@ view RoundScreen(id: Text) at "/rounds/{id}" in Shell {
   </hgroup>
   <div class="with-aside">
     <div class="stack">
-      <p class="form-rule muted"><FormTag form={@card.form}/> " {forms.explain(@card.form)}"</p>
+      <p class="form-rule muted">
+        <FormTag form={@card.form}/> " {verse_forms.explain(@card.form)}"
+      </p>
       <UnsentInRound round={@round}/>
       if @round.allowed.has(:answer) {
         <AnswerForm card={@card} saved={@round.own_answer else ""}/>

@@ -12,7 +12,7 @@ pub view SignInForm() {
       if @is_joining { "Create an account" } else { "Welcome" }
     </h2>
     if @is_joining {
-      <JoinForm/>
+      <NewAccountForm/>
     } else {
       <form on.submit={await Server.account.sign_in(form)}>
         <Field label="Email" name="email" type="email" required autocomplete="username"/>
@@ -37,7 +37,7 @@ pub view SignInForm() {
 }
 
 // The server first answers by mailing a code. The form is then sent again with that.
-view JoinForm() {
+view NewAccountForm() {
   var needs_code = false
 
   action join(name: account.UserName, email: Text, password: Text, code: Text?) {
