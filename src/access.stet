@@ -1,10 +1,48 @@
 // Who may see and do what. Queries and mutations get their rows from these functions, and don't
 // test the user themselves.
 import calls
-import server/backend { User }
+import server/backend { Staff, User }
+import server/members { Member }
 import server/store
 import ./class_code
+import ./roles { Role }
 import ./state { Class, Round, Stage, State }
+
+// ## Accounts
+
+// What a role lets someone do. Taking `Staff` is how an export asks for `:be_staff`, which covers
+// opening a class, listing the accounts and deleting an invitation.
+pub type Right = be_staff | invite(Role) | give_roles | disable | change_equals
+
+table least_role_for(right: Right) -> Role {
+  :be_staff or :invite(:player)             => :tutor
+  :invite(_)                                => :admin
+  :give_roles or :disable or :change_equals => :admin
+}
+
+fn has_right(rank: Int, right: Right) -> Bool { rank >= least_role_for(right).rank() }
+
+pub fn check_right(staff: Staff, right: Right) {
+  if not has_right(staff.role, right) { fail calls.forbidden("You aren't allowed to do that.") }
+}
+
+pub fn is_staff(user: User) -> Bool { has_right(user.role, :be_staff) }
+
+pub fn is_admin(user: User) -> Bool { has_right(user.role, :give_roles) }
+
+// Stet's members library refuses any other change to an account, so the page offers only these.
+// Nobody can change their own, so an admin is always left.
+pub fn may_change(staff: Staff, member: Member) -> Bool {
+  member.role < staff.role
+    or (member.role == staff.role
+      and member.id != staff.id
+      and has_right(staff.role, :change_equals))
+}
+
+// Whether they could send that invitation now, with the role that it has now.
+pub fn could_invite(sender: Member, invitee: Member) -> Bool {
+  not sender.disabled and has_right(sender.role, :invite(roles.with_rank(invitee.role)))
+}
 
 // ## Classes
 

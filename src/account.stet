@@ -5,8 +5,8 @@ import text_search
 import unicode
 import server/backend { Password, Session, User }
 import ../share/joining { anyone_may_join }
+import ./access
 import ./account_mail
-import ./roles { Role }
 import ./state { database, State }
 
 pub type UserName = state.UserName
@@ -29,8 +29,8 @@ export query me(user: User?, db: State) -> Me? by anyone {
   known = try user
   Me {
     name: name_of(db, known.id),
-    is_staff: known.role >= Role.tutor.rank(),
-    is_admin: known.role >= Role.admin.rank(),
+    is_staff: access.is_staff(known),
+    is_admin: access.is_admin(known),
   }
 }
 

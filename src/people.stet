@@ -7,10 +7,9 @@
 import server/backend { After, Staff, Tx }
 import server/members
 import server/password_reset
-import ./account
+import ./access
 import ./account { UserName }
 import ./account_mail
-import ./roles
 import ./roles { Role }
 import ./state { database, State }
 
@@ -44,8 +43,7 @@ export query list(staff: Staff) -> List<Person> {
     role: roles.with_rank(member.role),
     is_invited: member.invited,
     is_disabled: member.disabled,
-    may_change: member.role < staff.role
-      or (member.role == staff.role and staff.role >= Role.admin.rank() and member.id != staff.id),
+    may_change: access.may_change(staff, member),
   })
 }
 
@@ -61,18 +59,13 @@ data Invitation { name: UserName, email: Text, role: Role }
 
 Invitation is backend.Change {
   fn save(self, staff: Staff, edit db: State, edit tx: Tx) {
-    roles.check_at_least(staff.role, least_to_invite(@role))
+    access.check_right(staff, :invite(@role))
     member = password_reset.invite(edit tx, @email, members.as_staff(staff), database)
     members.set_role(edit tx, member.id, @role.rank(), members.as_staff(staff), database)
     db.names.put(member.id, @name)
     db.inviters.put(member.id, tx.user_id)
     tx.log_after_commit("done: {staff.id} invited {member.id} with the role {@role.name}")
   }
-}
-
-table least_to_invite(role: Role) -> Role {
-  :player          => :tutor
-  :tutor or :admin => :admin
 }
 
 // Removes someone who hasn't accepted, which ends their link and frees their address.
@@ -94,14 +87,15 @@ fn delete_lapsed_invitations(staff: Staff, edit db: State, edit tx: Tx, sender_i
   for id in db.inviters.all_with_key(it => it.inviter, sender_id).keys() {
     invitee = tx.members.get(id) else continue
     if not invitee.invited or invitee.disabled { continue }
-    if sender.disabled or sender.role < least_to_invite(roles.with_rank(invitee.role)).rank() {
-      delete_invitation(staff, edit db, edit tx, id)
-    }
+    if not access.could_invite(sender, invitee) { delete_invitation(staff, edit db, edit tx, id) }
   }
 }
 
 export mutation set_role(staff: Staff, edit db: State, edit tx: Tx, id: Text, role: Role) {
-  roles.check_at_least(staff.role, :admin)
+  access.check_right(staff, :give_roles)
+
+  // An admin may have raised one of their invitations above what they could send. That one stays
+  // unless their role is lowered, so it isn't looked at if they get the same role or a higher one.
   is_lowered = tx.members.get(id) is some(member) and role.rank() < member.role
   members.set_role(edit tx, id, role.rank(), members.as_staff(staff), database)
   tx.log_after_commit("done: {staff.id} gave {id} the role {role.name}")
@@ -119,7 +113,7 @@ export mutation set_disabled(
   claim before members.disable { staff.role >= Role.admin.rank() }
   claim before members.enable { staff.role >= Role.admin.rank() }
 
-  roles.check_at_least(staff.role, :admin)
+  access.check_right(staff, :disable)
   if is_disabled {
     members.disable(edit tx, id, members.as_staff(staff), database)
     tx.log_after_commit("done: {staff.id} disabled {id}")
