@@ -18,6 +18,7 @@ import ./anthology
 import ./attendance
 import ./classes
 import ./closing
+import ./first_admin
 import ./judging
 import ./no_leaks
 import ./people
@@ -98,7 +99,7 @@ fn main() {
   with Log = routes.DiscreetLog {}, saved_state.Store = database.open(state.store_options) {
     // After a deploy, a returning visitor then downloads only what has changed in the scripts.
     earlier_pages.remember(edit page, database.upload_folder().path)
-    people.add_first_admin()
+    first_admin.add()
 
     // Up to four cores serve requests. They share what's provided above, and each has its own
     // copy of anything that's created inside this call (stet doc SERVICE.cores).
