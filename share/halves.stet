@@ -81,8 +81,13 @@ pub fn to_answer(half_line: Str, alphabet: Alphabet, form: Form) -> List<Text> {
   half.consonants[..half.ending_at]
 }
 
-// For a half line that has consonants, but none to answer.
-pub fn all_free(form: Form) -> Text {
+// Says why a half line can't be set, or returns none if it can. The board and the desk each have
+// their own words for one with no consonant at all.
+pub fn why_refused(half_line: Str, alphabet: Alphabet, form: Form, if_no_consonant: Str) -> Text? {
+  claim (result is none) == not to_answer(half_line, alphabet, form).is_empty()
+
+  if not to_answer(half_line, alphabet, form).is_empty() { return none }
+  if sounds.consonants(half_line, alphabet).is_empty() { return Text(if_no_consonant) }
   "{form.label} would leave nothing to answer, since this half line's consonants are all silent or "
     + "in its ending, after its last vowel."
 }

@@ -4,7 +4,6 @@ import server/backend { Tx, User }
 import ../share/alphabet { Alphabet }
 import ../share/halves
 import ../share/round_terms { Form, Span, Verse }
-import ../share/sounds
 import ./access { Action, Part, RoundSeat }
 import ./account
 import ./judging { Entry }
@@ -114,12 +113,9 @@ export mutation set(
   }
 
   alphabet = access.setters_seat(db, user, class_id).class.alphabet
-  if sounds.consonants(half_line, alphabet).is_empty() {
-    fail calls.invalid("A half line needs at least one consonant to answer.", field: "half_line")
-  }
-
-  if halves.to_answer(half_line, alphabet, form).is_empty() {
-    fail calls.invalid(halves.all_free(form), field: "half_line")
+  if_no_consonant = "A half line needs at least one consonant to answer."
+  if halves.why_refused(half_line, alphabet, form, if_no_consonant) is some(reason) {
+    fail calls.invalid(reason, field: "half_line")
   }
 
   id = tx.new_id()

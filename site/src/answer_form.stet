@@ -10,7 +10,7 @@ import ../../share/round_terms { Verse }
 import ../../src/answers
 import ../../src/rounds { RoundCard }
 import ./layout { VerseField }
-import ./line_up { LineUp, Outcome }
+import ./line_up { Outcome, RoundLineUp }
 import ./unsent { SendButton }
 
 // `saved` is "" until they've answered.
@@ -29,7 +29,7 @@ pub view AnswerForm(card: RoundCard, saved: Verse) {
     }
   >
     <VerseField label="Your answer" value={edit @draft} autofocus={saved.is_empty()}/>
-    <LineUp half_line={card.half_line} answer={@typed} alphabet={card.alphabet} form={card.form}/>
+    <RoundLineUp card={card} answer={@typed}/>
     <Outcome half_line={card.half_line} answer={@typed} alphabet={card.alphabet} form={card.form}/>
     <div class="row">
       <SendButton

@@ -9,6 +9,7 @@ import ./account_screen
 import ./anthology_screen
 import ./board_screen
 import ./home_screen
+import ./join_screen
 import ./people_screen
 import ./players_screen
 import ./practice_screen

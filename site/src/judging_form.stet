@@ -7,7 +7,7 @@ import ../../share/round_terms { Note, Remark, Verse }
 import ../../src/judging { Entry }
 import ../../src/rounds { RoundCard }
 import ./verse_forms { PassesAs }
-import ./line_up { LineUp }
+import ./line_up { RoundLineUp }
 import ./verse { MarkedVerse }
 
 // What the tutor has yet to announce.
@@ -67,12 +67,7 @@ view EntryCard(card: RoundCard, entry: Entry, edit note: Draft<Note>, edit winne
         <span class="badge warning">"Repeats the half line"</span>
       }
     </div>
-    <LineUp
-      half_line={card.half_line}
-      answer={entry.text}
-      alphabet={card.alphabet}
-      form={card.form}
-    />
+    <RoundLineUp card={card} answer={entry.text}/>
     <textarea
       aria-label="Remark on {entry.text}"
       placeholder="A remark for the class, if you have one"

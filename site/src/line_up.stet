@@ -5,6 +5,7 @@ import ../../share/echo { Alignment, Mismatch }
 import ../../share/halves { Half }
 import ../../share/round_terms { Form }
 import ../../share/sounds
+import ../../src/rounds { RoundCard }
 
 // Why a consonant needs no echo.
 table Freedom | label: Str {
@@ -96,6 +97,11 @@ pub view LineUp(half_line: Str, answer: Str, alphabet: Alphabet, form: Form) {
       for freedom in @freedoms { <span class="free {freedom.name}">{freedom.label}</span> }
     </div>
   }
+}
+
+// An answer under its round's half line, by that round's sounds and form.
+pub view RoundLineUp(card: RoundCard, answer: Str) {
+  <LineUp half_line={card.half_line} answer={answer} alphabet={card.alphabet} form={card.form}/>
 }
 
 view Pieces(pieces: List<Piece>) {

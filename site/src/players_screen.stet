@@ -1,8 +1,7 @@
-// The tutor's list of players, and the screen that an invitation's link opens.
+// The tutor's list of players, and the code that lets more in.
 import avatar { Avatar }
 import browser { window }
 import icons { Icon }
-import router
 import widgets/dialog
 import widgets/toasts
 import ../../src/attendance { LastAnswer }
@@ -116,23 +115,4 @@ view CodeCard(class_id: Text, code: Text) {
       "Make a new code"
     </button>
   </aside>
-}
-
-view JoinScreen(code: Text) at "/join/{code}" in Shell {
-  live class = await Server.players.invitation(code)
-
-  <title>"Join a class"</title>
-  <div class="empty">
-    <h1>{@class.class_name}</h1>
-    <p>"{@class.tutor} invites you to join this class."</p>
-    <button
-      class="primary"
-      on.click={
-        id = await Server.players.join(code)
-        router.replace("/classes/{id}")
-      }
-    >
-      "Join the class"
-    </button>
-  </div>
 }

@@ -1,11 +1,7 @@
-// A desk where anyone can try two halves against each other. Nothing here is sent to the server.
-import ../../share/alphabet { Alphabet, welsh }
-import ../../share/halves
-import ../../share/round_terms { Form }
-import ../../share/sounds
-import ./verse_forms { FormPicker }
-import ./layout { Shell, VerseField }
-import ./line_up { LineUp, Outcome }
+// The desk with the sounds of Welsh and some half lines to try, which needs no account.
+import ../../share/alphabet { welsh }
+import ./desk { Desk }
+import ./layout { Shell }
 import ./verse { SoundKey }
 
 data Exercise { key half_line: Text, meaning: Text }
@@ -48,24 +44,5 @@ view PracticeScreen() at "/practice" in Shell {
       <h2>"The sounds of Welsh"</h2>
       <SoundKey alphabet={welsh} shows_lists={true}/>
     </aside>
-  </div>
-}
-
-pub view Desk(edit half_line: Text, alphabet: Alphabet) {
-  var answer = ""
-  var verse_form = Form.strict
-
-  <div class="card stack desk">
-    <FormPicker chosen={edit @verse_form}/>
-    <VerseField label="Half line" value={edit @half_line}/>
-    <VerseField label="Answer" value={edit @answer}/>
-    if sounds.consonants(@half_line, alphabet).is_empty() {
-      <p class="muted">"Write a half line that has a consonant in it."</p>
-    } else if halves.to_answer(@half_line, alphabet, @verse_form).is_empty() {
-      <p class="muted">{halves.all_free(@verse_form)}</p>
-    } else {
-      <LineUp half_line={@half_line} answer={@answer} alphabet={alphabet} form={@verse_form}/>
-      <Outcome half_line={@half_line} answer={@answer} alphabet={alphabet} form={@verse_form}/>
-    }
   </div>
 }

@@ -4,7 +4,7 @@ import icons { Icon }
 import ../../src/results { SignedAnswer }
 import ../../src/rounds { RoundCard }
 import ./verse_forms { PassesAs }
-import ./line_up { LineUp }
+import ./line_up { RoundLineUp }
 import ./verse { MarkedVerse }
 
 pub view ResultList(card: RoundCard, answers: List<SignedAnswer>) {
@@ -31,12 +31,7 @@ view AnswerCard(card: RoundCard, answer: SignedAnswer) {
         </span>
       </p>
     </div>
-    <LineUp
-      half_line={card.half_line}
-      answer={answer.text}
-      alphabet={card.alphabet}
-      form={card.form}
-    />
+    <RoundLineUp card={card} answer={answer.text}/>
     if answer.remark is some(remark) { <blockquote class="remark">{remark}</blockquote> }
   </div>
 }

@@ -7,7 +7,7 @@ import ./answer_form { AnswerForm }
 import ./verse_forms { FormTag }
 import ./judging_form { JudgingForm }
 import ./layout { Shell }
-import ./line_up { LineUp }
+import ./line_up { RoundLineUp }
 import ./result_list { ResultList }
 import ./round_actions { RoundActions }
 import ./round_status { Byline }
@@ -76,12 +76,7 @@ view Onlooker(round: RoundPage) {
   if round.own_answer is some(answer) {
     <div class="card stack">
       <p>"You answered " <q class="verse">{answer}</q></p>
-      <LineUp
-        half_line={@card.half_line}
-        answer={answer}
-        alphabet={@card.alphabet}
-        form={@card.form}
-      />
+      <RoundLineUp card={@card} answer={answer}/>
     </div>
   } else {
     <div class="card">

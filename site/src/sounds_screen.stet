@@ -4,11 +4,11 @@ import editing { Draft }
 import widgets/combobox { MultiSelect, Option }
 import widgets/toasts
 import ../../share/alphabet { Alphabet, welsh }
-import ../../share/sound_lists { SoundLists, lists_of }
+import ../../share/sound_lists { lists_of }
 import ../../src/classes
 import ./class_frame { ClassFrame }
+import ./desk { Desk }
 import ./layout { Shell }
-import ./practice_screen { Desk }
 import ./verse { SoundKey }
 
 view SoundsScreen(id: Text) at "/classes/{id}/sounds" in Shell {
