@@ -12,6 +12,12 @@ pub data SoundLists {
   silent: List<Text> = [],
 }
 
+// The most vowels, pairs, grouped consonants or silent ones. The claims have their own copy of it.
+const most_in_a_list = 60
+
+// Anything longer is refused unread, since spelling it out would take a lot of memory.
+const most_bytes = 200
+
 pub data Mistake { message: Text }
 
 pub fn lists_of(alphabet: Alphabet) -> SoundLists {
@@ -43,16 +49,20 @@ pub fn SoundLists.to_alphabet(self) -> Alphabet fails Mistake {
     if not read.pairs.has(pair) { read.pairs.push(pair) }
   }
 
-  if max(read.vowels.size, read.pairs.size) > 60 { fail too_many }
+  if max(read.vowels.size, read.pairs.size) > most_in_a_list { fail too_many }
   read.groups = to_groups(@groups, read)
   read.silent = to_silent(@silent, read)
   read
 }
 
-const too_many = Mistake { message: "List up to 60 vowels and 60 pairs." }
+const too_many = Mistake {
+  message: "List up to {most_in_a_list} vowels and {most_in_a_list} pairs.",
+}
 
 // This is tested first, so that a huge list costs the server nothing.
-fn is_too_long(entries: [Text]) -> Bool { entries.size > 60 or entries.any(it => it.size > 200) }
+fn is_too_long(entries: [Text]) -> Bool {
+  entries.size > most_in_a_list or entries.any(it => it.size > most_bytes)
+}
 
 fn to_pair(word: Str, vowels: [Text]) -> Pair {
   [first, second] = spelling(word)
@@ -67,6 +77,8 @@ fn to_pair(word: Str, vowels: [Text]) -> Pair {
 fn to_groups(entries: [Text], alphabet: Alphabet) -> List<List<Text>> {
   claim if succeeds { can_be_groups(result, alphabet) }
 
+  // `grouped` counts the consonants so far. Summing the groups instead would leave an overflow
+  // guard, which stops a release (test/shared_guards.sh).
   var groups = List<List<Text>>(), grouped = 0
   for entry in entries {
     invariant can_be_groups(groups, alphabet)
@@ -83,7 +95,7 @@ fn to_groups(entries: [Text], alphabet: Alphabet) -> List<List<Text>> {
       }
     }
 
-    if grouped > 60 - group.size { fail too_many_consonants }
+    if grouped > most_in_a_list - group.size { fail too_many_consonants }
     grouped += group.size
     groups.push(group)
   }
@@ -105,7 +117,7 @@ fn to_silent(entries: [Text], alphabet: Alphabet) -> List<Text> {
 }
 
 const too_many_consonants = Mistake {
-  message: "List up to 60 consonants in the groups, and 60 silent ones.",
+  message: "List up to {most_in_a_list} consonants in the groups, and {most_in_a_list} silent ones.",
 }
 
 // `place` is where the tutor put them, as a message would say it.
@@ -117,14 +129,14 @@ fn to_consonants(typed: Str, alphabet: Alphabet, place: Str) -> List<Text> {
     name = to_consonant(word, alphabet)
       else fail Mistake { message: "“{word}” isn't one consonant, so it can't be {place}." }
     if not names.has(name) { names.push(name) }
-    if names.size > 60 { fail too_many_consonants }
+    if names.size > most_in_a_list { fail too_many_consonants }
   }
 
   names
 }
 
 fn to_consonant(word: Str, alphabet: Alphabet) -> Text? {
-  if word.size > 200 { return none }  // Spelling out a huge word would take a lot of memory.
+  if word.size > most_bytes { return none }
   match spelling(word) {
     [letter] if not alphabet.vowels.has(letter) => letter
     [first, second] if alphabet.pairs.has(Pair { first, second }) => first + second

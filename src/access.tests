@@ -57,7 +57,7 @@ test "only tutors can tell what a player's email address is" with scenarios {
   })
 }
 
-// List what a lower role may use after `except`, so that a route that's added later is refused too.
+// This names what a tutor may use, so that a route that's added later has to be refused too.
 const only_for_admins = """
   /_calls/people/* except /_calls/people/list /_calls/people/invite /_calls/people/withdraw
   """

@@ -4,7 +4,6 @@ import json { Json }
 import text_search
 import unicode
 import server/backend { Password, Session, User }
-import ../share/joining { anyone_may_join }
 import ./access
 import ./account_mail
 import ./state { database, State }
@@ -41,9 +40,7 @@ export mutation rename(user: User, edit db: State, name: Edit<UserName>) -> User
 }
 
 // The page calls this twice: the first call mails a code, and the second brings it. Without that, a
-// stranger could take someone's address, and be given their records by staff who go by it. The
-// function that's passed last runs in the transaction that adds the user. It can refuse them or
-// save rows.
+// stranger could take someone's address, and be given their records by staff who go by it.
 export mutation join(
   edit session: Session,
   name: UserName,
@@ -53,7 +50,6 @@ export mutation join(
 ) by anyone {
   safe to repeat
 
-  if not anyone_may_join { fail calls.forbidden("You need an invitation to join.") }
   account_mail.check_can_send()
   backend.sign_up_with_code(edit session, email, password, code, database, (draft, user) => {
     draft.state.names.insert(user.id, name)

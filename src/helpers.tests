@@ -4,7 +4,6 @@ import test_tabs { BrowserTab, TabStorageArea, css }
 import server/scenarios {
   Checkpoint, Reply, TestClient, anonymous, as_user, becomes_true, checkpoint, last_as_reply, wait,
 }
-import ../share/joining { anyone_may_join }
 import ../share/round_terms { Form, Span, Verse }
 import ../share/sound_lists { SoundLists, lists_of }
 import ./account
@@ -23,7 +22,6 @@ import ./rounds
 // `Server.FILE.NAME(…)` makes the call that the page would. A client's `send` sends it and returns
 // the result, or fails as it would on the page. `post_call` returns the whole reply.
 pub fn joined(name: Str) -> TestClient {
-  if not anyone_may_join { return invited(name).0 }
   since = checkpoint()
   _ = post_join(name, none)
   as_user(name).with_login(post_join(name, mailed_code(name, since)))

@@ -1,18 +1,12 @@
 import test_tabs { BrowserTab, css, open_tab }
 import server/scenarios { becomes_true, checkpoint }
-import ../share/joining { anyone_may_join }
 import ./classes
-import ./helpers { invited, joined, mailed_code, monday_class, sign_in_by_form }
+import ./helpers { joined, mailed_code, monday_class }
 import ./main { play }
 
 with scenarios
 
 fn join_by_form(tab: BrowserTab, name: Str) {
-  if not anyone_may_join {
-    _ = invited(name)
-    return sign_in_by_form(tab, name, "a-password")
-  }
-
   tab.click("Create an account")
   tab.type("Email", "{name}@example.com")
   tab.type("Name", name)

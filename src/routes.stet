@@ -16,7 +16,6 @@ import ./rounds
 import ./standings
 import ./state { database }
 
-// To keep one user from filling the server, add `calls_per_tenant` (`stet doc OVERLOAD`).
 pub fn config() -> http.Config {
   http.Config {
     // These lines would say who has answered. The first has each mutation's caller, and the second,
