@@ -75,20 +75,17 @@ There are no open questions about the spec.
 
 ### Setting and answering
 - A half line or an answer can have up to 80 characters, a remark 400, a class's name 60, and a person's name 100.
-- The setter chooses a round's form, which is Strict unless they choose another. The preview shows the consonants that have to be answered in the chosen form.
-- The setter chooses how long a round is open, from ten minutes to a week. The tutor can close it sooner.
+- The setter's preview shows the consonants that have to be answered in the chosen form.
 - Its setter or the tutor can take back a half line that nobody has answered. After that, only the tutor can call the round off.
 - In Croes and Traws, a rejection counts from the half line's first consonant that isn't silent, and gives no number to those that are silent or passed over. It names each sound as its own half has it.
 - In Croes and Traws, a passing answer is told "This passes as Croes." if it passes over nothing, and otherwise "This passes as Traws." In a Traws round, the tutor's list and the results mark each answer as one or the other.
 - An answer that just repeats the half line passes. Its writer and the tutor are both warned that it's a repeat, and in Croes and Traws its writer is still told what it passes as.
 - The page knows an answer by its exact text. So if another device sends again the very text that an edit began from, the edit replaces it with no question. Typing that text again isn't an edit, so a reload doesn't keep it.
-- Everyone in a class sees how many answers a round has.
 
 ### Judging
 - The tutor reads the same words once, however many players sent them. If those words are picked, all of those players win, and the anthology prints them as the tutor read them.
 - Answers are the same words if they have the same letters and accents, broken in the same places. Any run of spaces, punctuation or digits is one break, and capitals, or a break at either end, make no difference. So "Gwan-fyd!" is "gwan fyd", but "gwanfyd" isn't, and tân isn't tan.
 - The tutor's order is alphabetical, letter by letter from a to z, ignoring capitals and accents. A pair such as ll has no place of its own, and a break comes before any letter. Answers that differ only in accents go by the first letter that differs: plain, and then grave, acute, circumflex and diaeresis, with any others as Unicode numbers them.
-- Once the winner is picked, the whole class sees every answer, its author and the tutor's remark on it.
 - The standings count only rounds that have a winner, and leave out the tutor and anyone who has been removed. Players with as many wins share a place.
 
 ### Classes
