@@ -10,8 +10,8 @@ import ./state { Class, Round, Stage, State }
 
 // ## Accounts
 
-// What a role lets someone do. Taking `Staff` is how an export asks for `:be_staff`, which covers
-// opening a class, listing the accounts and deleting an invitation.
+// What a role lets someone do. Staff can open a class, list the accounts and delete an invitation.
+// Those exports take `Staff`, so Stet checks the caller itself, by `staff_role` in rules.stet.
 pub type Right = be_staff | invite(Role) | give_roles | disable | change_equals
 
 table least_role_for(right: Right) -> Role {

@@ -5,7 +5,7 @@ import ../share/round_terms { Verse }
 import ./answers
 import ./closing
 import ./helpers {
-  Cast, Person, answer, close_and_pick, close_unanswered, closed_round, monday_class, signed_in,
+  Actor, Cast, answer, close_and_pick, close_unanswered, closed_round, monday_class, signed_in,
 }
 import ./judging
 import ./main { play }
@@ -206,7 +206,7 @@ fn model(plans: [Plan], player: Int) -> (Int, Int)? {
 
 fn begin(cast: Cast, plan: Plan) -> Text {
   people = [copy cast.ann, copy cast.bo, copy cast.cy]
-  setter = if plan.setter() is some(i) { [Person.ann, :bo, :cy][i] } else { Person.tia }
+  setter = if plan.setter() is some(i) { [Actor.ann, :bo, :cy][i] } else { Actor.tia }
   id = cast.new_round("Y tân", by: setter)
   for i, deed in plan.deeds {
     if deed is :answers | :withdraws { answer(people[i], id, "y tôn") }

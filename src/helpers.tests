@@ -82,9 +82,9 @@ pub fn monday_class() -> Cast {
   Cast { id, tia, ann: enrolled("ann", code), bo: enrolled("bo", code), cy: enrolled("cy", code) }
 }
 
-pub type Person = tia | ann | bo | cy
+pub type Actor = tia | ann | bo | cy
 
-pub fn Cast.client(self, person: Person) -> read TestClient {
+pub fn Cast.client(self, person: Actor) -> read TestClient {
   match person {
     :tia => @tia
     :ann => @ann
@@ -100,7 +100,7 @@ pub fn enrolled(name: Str, code: Str) -> TestClient {
 }
 
 // Tia opens a second class, which one player joins. This returns its id.
-pub fn Cast.other_class(self, player: Person) -> Text {
+pub fn Cast.other_class(self, player: Actor) -> Text {
   id = @tia.send(Server.classes.open("Tuesday"))
   @client(player).send(Server.players.join(@tia.send(Server.players.register(id)).code))
 }
@@ -138,7 +138,7 @@ pub fn Cast.new_round(
   self,
   half_line: Verse = "Gardd y llan",
   form: Form = :strict,
-  by: Person = :ann,
+  by: Actor = :ann,
   span: Span = :day,
 ) -> Text {
   @client(by).send(Server.rounds.set(@id, half_line, span, form))

@@ -3,7 +3,7 @@
 import concurrency_check { Timing }
 import tasks
 import server/scenarios { move_clock, wait }
-import ./helpers { Person }
+import ./helpers { Actor }
 import ./main { play }
 import ./round_model { Match, Model, Move, Opening, Reply }
 import ./rounds
@@ -17,7 +17,7 @@ fn race(opening: Opening, callers: [List<Move>]) {
   game.follow(edit model, opening.moves())
   raced = simulate(only: [], () => tasks.map(callers, moves => record(game, moves)))
   wait(1s)
-  seen = record(game, Person.all.map(person => Move.look(person)))
+  seen = record(game, Actor.all.map(person => Move.look(person)))
   calls = concurrency_check.merge(raced + [seen])
   expect calls.all(call => call.result is not none)
   expect concurrency_check.find_violation(

@@ -3,7 +3,7 @@ import calls { CallErrorKind, Seen }
 import server/scenarios { kill, move_clock, start, wait }
 import ./answers
 import ./closing
-import ./helpers { Cast, Person, answer, answering, monday_class }
+import ./helpers { Actor, Cast, answer, answering, monday_class }
 import ./judging
 import ./main { play }
 import ./players
@@ -21,7 +21,7 @@ pub table Words | typed: Str       | rank: Int | passes: Bool {
   lane          | "gwyrdd y lôn"   | 2         | false
 }
 
-pub table Rival | person: Person {
+pub table Rival | person: Actor {
   bo            | :bo
   cy            | :cy
 }
@@ -36,7 +36,7 @@ pub type Move =
   | pick(Words)
   | call_off
   | set_removed(Rival, Bool)
-  | look(Person)
+  | look(Actor)
 
 pub data Sight {
   stage: Stage,
@@ -101,7 +101,7 @@ fn Model.replace_answer(edit self, rival: Rival, was: Words?, now: Words?) -> Re
   :done
 }
 
-fn Model.look(self, person: Person, stage: Stage) -> Reply {
+fn Model.look(self, person: Actor, stage: Stage) -> Reply {
   rival = Rival.all.first_where(it => it.person == person)
   if rival is some(it) and @removed[Int(it)] { return :refused(:forbidden) }
   var sight = Sight { stage, count: @sent().size, own: none, entries: [], results: [] }
@@ -172,7 +172,7 @@ fn Match.send(self, move: Move) -> Reply {
 
 // Makes the moves in turn, and compares each reply, and what everyone sees before and after it.
 pub fn Match.follow(self, edit model: Model, moves: [Move]) {
-  looks = Person.all.map(person => Move.look(person))
+  looks = Actor.all.map(person => Move.look(person))
   for move in looks + moves.flat_map(move => [move] + looks) {
     expect @make(move) == model.apply(move)
   }
