@@ -3,7 +3,9 @@ import test_tabs { BrowserTab, css }
 import server/scenarios { wait }
 import ../share/round_terms { Verse }
 import ./closing
-import ./helpers { Cast, announce, choose, closed_round, is_on_device, monday_class, speaks_of_saving }
+import ./helpers {
+  Cast, announce, choose, closed_round, is_on_device, monday_class, speaks_of_saving,
+}
 import ./judging
 import ./main { play }
 import ./rounds

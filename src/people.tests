@@ -2,7 +2,9 @@ import test_tabs { css, open_tab }
 import server/scenarios { anonymous, checkpoint }
 import ./account
 import ./classes
-import ./helpers { accept, answer, id_of, invited, mailed_code, monday_class, send_invitation, signed_in }
+import ./helpers {
+  accept, answer, id_of, invited, mailed_code, monday_class, send_invitation, signed_in,
+}
 import ./main { play }
 import ./players
 import ./reset

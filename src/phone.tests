@@ -9,7 +9,9 @@ import ../share/sound_lists { SoundLists }
 import ./account { UserName }
 import ./classes
 import ./closing
-import ./helpers { answer, close_and_pick, close_unanswered, closed_round, monday_class, sixty_pairs }
+import ./helpers {
+  answer, close_and_pick, close_unanswered, closed_round, monday_class, sixty_pairs,
+}
 import ./judging
 import ./main { play }
 

@@ -1,7 +1,10 @@
 // What a sign-out leaves on the device, which a rival may use next.
 import test_tabs { BrowserTab, css }
 import server/scenarios { becomes_true, kill, start, wait }
-import ./helpers { Cast, announce, answer, choose, closed_round, id_of, is_on_device, monday_class, sign_in_by_form, signed_in, speaks_of_saving }
+import ./helpers {
+  Cast, announce, answer, choose, closed_round, id_of, is_on_device, monday_class, sign_in_by_form,
+  signed_in, speaks_of_saving,
+}
 import ./main { play }
 import ./people
 
