@@ -3,5 +3,5 @@
 # It fails on a 500, or if the page is blank, or logs or throws an error.
 # It's skipped if Chromium doesn't start. To have it fail instead, as in CI, remove --skip-without-chromium.
 cd "$(dirname "$0")/.." || exit
-if command -v chromium >/dev/null; then export CHROME="${CHROME:-$PWD/test/tools/chromium.sh}"; fi
+if command -v chromium >/dev/null; then export CHROME="${CHROME:-$PWD/scripts/chromium.sh}"; fi
 exec node "$STET_ROOT/web/browser/screenshots.mjs" --skip-without-chromium "$PROGRAM" tmp/frames.png

@@ -1,4 +1,4 @@
 #!/bin/sh
-# Chromium, for play.sh. Its network service is usually a process of its own, which can outlive the
+# Chromium, for test/play.sh. Its network service is usually a process of its own, and can outlive the
 # browser and write to the profile just as that's being deleted. The script then fails with ENOTEMPTY.
 exec chromium "$@" --enable-features=NetworkServiceInProcess2
